@@ -1,0 +1,103 @@
+// A row of the caller's table, and the filter settings that produce it.
+import math { pi, tau }
+import ./timing { Length, SampleRate }
+
+// The number of filters in a lane's chain.
+pub const resonance_count = 5
+
+pub type Hertz = Int where it >= 1
+pub type Percent = Int where 0 <= it <= 100
+
+pub data Resonance { frequency: Hertz, bandwidth: Hertz }
+
+pub data Sound {
+  name: Text,
+  length: Length,
+  // How loud the buzz and the hiss are after the filters, as an RMS percentage of full scale.
+  // A vowel's buzz is about 10, and a sound with neither is a pause.
+  buzz: Percent = 0,
+  hiss: Percent = 0,
+  resonances: [Resonance; resonance_count],
+  // How much of its length it takes to glide from the sound before. A burst has 0, and the second
+  // half of a diphthong has close to 100.
+  glide: Percent = 30,
+}
+
+// A resonance has to fit below half the sample rate, or it would be heard at another frequency.
+pub fn Resonance.fits(self, rate: SampleRate) -> Bool { max(@frequency, @bandwidth) < rate / 2 }
+
+// A resonator whose state is a complex number. Each sample multiplies the state by the pole and
+// adds the scaled input, and the imaginary part is the output. Unlike the usual direct form, it
+// stays stable however the pole moves.
+pub data Filter { pole_real: F32 = 0.0, pole_imaginary: F32 = 0.0, gain: F32 = 0.0 }
+
+// What a lane is set to. `buzz` and `hiss` scale sources that swing between -1 and 1.
+pub data Tuning {
+  buzz: F32 = 0.0,
+  hiss: F32 = 0.0,
+  filters: [Filter; resonance_count] = [Filter {}; resonance_count],
+}
+
+// The share of each source's power that lies in a narrow band around an angle.
+data Band { angle: F64, buzz: F64, hiss: F64 }
+
+const band_hertz = 20
+
+// The buzz is a sawtooth, whose power falls with the square of frequency. The hiss is white.
+fn source_spectrum(rate: SampleRate, pitch: Hertz) -> List<Band> {
+  count = rate / 2 / band_hertz
+  List.filled_by(count, at => {
+    (low, high) = (at * band_hertz, (at + 1) * band_hertz)
+    Band {
+      angle: pi * F64(low + high) / F64(rate),
+      buzz: F64(pitch) / F64(max(low, pitch)) - F64(pitch) / F64(max(high, pitch)),
+      hiss: 1.0 / F64(count),
+    }
+  })
+}
+
+// Each filter's gain is chosen to pass on as much power as it gets. So what's still ringing when
+// the next sound begins is about as loud as the output was, and isn't amplified into a click.
+pub fn Sound.tune(self, rate: SampleRate, pitch: Hertz) -> Tuning {
+  require @resonances.all(resonance => resonance.fits(rate))
+
+  var bands = source_spectrum(rate, pitch), filters = [Filter {}; resonance_count]
+  for stage, resonance in @resonances {
+    radius = (-pi * F64(resonance.bandwidth) / F64(rate)).exp()
+    angle = tau * F64(resonance.frequency) / F64(rate)
+    amplify(edit bands, at => power_response(radius, angle, at))
+    power = bands.sum(band => if @hiss > @buzz { band.hiss } else { band.buzz })
+    amplify(edit bands, _ => 1.0 / power)
+    filters[stage] = Filter {
+      pole_real: F32(radius * angle.cos()),
+      pole_imaginary: F32(radius * angle.sin()),
+      gain: F32(1.0 / power.sqrt()),
+    }
+  }
+
+  Tuning {
+    buzz: amplitude(@buzz, bands.sum(band => band.buzz)),
+    hiss: amplitude(@hiss, bands.sum(band => band.hiss)),
+    filters,
+  }
+}
+
+fn amplify(edit bands: [Band], factor_at: fn(F64) -> F64) {
+  for edit band in bands {
+    factor = factor_at(band.angle)
+    band.buzz *= factor
+    band.hiss *= factor
+  }
+}
+
+// What a Filter with this pole and a gain of 1 multiplies the power at the angle `at` by.
+fn power_response(radius: F64, angle: F64, at: F64) -> F64 {
+  to_pole = 1.0 + radius * radius - 2.0 * radius * (at - angle).cos()
+  to_conjugate = 1.0 + radius * radius - 2.0 * radius * (at + angle).cos()
+  (radius * angle.sin()).powi(2) / (to_pole * to_conjugate)
+}
+
+// Both sources are spread evenly from -1 to 1, so each has a power of a third.
+fn amplitude(level: Percent, power_gain: F64) -> F32 {
+  F32(32_767.0 * F64(level) / 100.0 * (3.0 / power_gain).sqrt())
+}

@@ -1,0 +1,31 @@
+// A few short sounds that the tests share.
+import arrays
+import ../src/sounds { Resonance, Sound }
+import ../src/timing { Length }
+
+pub fn resonances(frequencies: [Int; 5], bandwidth: Int) -> [Resonance; 5] {
+  arrays.map(frequencies, frequency => Resonance { frequency, bandwidth })
+}
+
+pub fn vowel() -> Sound {
+  Sound {
+    name: "a",
+    length: Length { usual: 20ms, minimum: 5ms },
+    buzz: 10,
+    resonances: resonances([700, 1200, 2600, 3300, 4200], 90),
+  }
+}
+
+pub fn hiss() -> Sound {
+  Sound {
+    name: "s",
+    length: Length { usual: 13ms, minimum: 4ms },
+    hiss: 5,
+    resonances: resonances([1500, 3000, 4800, 5600, 6800], 900),
+    glide: 0,
+  }
+}
+
+pub fn pause() -> Sound {
+  Sound { ..vowel(), name: "_", length: Length { usual: 6ms, minimum: 0s }, buzz: 0, glide: 100 }
+}
