@@ -2,6 +2,7 @@
 import arrays
 import ../src/sounds { Resonance, Sound }
 import ../src/timing { Length }
+import ../src/voice { Voice }
 
 pub fn resonances(frequencies: [Int; 5], bandwidth: Int) -> [Resonance; 5] {
   arrays.map(frequencies, frequency => Resonance { frequency, bandwidth })
@@ -29,3 +30,6 @@ pub fn hiss() -> Sound {
 pub fn pause() -> Sound {
   Sound { ..vowel(), name: "_", length: Length { usual: 6ms, minimum: 0s }, buzz: 0, glide: 100 }
 }
+
+// A frame is 2 ms at this rate.
+pub fn small_voice() -> Voice { Voice.new([vowel(), hiss(), pause()], 16_000) }

@@ -1,0 +1,67 @@
+// A table of sounds, checked and tuned once for all the tokens that use it.
+import ./pitch { PitchScale }
+import ./sounds { Sound, Tuning }
+import ./timing { SampleRate }
+
+pub type Voice {
+  pub readonly sounds: List<Sound>,
+  pub readonly sample_rate: SampleRate,
+  pub readonly pitch: PitchScale,
+  tunings: List<Tuning>,
+  rows: Map<Text, Size>,
+} where tunings.size == sounds.size
+
+// Each case has the name of the sound.
+pub type TableError = duplicate_name(Text) | resonance_too_high(Text)
+
+TableError is Shown {
+  fn text(self) -> Text {
+    match self {
+      :duplicate_name(name) => "the table has two sounds named {name}"
+      :resonance_too_high(name) => "a resonance of {name} isn't below half the sample rate"
+    }
+  }
+}
+
+pub type UnknownSound = named(Text) | at_row(Int)
+
+UnknownSound is Shown {
+  fn text(self) -> Text {
+    match self {
+      :named(name) => "the table has no sound named {name}"
+      :at_row(row) => "the table has no row {row}"
+    }
+  }
+}
+
+pub fn Voice.new(
+  take sounds: List<Sound>,
+  sample_rate: SampleRate = 22_050,
+  pitch: PitchScale = PitchScale {},
+) -> Voice fails TableError {
+  claim if succeeds {
+    result.sounds == old sounds and result.sample_rate == sample_rate and result.pitch == pitch
+  }
+
+  var rows = Map<Text, Size>()
+  for row, sound in sounds {
+    if rows.put(sound.name, row) is not none { fail :duplicate_name(sound.name) }
+    if not sound.resonances.all(resonance => resonance.fits(sample_rate)) {
+      fail :resonance_too_high(sound.name)
+    }
+  }
+
+  tunings = sounds.map(sound => sound.tune(sample_rate, pitch.lowest))
+  Voice { sounds, sample_rate, pitch, tunings, rows }
+}
+
+// Looks up words that are written as the names of their sounds, as in ["g eh t", "s eh t"].
+pub fn Voice.spell(self, words: [Str]) -> List<List<Int>> fails UnknownSound {
+  words.map(word => word.words().map(name => @row_of(name)))
+}
+
+pub fn Voice.row_of(self, name: Str) -> Int fails UnknownSound {
+  @rows.get(name) else fail :named(name)
+}
+
+internal fn Voice.tuning(self, row: Size) -> Tuning { @tunings[row] }
