@@ -1,0 +1,20 @@
+import ../tests/samples
+
+test "each word starts where the one before ends" {
+  voice = samples.small_voice()
+  score = Score.new(voice, Token { words: voice.spell(["s a", "", "a _"]), depth: 2 })
+  expect score.notes.map(note => (note.row, note.frames)) == [(1, 7), (0, 10), (0, 10), (2, 3)]
+  expect score.words.map(word => (word.start, word.end)) == [(0, 544), (544, 544), (544, 960)]
+  expect score.sample_count == 960 and score.pitch == 124
+}
+
+test "each sound stops shrinking at its own minimum" {
+  voice = samples.small_voice()
+  score = Score.new(voice, Token { words: voice.spell(["s a _"]), speed: 5000 })
+  expect score.notes.map(note => note.frames) == [2, 3, 1]
+}
+
+test "a row outside the table is refused" {
+  row = each(-1, 3, Int.max_value())
+  expect Score.new(samples.small_voice(), Token { words: [[0], [1, row]] }) fails :at_row(_)
+}
