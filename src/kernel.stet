@@ -1,0 +1,153 @@
+// The vector code. Every quantity is a row with an item for each lane, and no arithmetic mixes
+// one lane with another.
+import ./pitch { Pitch }
+import ./sounds { Tuning, resonance_count }
+import ./timing { SampleRate, frame_size }
+
+// One vector of AVX-512, or two of AVX2.
+pub const lane_count = 16
+
+pub type Lane = Int where 0 <= it < lane_count
+pub type Frame = [i16; frame_size]
+
+type Row = [F32; lane_count]
+type Stages = [Row; resonance_count]
+
+const zeros: Row = [0.0; lane_count]
+
+// Far too small to reach a sample. It's added to the source so that in a pause the filters don't
+// decay into subnormal floats, which would slow every lane down many times over.
+const bias: F32 = 1e-6
+
+// A Tuning for each lane.
+data Tunings {
+  buzz: Row = zeros,
+  hiss: Row = zeros,
+  pole_real: Stages = [zeros; resonance_count],
+  pole_imaginary: Stages = [zeros; resonance_count],
+  gain: Stages = [zeros; resonance_count],
+}
+
+fn Tunings.set(edit self, lane: Lane, tuning: Tuning) {
+  @buzz[lane] = tuning.buzz
+  @hiss[lane] = tuning.hiss
+  for stage, filter in tuning.filters {
+    @pole_real[stage][lane] = filter.pole_real
+    @pole_imaginary[stage][lane] = filter.pole_imaginary
+    @gain[stage][lane] = filter.gain
+  }
+}
+
+pub type Kernel {
+  now: Tunings = Tunings {},
+  target: Tunings = Tunings {},
+  glide_frames: Row = zeros,  // The frames that are still to come between `now` and `target`.
+  phase: Row = zeros,         // The sawtooth, which climbs from -1 to 1 in each period.
+  phase_step: Row = zeros,
+  half_period: Row = zeros,  // In samples, so it's 1 / phase_step.
+  noise: [u32; lane_count] = [0; lane_count],
+  real: Stages = [zeros; resonance_count],
+  imaginary: Stages = [zeros; resonance_count],
+}
+
+pub fn Kernel.new() -> Kernel { Kernel {} }
+
+// Leaves no trace of what the lane was saying.
+pub fn Kernel.silence(edit self, lane: Lane) {
+  @now.set(lane, Tuning {})
+  @target.set(lane, Tuning {})
+  @glide_frames[lane] = 0.0
+  @phase[lane] = 0.0
+  @phase_step[lane] = 0.0
+  @half_period[lane] = 0.0
+  @noise[lane] = 0
+  for stage in 0..resonance_count {
+    @real[stage][lane] = 0.0
+    @imaginary[stage][lane] = 0.0
+  }
+}
+
+// Every token starts from the same state, and that includes the noise, which runs in idle lanes
+// too.
+pub fn Kernel.restart(edit self, lane: Lane, pitch: Pitch, rate: SampleRate) {
+  @silence(lane)
+  @phase_step[lane] = F32(2 * pitch) / F32(rate)
+  @half_period[lane] = F32(rate) / F32(2 * pitch)
+}
+
+// Moves a lane to a new tuning in even steps, with this many frames in between.
+pub fn Kernel.glide_to(edit self, lane: Lane, tuning: Tuning, frames: Size) {
+  @target.set(lane, tuning)
+  @glide_frames[lane] = F32(frames)
+}
+
+// Makes the next frame of every lane.
+pub simd fn Kernel.render(edit self, edit frames: [Frame; lane_count]) {
+  claim never allocates
+
+  @glide()
+  var by_time = [[i16(0); lane_count]; frame_size]
+  var phase = @phase, noise = @noise, real = @real, imaginary = @imaginary
+  for at in 0..frame_size {
+    var signal = zeros
+    for lane in 0..lane_count {
+      climbed = phase[lane] + @phase_step[lane]
+      phase[lane] = if climbed >= 1.0 { climbed - 2.0 } else { climbed }
+      noise[lane] = noise[lane] *% 1_664_525 +% 1_013_904_223
+      hiss = F32(i32.wrap(noise[lane])).mul_add(@now.hiss[lane] / 2_147_483_648.0, bias)
+      signal[lane] = buzz(phase[lane], @half_period[lane]).mul_add(@now.buzz[lane], hiss)
+    }
+
+    for stage in 0..resonance_count {
+      for lane in 0..lane_count {
+        (a, b) = (@now.pole_real[stage][lane], @now.pole_imaginary[stage][lane])
+        (x, y) = (real[stage][lane], imaginary[stage][lane])
+        real[stage][lane] = @now.gain[stage][lane].mul_add(signal[lane], (-b).mul_add(y, a * x))
+        imaginary[stage][lane] = b.mul_add(x, a * y)
+        signal[lane] = imaginary[stage][lane]
+      }
+    }
+
+    // A table that's too loud clips, as it would in any audio output.
+    for lane in 0..lane_count {
+      by_time[at][lane] = i16(signal[lane].to_int_clamped(-32_767, 32_767))
+    }
+  }
+
+  (@phase, @noise, @real, @imaginary) = (phase, noise, real, imaginary)
+  for lane in 0..lane_count {
+    for at in 0..frame_size { frames[lane][at] = by_time[at][lane] }
+  }
+}
+
+// Rounds off the sawtooth within a sample of its jump (a polyBLEP). A sharp jump would alias, and
+// make some pitches sound rough.
+inline fn buzz(phase: F32, half_period: F32) -> F32 {
+  nearness = (phase.abs() - 1.0).mul_add(half_period, 1.0)
+  edge = if nearness > 0.0 { nearness } else { 0.0 }
+  phase * (-edge).mul_add(edge, 1.0)
+}
+
+inline fn Kernel.glide(edit self) {
+  var remaining = zeros
+  for lane in 0..lane_count {
+    frames = @glide_frames[lane]
+    remaining[lane] = frames / (frames + 1.0)
+    @glide_frames[lane] = if frames > 0.0 { frames - 1.0 } else { 0.0 }
+  }
+
+  approach(edit @now.buzz, @target.buzz, remaining)
+  approach(edit @now.hiss, @target.hiss, remaining)
+  for stage in 0..resonance_count {
+    approach(edit @now.pole_real[stage], @target.pole_real[stage], remaining)
+    approach(edit @now.pole_imaginary[stage], @target.pole_imaginary[stage], remaining)
+    approach(edit @now.gain[stage], @target.gain[stage], remaining)
+  }
+}
+
+// Leaves the `remaining` share of the distance to the target.
+inline fn approach(edit row: Row, target: Row, remaining: Row) {
+  for lane in 0..lane_count {
+    row[lane] = (row[lane] - target[lane]).mul_add(remaining[lane], target[lane])
+  }
+}

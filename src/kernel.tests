@@ -1,0 +1,68 @@
+import ../tests/listening { level, strength }
+import ../tests/samples
+import ./sounds { Sound }
+
+const rate = 16_000
+
+fn Kernel.play(edit self, lane: Lane, sound: Sound) {
+  @restart(lane, 100, rate)
+  @glide_to(lane, sound.tune(rate, 100), 0)
+}
+
+fn Kernel.listen(edit self, lane: Lane, frame_count: Int) -> List<i16> {
+  var heard = List<i16>(), frames = [[i16(0); frame_size]; lane_count]
+  for _ in 0..frame_count {
+    @render(edit frames)
+    heard.extend(frames[lane])
+  }
+
+  heard
+}
+
+fn steady(sound: Sound) -> List<i16> {
+  var kernel = Kernel.new()
+  kernel.play(3, sound)
+  _ = kernel.listen(3, 20)
+  kernel.listen(3, 100)
+}
+
+test "a sound is as loud as its row says" {
+  expect 8.0 < level(steady(samples.vowel())) < 12.0
+  expect 4.5 < level(steady(samples.hiss())) < 5.5
+}
+
+test "a vowel has a peak at each of its resonances" {
+  heard = steady(samples.vowel())
+  for resonance in samples.vowel().resonances {
+    for offset in [-100, 100] {
+      beside = strength(heard, resonance.frequency + offset, rate)
+      expect strength(heard, resonance.frequency, rate) > beside
+    }
+  }
+}
+
+test "a lane that's silenced in the middle of a glide is as good as new" {
+  lane = each(0..lane_count)
+  var kernel = Kernel.new()
+  kernel.play(lane, Sound { ..samples.vowel(), hiss: 5 })
+  _ = kernel.listen(lane, 2)
+  kernel.glide_to(lane, samples.hiss().tune(rate, 100), 9)
+  expect level(kernel.listen(lane, 4)) > 0.0
+  kernel.silence(lane)
+
+  // The noise of the other lanes runs on, unheard.
+  expect kernel.noise[lane] == 0 and kernel == Kernel { noise: kernel.noise }
+  expect level(kernel.listen(lane, 4)) == 0.0
+}
+
+test "a long pause is silent, and doesn't decay into subnormal floats" {
+  var kernel = Kernel.new()
+  kernel.play(0, samples.vowel())
+  _ = kernel.listen(0, 10)
+  kernel.glide_to(0, samples.pause().tune(rate, 100), 3)
+  _ = kernel.listen(0, 300)
+  expect level(kernel.listen(0, 1)) == 0.0
+  for stage in 0..resonance_count {
+    expect kernel.real[stage][0].abs() > 1e-20 and kernel.imaginary[stage][0].abs() > 1e-20
+  }
+}
