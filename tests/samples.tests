@@ -1,5 +1,6 @@
 // A few short sounds that the tests share.
 import arrays
+import ../src/score { Token }
 import ../src/sounds { Resonance, Sound }
 import ../src/timing { Length }
 import ../src/voice { Voice }
@@ -33,3 +34,15 @@ pub fn pause() -> Sound {
 
 // A frame is 2 ms at this rate.
 pub fn small_voice() -> Voice { Voice.new([vowel(), hiss(), pause()], 16_000) }
+
+type SampleRow = Int where 0 <= it < 3
+type SampleWord = List<SampleRow> where it.size <= 3
+type SampleWords = List<SampleWord> where it.size <= 2
+type SampleSpeed = Int where 80 <= it <= 1000
+
+// A token of the small voice, for tests to generate.
+pub data SampleToken { words: SampleWords, depth: u8, speed: SampleSpeed }
+
+pub fn SampleToken.token(self) -> Token {
+  Token { words: @words.map(word => word.map(row => Int(row))), depth: @depth, speed: @speed }
+}

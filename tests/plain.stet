@@ -1,0 +1,99 @@
+// The plain version, which speaks one token, one sample at a time. It shares only the tuning of
+// each sound with the package. Its floats are rounded at the same points, so that the two can be
+// compared exactly.
+import ../src/job { Speech }
+import ../src/score { Span, Token }
+import ../src/sounds { Sound, Tuning }
+import ../src/voice { Voice }
+
+pub type Speaker { voice: Voice, tunings: List<Tuning> }
+
+pub fn Speaker.new(take voice: Voice) -> Speaker {
+  tunings = voice.sounds.map(sound => sound.tune(voice.sample_rate, voice.pitch.lowest))
+  Speaker { voice, tunings }
+}
+
+pub fn Speaker.speak(self, token: Token) -> Speech {
+  (scale, rate) = (@voice.pitch, @voice.sample_rate)
+  var throat = Throat { rate, pitch: min(scale.lowest + token.depth * scale.step, scale.highest) }
+  var samples = List<i16>(), words = List<Span>()
+  for word in token.words {
+    start = samples.size
+    for row in word {
+      sound = @voice.sounds[row]
+      frames = count_frames(sound, token.speed, rate)
+      glide = if samples.is_empty() { 0 } else { (frames - 1) * sound.glide / 100 }
+      for frame in 0..frames {
+        throat.move_toward(@tunings[row], max(glide - frame, 0))
+        throat.add_frame(edit samples)
+      }
+    }
+
+    words.push(Span { start, end: samples.size })
+  }
+
+  for at in max(samples.size - 32, 0)..samples.size {
+    samples[at] = i16(Int(samples[at]) * (samples.size - 1 - at) / 32)
+  }
+
+  Speech { samples, words }
+}
+
+// Adds frames until the sound is long enough.
+fn count_frames(sound: Sound, speed: Int, rate: Int) -> Int {
+  var frames = 0
+  while frames * 32 * 1_000_000 < sound.length.minimum.micros() * rate
+      or frames * 32 * 1_000_000 * speed < sound.length.usual.micros() * rate * 100 {
+    frames += 1
+  }
+
+  frames
+}
+
+type Throat {
+  rate: Int,
+  pitch: Int,
+  tuning: Tuning = Tuning {},
+  phase: F32 = 0.0,
+  noise: u32 = 0,
+  states: [(F32, F32); 5] = [(0.0, 0.0); 5],
+}
+
+fn Throat.move_toward(edit self, target: Tuning, frames_between: Int) {
+  share = F32(frames_between) / F32(frames_between + 1)
+  @tuning.buzz = blend(@tuning.buzz, target.buzz, share)
+  @tuning.hiss = blend(@tuning.hiss, target.hiss, share)
+  for stage, goal in target.filters {
+    edit filter = @tuning.filters[stage]
+    filter.pole_real = blend(filter.pole_real, goal.pole_real, share)
+    filter.pole_imaginary = blend(filter.pole_imaginary, goal.pole_imaginary, share)
+    filter.gain = blend(filter.gain, goal.gain, share)
+  }
+}
+
+fn blend(value: F32, target: F32, share: F32) -> F32 { (value - target).mul_add(share, target) }
+
+fn Throat.add_frame(edit self, edit samples: List<i16>) {
+  step = F32(2 * @pitch) / F32(@rate)
+  half_period = F32(@rate) / F32(2 * @pitch)
+  for _ in 0..32 {
+    @phase += step
+    if @phase >= 1.0 { @phase -= 2.0 }
+    edge = (@phase.abs() - 1.0).mul_add(half_period, 1.0)
+    buzz = if edge > 0.0 { @phase * (-edge).mul_add(edge, 1.0) } else { @phase }
+
+    @noise = @noise *% 1_664_525 +% 1_013_904_223
+    hiss = F32(i32.wrap(@noise)) / 2_147_483_648.0
+
+    var signal = buzz.mul_add(@tuning.buzz, hiss.mul_add(@tuning.hiss, 1e-6))
+    for stage, filter in @tuning.filters {
+      (x, y) = @states[stage]
+      turned = (-filter.pole_imaginary).mul_add(y, filter.pole_real * x)
+      real = filter.gain.mul_add(signal, turned)
+      signal = filter.pole_imaginary.mul_add(x, filter.pole_real * y)
+      @states[stage] = (real, signal)
+    }
+
+    samples.push(i16(signal.to_int_clamped(-32_767, 32_767)))
+  }
+}
