@@ -1,12 +1,12 @@
 import ../tests/listening { level, strength }
 import ../tests/samples
-import ./sounds { Sound }
+import ./sounds { Sound, tune }
 
 const rate = 16_000
 
 fn Kernel.play(edit self, lane: Lane, sound: Sound) {
   @restart(lane, 100, rate)
-  @glide_to(lane, sound.tune(rate, 100), 0)
+  @glide_to(lane, tune(sound, rate, 100), 0)
 }
 
 fn Kernel.listen(edit self, lane: Lane, frame_count: Int) -> List<i16> {
@@ -46,7 +46,7 @@ test "a lane that's silenced in the middle of a glide is as good as new" {
   var kernel = Kernel.new()
   kernel.play(lane, Sound { ..samples.vowel(), hiss: 5 })
   _ = kernel.listen(lane, 2)
-  kernel.glide_to(lane, samples.hiss().tune(rate, 100), 9)
+  kernel.glide_to(lane, tune(samples.hiss(), rate, 100), 9)
   expect level(kernel.listen(lane, 4)) > 0.0
   kernel.silence(lane)
 
@@ -59,7 +59,7 @@ test "a long pause is silent, and doesn't decay into subnormal floats" {
   var kernel = Kernel.new()
   kernel.play(0, samples.vowel())
   _ = kernel.listen(0, 10)
-  kernel.glide_to(0, samples.pause().tune(rate, 100), 3)
+  kernel.glide_to(0, tune(samples.pause(), rate, 100), 3)
   _ = kernel.listen(0, 300)
   expect level(kernel.listen(0, 1)) == 0.0
   for stage in 0..resonance_count {

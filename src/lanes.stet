@@ -18,6 +18,10 @@ pub fn Lanes.new() -> Lanes {
 
 pub fn Lanes.token_in(self, lane: Lane) -> TokenId? { @tenants[lane]?.id }
 
+pub fn Lanes.has(self, id: TokenId) -> Bool { @tenants.any(tenant => tenant?.id == id) }
+
+pub fn Lanes.is_empty(self) -> Bool { @tenants.all(tenant => tenant is none) }
+
 pub fn Lanes.start(edit self, lane: Lane, id: TokenId, take score: Score, voice: Voice) {
   require @token_in(lane) is none
 

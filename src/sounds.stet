@@ -58,15 +58,15 @@ fn source_spectrum(rate: SampleRate, pitch: Hertz) -> List<Band> {
 
 // Each filter's gain is chosen to pass on as much power as it gets. So what's still ringing when
 // the next sound begins is about as loud as the output was, and isn't amplified into a click.
-pub fn Sound.tune(self, rate: SampleRate, pitch: Hertz) -> Tuning {
-  require @resonances.all(resonance => resonance.fits(rate))
+pub fn tune(sound: Sound, rate: SampleRate, pitch: Hertz) -> Tuning {
+  require sound.resonances.all(resonance => resonance.fits(rate))
 
   var bands = source_spectrum(rate, pitch), filters = [Filter {}; resonance_count]
-  for stage, resonance in @resonances {
+  for stage, resonance in sound.resonances {
     radius = (-pi * F64(resonance.bandwidth) / F64(rate)).exp()
     angle = tau * F64(resonance.frequency) / F64(rate)
     amplify(edit bands, at => power_response(radius, angle, at))
-    power = bands.sum(band => if @hiss > @buzz { band.hiss } else { band.buzz })
+    power = bands.sum(band => if sound.hiss > sound.buzz { band.hiss } else { band.buzz })
     amplify(edit bands, _ => 1.0 / power)
     filters[stage] = Filter {
       pole_real: F32(radius * angle.cos()),
@@ -76,8 +76,8 @@ pub fn Sound.tune(self, rate: SampleRate, pitch: Hertz) -> Tuning {
   }
 
   Tuning {
-    buzz: amplitude(@buzz, bands.sum(band => band.buzz)),
-    hiss: amplitude(@hiss, bands.sum(band => band.hiss)),
+    buzz: amplitude(sound.buzz, bands.sum(band => band.buzz)),
+    hiss: amplitude(sound.hiss, bands.sum(band => band.hiss)),
     filters,
   }
 }

@@ -7,14 +7,14 @@ test "a resonance has to fit below half the sample rate" {
 }
 
 test "a pause has no source" {
-  tuning = samples.pause().tune(16_000, 100)
+  tuning = tune(samples.pause(), 16_000, 100)
   expect tuning.buzz == 0.0 and tuning.hiss == 0.0
 }
 
 test "the most extreme resonances give stable filters and finite levels" {
   rate = each(8000, 192_000)
   resonances = samples.resonances([each(1, rate / 2 - 1); 5], each(1, rate / 2 - 1))
-  tuning = Sound { ..samples.vowel(), hiss: each(1, 100), resonances }.tune(rate, each(1, 1000))
+  tuning = tune(Sound { ..samples.vowel(), hiss: each(1, 100), resonances }, rate, each(1, 1000))
   expect tuning.buzz.is_finite() and tuning.hiss.is_finite()
   for filter in tuning.filters {
     expect filter.pole_real.hypot(filter.pole_imaginary) < 1.0 and filter.gain.is_finite()

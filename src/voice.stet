@@ -1,6 +1,6 @@
 // A table of sounds, checked and tuned once for all the tokens that use it.
 import ./pitch { PitchScale }
-import ./sounds { Sound, Tuning }
+import ./sounds { Sound, Tuning, tune }
 import ./timing { SampleRate }
 
 pub type Voice {
@@ -51,7 +51,7 @@ pub fn Voice.new(
     }
   }
 
-  tunings = sounds.map(sound => sound.tune(sample_rate, pitch.lowest))
+  tunings = sounds.map(sound => tune(sound, sample_rate, pitch.lowest))
   Voice { sounds, sample_rate, pitch, tunings, rows }
 }
 

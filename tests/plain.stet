@@ -3,13 +3,13 @@
 // compared exactly.
 import ../src/job { Speech }
 import ../src/score { Span, Token }
-import ../src/sounds { Sound, Tuning }
+import ../src/sounds { Sound, Tuning, tune }
 import ../src/voice { Voice }
 
 pub type Speaker { voice: Voice, tunings: List<Tuning> }
 
 pub fn Speaker.new(take voice: Voice) -> Speaker {
-  tunings = voice.sounds.map(sound => sound.tune(voice.sample_rate, voice.pitch.lowest))
+  tunings = voice.sounds.map(sound => tune(sound, voice.sample_rate, voice.pitch.lowest))
   Speaker { voice, tunings }
 }
 

@@ -1,0 +1,111 @@
+import ./tests/listening { strength }
+import ./tests/plain { Speaker }
+import ./tests/samples { small_voice }
+
+const vowel = Token { words: [[0]] }  // 10 frames.
+
+fn alone(voice: Voice, token: Token) -> Speech {
+  var batch = Batch.new(voice)
+  ticket = batch.submit(token, 0)
+  batch.collect(ticket) else panic("it was just submitted")
+}
+
+// A vowel at each position from 0.
+fn submit_vowels(edit batch: Batch, count: Size) -> List<Ticket> {
+  List.filled_by(count, position => batch.submit(vowel, position))
+}
+
+fn ready_positions(batch: Batch, tickets: [Ticket]) -> List<Int> {
+  tickets.filter(ticket => batch.is_ready(ticket)).map(ticket => ticket.id.0)
+}
+
+test "a token is delivered once" {
+  var batch = Batch.new(small_voice())
+  ticket = batch.submit(vowel, 0)
+  batch.work(9)
+  expect not batch.is_ready(ticket) and not batch.is_idle()
+  batch.work(1)
+  expect batch.is_ready(ticket) and batch.is_idle()
+  expect batch.collect(ticket)?.samples.size == 320
+  expect batch.collect(ticket) is none
+}
+
+test "a token with no sounds is delivered empty" {
+  expect alone(small_voice(), Token { words: [] }) == Speech { samples: [], words: [] }
+}
+
+test "a token that's refused leaves nothing to do" {
+  var batch = Batch.new(small_voice())
+  expect batch.submit(Token { words: [[0, 3]] }, 0) fails :at_row(3)
+  expect batch.is_idle()
+}
+
+test "the tokens nearest the cursor are made first, wherever it moves" {
+  var batch = Batch.new(small_voice())
+  tickets = submit_vowels(edit batch, 100)
+  batch.move_cursor(50)
+  batch.work(10)
+  around_50 = List.filled_by(16, at => 43 + at)
+  expect ready_positions(batch, tickets) == around_50
+  batch.move_cursor(1000)
+  batch.work(10)
+  expect ready_positions(batch, tickets) == around_50 + List.filled_by(16, at => 84 + at)
+}
+
+test "a lane takes another token as soon as it finishes" {
+  var batch = Batch.new(small_voice())
+  for _ in 1..lane_count { _ = batch.submit(Token { ..vowel, speed: 10 }, 0) }
+  tickets = submit_vowels(edit batch, 4)
+  batch.work(30)
+  expect ready_positions(batch, tickets) == [0, 1, 2]
+}
+
+test "a token that's asked for takes the first free lane" {
+  var batch = Batch.new(small_voice())
+  tickets = submit_vowels(edit batch, 100)
+  batch.work(1)
+  expect batch.collect(tickets[99]) is not none
+  expect ready_positions(batch, tickets) == List.filled_by(31, at => at)
+}
+
+test "a token sounds the same in a crowd as it does alone" {
+  voice = small_voice()
+  tokens = List.filled_by(50, n => {
+    Token { words: [[n % 3], [n / 3 % 3, n / 9 % 3]], depth: n % 7, speed: 100 + n * 37 % 400 }
+  })
+
+  var batch = Batch.new(voice)
+  tickets = tokens.map(token => batch.submit(token, token.depth))
+  batch.work()
+  for n, token in tokens { expect batch.collect(tickets[n]) == alone(voice, token) }
+}
+
+test "a sound that overloads its filters spoils neither its neighbors nor its lane" {
+  wild = Sound {
+    ..samples.vowel(),
+    name: "!",
+    buzz: 99,
+    hiss: 100,
+    glide: 0,
+    resonances: samples.resonances([1; 5], 1),
+  }
+
+  voice = Voice.new([samples.vowel(), wild], 16_000)
+  var batch = Batch.new(voice)
+  for _ in 1..lane_count { _ = batch.submit(Token { words: [[0, 1, 0, 1]] }, 0) }
+  expected = Speaker.new(voice).speak(vowel)
+  for ticket in submit_vowels(edit batch, 20) { expect batch.collect(ticket) == expected }
+}
+
+test "the pitch that's heard marks the depth" {
+  (depth, hertz) = each((0, 100), (1, 112), (5, 160), (25, 400), (1000, 400))
+  heard = alone(small_voice(), Token { ..vowel, depth, speed: 5 }).samples
+  for other in [hertz / 2, hertz - 6, hertz + 6] {
+    expect strength(heard, hertz, 16_000) > 5.0 * strength(heard, other, 16_000)
+  }
+}
+
+test "a token starts and ends at rest" {
+  heard = alone(small_voice(), Token { words: [[each(0, 1)]] }).samples
+  expect heard.first() == 0 and heard.last() == 0
+}
