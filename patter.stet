@@ -107,6 +107,20 @@ pub fn Batch.collect(edit self, ticket: Ticket) -> Speech? {
   @ready.swap_remove(ticket.id)
 }
 
+// Makes sure that a token is never delivered, whether it's waiting, half made or ready.
+pub fn Batch.cancel(edit self, ticket: Ticket) {
+  _ = @waiting.remove(ticket.id)
+  @lanes.evict(ticket.id)
+  _ = @ready.swap_remove(ticket.id)
+}
+
+// Cancels every token, as when the listener opens another file or changes speed.
+pub fn Batch.cancel_all(edit self) {
+  @waiting = Waiting.new()
+  @lanes = Lanes.new()
+  @ready = Map()
+}
+
 fn Batch.fill_lanes(edit self, urgent: TokenId?) {
   for lane in 0..lane_count {
     if @lanes.token_in(lane) is not none { continue }

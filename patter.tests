@@ -109,3 +109,16 @@ test "a token starts and ends at rest" {
   heard = alone(small_voice(), Token { words: [[each(0, 1)]] }).samples
   expect heard.first() == 0 and heard.last() == 0
 }
+
+test "a token that's canceled at any stage is gone, and the next in its lane is clean" {
+  voice = small_voice()
+  var batch = Batch.new(voice)
+  canceled = batch.submit(Token { words: [[1, 0]], depth: 9 }, 0)
+  batch.work(each(0..=17))
+  if each(true, false) { batch.cancel(canceled) } else { batch.cancel_all() }
+  expect batch.is_idle()
+
+  next = batch.submit(vowel, 0)
+  expect batch.collect(canceled) is none
+  expect batch.collect(next) == Speaker.new(voice).speak(vowel)
+}

@@ -62,3 +62,13 @@ pub fn Lanes.take_finished(edit self, lane: Lane) -> (TokenId, Speech)? {
   @kernel.silence(lane)
   (id, job.finish())
 }
+
+// Drops the token, along with what it has said so far, if it has a lane.
+pub fn Lanes.evict(edit self, id: TokenId) {
+  for lane in 0..lane_count {
+    if @token_in(lane) == id {
+      @tenants[lane] = none
+      @kernel.silence(lane)
+    }
+  }
+}

@@ -20,3 +20,16 @@ test "a run stops at its limit, or when the first token is done" {
   expect lanes.run(6, voice) == 1
   expect lanes.take_finished(0) is none and lanes.take_finished(1) is not none
 }
+
+test "an evicted token stops ringing at once, and its neighbor carries on" {
+  voice = small_voice()
+  var lanes = Lanes.new()
+  for lane in 0..2 {
+    lanes.start(lane, (0, lane), Score.new(voice, score.Token { words: [[0]] }), voice)
+  }
+
+  _ = lanes.run(each(0..10), voice)
+  lanes.evict((0, 0))
+  _ = lanes.run(1, voice)
+  expect lanes.frames[0].all(sample => sample == 0) and lanes.frames[1].any(sample => sample != 0)
+}

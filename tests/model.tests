@@ -1,0 +1,60 @@
+// Drives a batch as a caller would, beside a list of what's owed and the plain version.
+import patter { Batch, Ticket, Token }
+import ./plain { Speaker }
+import ./samples { SampleToken, small_voice }
+
+type Line = Int where 0 <= it < 6
+type Few = Int where 1 <= it <= 20
+
+// A u8 picks one of the tickets so far, even one that's gone. Tokens are submitted several at a
+// time, so that they outnumber the lanes.
+type Step =
+  | submit(SampleToken, Line, Few)
+  | move_cursor(Line)
+  | work(Few)
+  | collect(u8)
+  | cancel(u8)
+  | cancel_all
+
+type Steps = List<Step> where it.size <= 24
+
+data Order { ticket: Ticket, owed: Token? }
+
+test "all that isn't canceled is delivered once, as the plain version says it" (steps: Steps) {
+  set_time_limit(120s)
+  voice = small_voice()
+  speaker = Speaker.new(voice)
+  var batch = Batch.new(voice), orders = List<Order>()
+  for step in steps {
+    match step {
+      :submit(sample, line, count) => for n in 0..count {
+        token = Token { ..sample.token(), depth: n, speed: sample.speed + 40 * n }
+        orders.push(Order { ticket: batch.submit(token, line), owed: token })
+      }
+      :move_cursor(line) => batch.move_cursor(line)
+      :work(frames) => batch.work(frames)
+      :collect(pick) => if not orders.is_empty() {
+        edit order = orders[Int(pick) % orders.size]
+        owed = order.owed.take()
+        expect batch.collect(order.ticket) == owed.map(token => speaker.speak(token))
+      }
+      :cancel(pick) => if not orders.is_empty() {
+        edit order = orders[Int(pick) % orders.size]
+        batch.cancel(order.ticket)
+        order.owed = none
+      }
+      :cancel_all => {
+        batch.cancel_all()
+        for edit order in orders { order.owed = none }
+      }
+    }
+
+    expect orders.all(order => batch.has(order.ticket) == (order.owed is not none))
+  }
+
+  for order in orders {
+    expect batch.collect(order.ticket) == order.owed.map(token => speaker.speak(token))
+  }
+
+  expect batch.is_idle()
+}
