@@ -56,8 +56,8 @@ fn source_spectrum(rate: SampleRate, pitch: Hertz) -> List<Band> {
   })
 }
 
-// Each filter's gain is chosen to pass on as much power as it gets. So what's still ringing when
-// the next sound begins is about as loud as the output was, and isn't amplified into a click.
+// Each filter's gain is the most that amplifies neither source, even one that this sound doesn't
+// use. Otherwise what's left of the sound before would be amplified into a click.
 pub fn tune(sound: Sound, rate: SampleRate, pitch: Hertz) -> Tuning {
   require sound.resonances.all(resonance => resonance.fits(rate))
 
@@ -66,7 +66,7 @@ pub fn tune(sound: Sound, rate: SampleRate, pitch: Hertz) -> Tuning {
     radius = (-pi * F64(resonance.bandwidth) / F64(rate)).exp()
     angle = tau * F64(resonance.frequency) / F64(rate)
     amplify(edit bands, at => power_response(radius, angle, at))
-    power = bands.sum(band => if sound.hiss > sound.buzz { band.hiss } else { band.buzz })
+    power = max(bands.sum(band => band.buzz), bands.sum(band => band.hiss))
     amplify(edit bands, _ => 1.0 / power)
     filters[stage] = Filter {
       pole_real: F32(radius * angle.cos()),
