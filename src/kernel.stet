@@ -86,37 +86,64 @@ pub simd fn Kernel.render(edit self, edit frames: [Frame; lane_count]) {
   claim never allocates
 
   @glide()
-  var by_time = [[i16(0); lane_count]; frame_size]
-  var phase = @phase, noise = @noise, real = @real, imaginary = @imaginary
+  var signal = [zeros; frame_size], samples = [[i16(0); lane_count]; frame_size]
+  @excite(edit signal)
+
+  // The state of all five filters wouldn't fit in AVX2's registers, so they take two passes.
+  @resonate(edit signal, 0, 3)
+  @resonate(edit signal, 3, resonance_count)
+
+  // A table that's too loud clips, as it would in any audio output.
   for at in 0..frame_size {
-    var signal = zeros
+    for lane in 0..lane_count {
+      samples[at][lane] = i16(signal[at][lane].to_int_clamped(-32_767, 32_767))
+    }
+  }
+
+  for lane in 0..lane_count {
+    for at in 0..frame_size { frames[lane][at] = samples[at][lane] }
+  }
+}
+
+// Fills the signal with buzz and hiss.
+inline fn Kernel.excite(edit self, edit signal: [Row; frame_size]) {
+  var phase = @phase, noise = @noise, noise_scale = zeros
+  for lane in 0..lane_count { noise_scale[lane] = @now.hiss[lane] / 2_147_483_648.0 }
+  for at in 0..frame_size {
     for lane in 0..lane_count {
       climbed = phase[lane] + @phase_step[lane]
       phase[lane] = if climbed >= 1.0 { climbed - 2.0 } else { climbed }
       noise[lane] = noise[lane] *% 1_664_525 +% 1_013_904_223
-      hiss = F32(i32.wrap(noise[lane])).mul_add(@now.hiss[lane] / 2_147_483_648.0, bias)
-      signal[lane] = buzz(phase[lane], @half_period[lane]).mul_add(@now.buzz[lane], hiss)
-    }
-
-    for stage in 0..resonance_count {
-      for lane in 0..lane_count {
-        (a, b) = (@now.pole_real[stage][lane], @now.pole_imaginary[stage][lane])
-        (x, y) = (real[stage][lane], imaginary[stage][lane])
-        real[stage][lane] = @now.gain[stage][lane].mul_add(signal[lane], (-b).mul_add(y, a * x))
-        imaginary[stage][lane] = b.mul_add(x, a * y)
-        signal[lane] = imaginary[stage][lane]
-      }
-    }
-
-    // A table that's too loud clips, as it would in any audio output.
-    for lane in 0..lane_count {
-      by_time[at][lane] = i16(signal[lane].to_int_clamped(-32_767, 32_767))
+      hiss = F32(i32.wrap(noise[lane])).mul_add(noise_scale[lane], bias)
+      signal[at][lane] = buzz(phase[lane], @half_period[lane]).mul_add(@now.buzz[lane], hiss)
     }
   }
 
-  (@phase, @noise, @real, @imaginary) = (phase, noise, real, imaginary)
-  for lane in 0..lane_count {
-    for at in 0..frame_size { frames[lane][at] = by_time[at][lane] }
+  (@phase, @noise) = (phase, noise)
+}
+
+// Passes the signal through the filters from `first` up to `end`.
+inline fn Kernel.resonate(edit self, edit signal: [Row; frame_size], first: Size, end: Size) {
+  require first < end <= resonance_count
+
+  var real = copy @real, imaginary = copy @imaginary
+  for at in 0..frame_size {
+    var row = signal[at]
+    for stage in first..end {
+      for lane in 0..lane_count {
+        (a, b) = (@now.pole_real[stage][lane], @now.pole_imaginary[stage][lane])
+        (x, y) = (real[stage][lane], imaginary[stage][lane])
+        real[stage][lane] = a.mul_add(x, (-b).mul_add(y, @now.gain[stage][lane] * row[lane]))
+        imaginary[stage][lane] = b.mul_add(x, a * y)
+        row[lane] = imaginary[stage][lane]
+      }
+    }
+
+    signal[at] = row
+  }
+
+  for stage in first..end {
+    (@real[stage], @imaginary[stage]) = (real[stage], imaginary[stage])
   }
 }
 

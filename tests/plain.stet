@@ -88,8 +88,7 @@ fn Throat.add_frame(edit self, edit samples: List<i16>) {
     var signal = buzz.mul_add(@tuning.buzz, hiss.mul_add(@tuning.hiss, 1e-6))
     for stage, filter in @tuning.filters {
       (x, y) = @states[stage]
-      turned = (-filter.pole_imaginary).mul_add(y, filter.pole_real * x)
-      real = filter.gain.mul_add(signal, turned)
+      real = filter.pole_real.mul_add(x, (-filter.pole_imaginary).mul_add(y, filter.gain * signal))
       signal = filter.pole_imaginary.mul_add(x, filter.pole_real * y)
       @states[stage] = (real, signal)
     }
