@@ -13,6 +13,8 @@ pub type Lanes { kernel: Kernel, tenants: [Tenant?; lane_count], frames: [Frame;
 data Tenant { id: TokenId, job: Job }
 
 pub fn Lanes.new() -> Lanes {
+  claim every id: TokenId { not result.has(id) }
+
   Lanes { kernel: Kernel.new(), tenants: [none; lane_count], frames: [[0; frame_size]; lane_count] }
 }
 
@@ -24,6 +26,7 @@ pub fn Lanes.is_empty(self) -> Bool { @tenants.all(tenant => tenant is none) }
 
 pub fn Lanes.start(edit self, lane: Lane, id: TokenId, take score: Score, voice: Voice) {
   require @token_in(lane) is none
+  claim every other: TokenId { @has(other) == (other == id or (old self).has(other)) }
 
   @kernel.restart(lane, score.pitch, voice.sample_rate)
   var job = Job.new(score)
@@ -35,6 +38,8 @@ pub fn Lanes.start(edit self, lane: Lane, id: TokenId, take score: Score, voice:
 
 // Runs all lanes until a token is done, or for `limit` frames. Returns how many frames it ran.
 pub fn Lanes.run(edit self, limit: Size, voice: Voice) -> Size {
+  claim every id: TokenId { @has(id) == (old self).has(id) }
+
   var count: Size = 0
   var is_any_done = @tenants.any(slot => slot is some(tenant) and tenant.job.is_done())
   while count < limit and not is_any_done {
@@ -57,6 +62,9 @@ pub fn Lanes.run(edit self, limit: Size, voice: Voice) -> Size {
 
 // If the lane's token is done, frees the lane and returns the token's speech.
 pub fn Lanes.take_finished(edit self, lane: Lane) -> (TokenId, Speech)? {
+  claim if result is some((id, _)) { (old self).has(id) }
+  claim every id: TokenId { result?.0 == id or @has(id) == (old self).has(id) }
+
   if not (try @tenants[lane]).job.is_done() { return none }
   Tenant { id, job } = try @tenants[lane].take()
   @kernel.silence(lane)
@@ -65,6 +73,8 @@ pub fn Lanes.take_finished(edit self, lane: Lane) -> (TokenId, Speech)? {
 
 // Drops the token, along with what it has said so far, if it has a lane.
 pub fn Lanes.evict(edit self, id: TokenId) {
+  claim every other: TokenId { @has(other) == (other != id and (old self).has(other)) }
+
   for lane in 0..lane_count {
     if @token_in(lane) == id {
       @tenants[lane] = none

@@ -15,6 +15,13 @@ pub data Note { row: Size, frames: Size } where frames >= 1
 
 pub data Score { notes: List<Note>, words: List<Span>, sample_count: Size, pitch: Pitch }
 
+// The voice's table has every row that the token names.
+pub spec fn Token.fits(self, voice: Voice) -> Bool {
+  every word in @words {
+    every row in word { 0 <= row < voice.sounds.size }
+  }
+}
+
 pub spec fn samples_in(notes: [Note]) -> Int { notes.sum(note => note.frames) * frame_size }
 
 spec fn Note.keeps_minimum(self, voice: Voice) -> Bool {
@@ -30,10 +37,7 @@ pub spec fn covers(spans: [Span], sample_count: Int) -> Bool {
 }
 
 pub fn Score.new(voice: Voice, token: Token) -> Score fails UnknownSound {
-  claim succeeds == every word in token.words {
-    every row in word { 0 <= row < voice.sounds.size }
-  }
-
+  claim succeeds == token.fits(voice)
   claim if succeeds { result.pitch == voice.pitch.at_depth(token.depth) }
   claim if succeeds {
     result.notes.map(note => note.row) == token.words.flat_map(word => word)
