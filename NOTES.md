@@ -13,3 +13,11 @@
 5. Every other token is delivered when I ask for it, and only once.
 6. The tokens nearest to where I'm reading are made first.
 7. Deeper code has a higher pitch, up to the voice's highest.
+
+## Other rules
+- A sound's length is rounded up to whole frames of 32 samples, so none is ever left out.
+- A token's last frame fades to silence. That frame counts toward its last sound's length.
+- No silence is added between words or tokens. A pause is a row with no buzz or hiss.
+- A word with no sounds has an empty span, and a token with none is delivered with no samples.
+- Of two positions that are equally near, the later goes first. Tokens at one position go in the order that they were submitted.
+- Loudness is set for the voice's lowest pitch, and varies somewhat at higher ones. A table that's too loud clips.
