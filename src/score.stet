@@ -54,6 +54,7 @@ pub fn Score.new(voice: Voice, token: Token) -> Score fails UnknownSound {
 
   var notes = List<Note>(), words = List<Span>(), end: Size = 0
   for at, word in token.words {
+    // The notes so far are the sounds of the words so far.
     invariant notes.map(note => note.row) == token.words[..at].flat_map(rows => rows)
 
     spec earlier = notes.map(note => note.row)
