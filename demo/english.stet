@@ -1,6 +1,5 @@
 // A table of American English to start from, with typical formants for a low voice. It needs a
 // sample rate of at least 16,000.
-import arrays
 import patter { Length, Resonance, Sound, Voice }
 
 pub fn sounds() -> List<Sound> { vowels() + sonorants() + fricatives() + stops() }
@@ -136,8 +135,10 @@ fn burst(name: Str, usual: Duration, place: [Int; 5]) -> Sound {
 }
 
 fn resonances(frequencies: [Int; 5], bandwidths: [Int; 5]) -> [Resonance; 5] {
-  arrays.map([0, 1, 2, 3, 4], at => Resonance {
-    frequency: frequencies[at],
-    bandwidth: bandwidths[at],
-  })
+  var chain = [Resonance { frequency: 1, bandwidth: 1 }; 5]
+  for at in 0..5 {
+    chain[at] = Resonance { frequency: frequencies[at], bandwidth: bandwidths[at] }
+  }
+
+  chain
 }

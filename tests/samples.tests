@@ -1,12 +1,13 @@
 // A few short sounds that the tests share.
-import arrays
 import ../src/score { Token }
 import ../src/sounds { Resonance, Sound }
 import ../src/timing { Length }
 import ../src/voice { Voice }
 
 pub fn resonances(frequencies: [Int; 5], bandwidth: Int) -> [Resonance; 5] {
-  arrays.map(frequencies, frequency => Resonance { frequency, bandwidth })
+  var chain = [Resonance { frequency: 1, bandwidth }; 5]
+  for at, frequency in frequencies { chain[at].frequency = frequency }
+  chain
 }
 
 pub fn vowel() -> Sound {
