@@ -1,9 +1,30 @@
-import patter { Batch, Token }
+import patter { Batch, Speech, Token }
 import ../tests/listening { peak }
 
 test "stops and diphthongs take two rows each" {
   voice = Voice.new(sounds(), 16_000)
   expect pronounce(voice, ["g eh t", "n ey m"]) == voice.spell(["-g g eh -t t", "n eh ~y m"])
+}
+
+fn say(voice: Voice, words: [Str], depth: Size, speed: Int) -> Speech {
+  var batch = Batch.new(voice)
+  ticket = batch.submit(Token { words: voice.spell(words), depth, speed }, 0)
+  batch.collect(ticket) else panic("it was just submitted")
+}
+
+test "a word with a z is about as loud as its sounds are alone" {
+  (word, rate, depth, speed, sample_count, least, most) = each(
+    ("ih z", 16_000, 0, 400, 736, 6000, 12_500),
+    ("ih z", 22_050, 0, 400, 1024, 6000, 12_500),
+    ("s aa ~y z", 16_000, 2, 300, 2144, 6000, 15_000),
+    ("y uw z er z", 16_000, 4, 800, 1760, 5000, 15_000),
+    ("d z", 16_000, 0, 100, 1312, 2500, 12_500),
+    ("z", 16_000, 0, 400, 320, 2500, 7000),
+  )
+
+  heard = say(Voice.new(sounds(), rate), [word], depth, speed).samples
+  expect heard.size == sample_count
+  expect least <= peak(heard) <= most
 }
 
 // The greatest sample in any pair of sounds.
