@@ -20,4 +20,5 @@
 - No silence is added between words or tokens. A pause is a row with no buzz or hiss.
 - A word with no sounds has an empty span, and a token with none is delivered with no samples.
 - Of two positions that are equally near, the later goes first. Tokens at one position go in the order that they were submitted.
+- A sound may list its resonances in any order. Its lowest glides to the next sound's lowest, and so on up.
 - Loudness is set for the voice's lowest pitch, and varies somewhat at higher ones. A table that's too loud clips.

@@ -25,7 +25,7 @@ data Tunings {
   hiss: Row = zeros,
   pole_real: Stages = [zeros; resonance_count],
   pole_imaginary: Stages = [zeros; resonance_count],
-  gain: Stages = [zeros; resonance_count],
+  gain_root: Stages = [zeros; resonance_count],
 }
 
 fn Tunings.set(edit self, lane: Lane, tuning: Tuning) {
@@ -34,7 +34,7 @@ fn Tunings.set(edit self, lane: Lane, tuning: Tuning) {
   for stage, filter in tuning.filters {
     @pole_real[stage][lane] = filter.pole_real
     @pole_imaginary[stage][lane] = filter.pole_imaginary
-    @gain[stage][lane] = filter.gain
+    @gain_root[stage][lane] = filter.gain_root
   }
 }
 
@@ -126,6 +126,14 @@ inline fn Kernel.excite(edit self, edit signal: [Row; frame_size]) {
 inline fn Kernel.resonate(edit self, edit signal: [Row; frame_size], first: Size, end: Size) {
   require first < end <= resonance_count
 
+  var gain = [zeros; resonance_count]
+  for stage in first..end {
+    for lane in 0..lane_count {
+      root = @now.gain_root[stage][lane]
+      gain[stage][lane] = (root * root) * (root * root)
+    }
+  }
+
   var real = copy @real, imaginary = copy @imaginary
   for at in 0..frame_size {
     var row = signal[at]
@@ -133,7 +141,7 @@ inline fn Kernel.resonate(edit self, edit signal: [Row; frame_size], first: Size
       for lane in 0..lane_count {
         (a, b) = (@now.pole_real[stage][lane], @now.pole_imaginary[stage][lane])
         (x, y) = (real[stage][lane], imaginary[stage][lane])
-        real[stage][lane] = a.mul_add(x, (-b).mul_add(y, @now.gain[stage][lane] * row[lane]))
+        real[stage][lane] = a.mul_add(x, (-b).mul_add(y, gain[stage][lane] * row[lane]))
         imaginary[stage][lane] = b.mul_add(x, a * y)
         row[lane] = imaginary[stage][lane]
       }
@@ -168,7 +176,7 @@ inline fn Kernel.glide(edit self) {
   for stage in 0..resonance_count {
     approach(edit @now.pole_real[stage], @target.pole_real[stage], remaining)
     approach(edit @now.pole_imaginary[stage], @target.pole_imaginary[stage], remaining)
-    approach(edit @now.gain[stage], @target.gain[stage], remaining)
+    approach(edit @now.gain_root[stage], @target.gain_root[stage], remaining)
   }
 }
 

@@ -17,7 +17,7 @@ pub data Sound {
   // A vowel's buzz is about 10, and a sound with neither is a pause.
   buzz: Percent = 0,
   hiss: Percent = 0,
-  resonances: [Resonance; resonance_count],
+  resonances: [Resonance; resonance_count],  // In any order.
   // How much of its length it takes to glide from the sound before. A burst has 0, and the second
   // half of a diphthong has close to 100.
   glide: Percent = 30,
@@ -29,7 +29,13 @@ pub fn Resonance.fits(self, rate: SampleRate) -> Bool { max(@frequency, @bandwid
 // A resonator whose state is a complex number. Each sample multiplies the state by the pole and
 // adds the scaled input, and the imaginary part is the output. Unlike the usual direct form, it
 // stays stable however the pole moves.
-pub data Filter { pole_real: F32 = 0.0, pole_imaginary: F32 = 0.0, gain: F32 = 0.0 }
+pub data Filter {
+  pole_real: F32 = 0.0,
+  pole_imaginary: F32 = 0.0,
+  // The fourth root of the input's gain, so that a glide's even steps change the gain by nearly
+  // even ratios. The five gains multiply, so even steps in the gains themselves would swell midway.
+  gain_root: F32 = 0.0,
+}
 
 // What a lane is set to. `buzz` and `hiss` scale sources that swing between -1 and 1.
 pub data Tuning {
@@ -56,13 +62,23 @@ fn source_spectrum(rate: SampleRate, pitch: Hertz) -> List<Band> {
   })
 }
 
+// The chain's resonances, by their rank from the lowest. A steady sound is the same in any order,
+// but a change of sound jolts each filter, and the later ones amplify the jolt. The lowest cuts the
+// treble by as much as the others raise it, so it goes in the middle, with a high one on each side.
+const chain_order = [2, 4, 0, 1, 3]
+
+fn Sound.chain(self) -> List<Resonance> {
+  rising = @resonances.sorted_by(resonance => (resonance.frequency, resonance.bandwidth))
+  chain_order.map(rank => rising[rank])
+}
+
 // Each filter's gain is the most that amplifies neither source, even one that this sound doesn't
 // use. Otherwise what's left of the sound before would be amplified into a click.
 pub fn tune(sound: Sound, rate: SampleRate, pitch: Hertz) -> Tuning {
   require sound.resonances.all(resonance => resonance.fits(rate))
 
   var bands = source_spectrum(rate, pitch), filters = [Filter {}; resonance_count]
-  for stage, resonance in sound.resonances {
+  for stage, resonance in sound.chain() {
     radius = (-pi * F64(resonance.bandwidth) / F64(rate)).exp()
     angle = tau * F64(resonance.frequency) / F64(rate)
     amplify(edit bands, at => power_response(radius, angle, at))
@@ -71,7 +87,7 @@ pub fn tune(sound: Sound, rate: SampleRate, pitch: Hertz) -> Tuning {
     filters[stage] = Filter {
       pole_real: F32(radius * angle.cos()),
       pole_imaginary: F32(radius * angle.sin()),
-      gain: F32(1.0 / power.sqrt()),
+      gain_root: F32((1.0 / power.sqrt()).pow(0.25)),
     }
   }
 

@@ -67,7 +67,7 @@ fn Throat.move_toward(edit self, target: Tuning, frames_between: Int) {
     edit filter = @tuning.filters[stage]
     filter.pole_real = blend(filter.pole_real, goal.pole_real, share)
     filter.pole_imaginary = blend(filter.pole_imaginary, goal.pole_imaginary, share)
-    filter.gain = blend(filter.gain, goal.gain, share)
+    filter.gain_root = blend(filter.gain_root, goal.gain_root, share)
   }
 }
 
@@ -88,7 +88,8 @@ fn Throat.add_frame(edit self, edit samples: List<i16>) {
     var signal = buzz.mul_add(@tuning.buzz, hiss.mul_add(@tuning.hiss, 1e-6))
     for stage, filter in @tuning.filters {
       (x, y) = @states[stage]
-      real = filter.pole_real.mul_add(x, (-filter.pole_imaginary).mul_add(y, filter.gain * signal))
+      gain = (filter.gain_root * filter.gain_root) * (filter.gain_root * filter.gain_root)
+      real = filter.pole_real.mul_add(x, (-filter.pole_imaginary).mul_add(y, gain * signal))
       signal = filter.pole_imaginary.mul_add(x, filter.pole_real * y)
       @states[stage] = (real, signal)
     }
