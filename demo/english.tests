@@ -1,5 +1,5 @@
 import patter { Batch, Speech, Token }
-import ../tests/listening { peak }
+import ../tests/listening { level, peak }
 
 test "stops and diphthongs take two rows each" {
   voice = Voice.new(sounds(), 16_000)
@@ -25,6 +25,26 @@ test "a word with a z is about as loud as its sounds are alone" {
   heard = say(Voice.new(sounds(), rate), [word], depth, speed).samples
   expect heard.size == sample_count
   expect least <= peak(heard) <= most
+}
+
+test "a burst doesn't amplify what's ringing from the sound before" {
+  (word, rate, depth, speed) = each(("ao t", 192_000, 13, 200), ("z t", 131_569, 5, 98))
+  table_rows = sounds().filter(sound => word.words().has(sound.name))
+  expect peak(say(Voice.new(table_rows, rate), [word], depth, speed).samples) < 12_500
+}
+
+test "each sound settles at its listed loudness, after a vowel or a z" {
+  voice = Voice.new(sounds(), 16_000)
+  before = each("ao", "z")
+  for sound in voice.sounds {
+    // The sound is said twice, for 100 ms each, so that the glide is over by the second.
+    speech = say(voice, [before, sound.name, sound.name], 0, sound.length.usual.ms())
+    heard = level(speech.samples[speech.words[2].start..])
+    listed = F64(sound.buzz).hypot(F64(sound.hiss))
+
+    // Tuning takes the buzz for a smooth spectrum, which leaves a vowel up to 2 dB short.
+    expect 0.75 * listed <= heard <= 1.15 * listed
+  }
 }
 
 // The greatest sample in any pair of sounds.

@@ -26,6 +26,7 @@ data Tunings {
   pole_real: Stages = [zeros; resonance_count],
   pole_imaginary: Stages = [zeros; resonance_count],
   gain_root: Stages = [zeros; resonance_count],
+  reach: Stages = [zeros; resonance_count],
 }
 
 fn Tunings.set(edit self, lane: Lane, tuning: Tuning) {
@@ -35,6 +36,7 @@ fn Tunings.set(edit self, lane: Lane, tuning: Tuning) {
     @pole_real[stage][lane] = filter.pole_real
     @pole_imaginary[stage][lane] = filter.pole_imaginary
     @gain_root[stage][lane] = filter.gain_root
+    @reach[stage][lane] = filter.reach
   }
 }
 
@@ -177,6 +179,22 @@ inline fn Kernel.glide(edit self) {
     approach(edit @now.pole_real[stage], @target.pole_real[stage], remaining)
     approach(edit @now.pole_imaginary[stage], @target.pole_imaginary[stage], remaining)
     approach(edit @now.gain_root[stage], @target.gain_root[stage], remaining)
+    reach_before = @now.reach[stage]
+    approach(edit @now.reach[stage], @target.reach[stage], remaining)
+    @damp(stage, reach_before)
+  }
+}
+
+// A filter still rings with what it was given before. Where the new tuning would make that ringing
+// louder, this turns it down by as much.
+inline fn Kernel.damp(edit self, stage: Size, reach_before: Row) {
+  require stage < resonance_count
+
+  for lane in 0..lane_count {
+    (before, after) = (reach_before[lane], @now.reach[stage][lane])
+    kept: F32 = if after > before { before / after } else { 1.0 }
+    @real[stage][lane] *= kept
+    @imaginary[stage][lane] *= kept
   }
 }
 

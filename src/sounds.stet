@@ -35,6 +35,9 @@ pub data Filter {
   // The fourth root of the input's gain, so that a glide's even steps change the gain by nearly
   // even ratios. The five gains multiply, so even steps in the gains themselves would swell midway.
   gain_root: F32 = 0.0,
+  // How loudly this filter's ringing comes out of the end of the chain. Only its ratio to another
+  // sound's, in the same voice, has a meaning.
+  reach: F32 = 0.0,
 }
 
 // What a lane is set to. `buzz` and `hiss` scale sources that swing between -1 and 1.
@@ -44,8 +47,15 @@ pub data Tuning {
   filters: [Filter; resonance_count] = [Filter {}; resonance_count],
 }
 
-// The share of each source's power that lies in a narrow band around an angle.
-data Band { angle: F64, buzz: F64, hiss: F64 }
+data Complex { real: F64, imaginary: F64 }
+
+fn polar(radius: F64, angle: F64) -> Complex {
+  Complex { real: radius * angle.cos(), imaginary: radius * angle.sin() }
+}
+
+// A narrow band of frequencies, with its center on the unit circle and its share of each source's
+// power.
+data Band { center: Complex, buzz: F64, hiss: F64 }
 
 const band_hertz = 20
 
@@ -55,7 +65,7 @@ fn source_spectrum(rate: SampleRate, pitch: Hertz) -> List<Band> {
   List.filled_by(count, at => {
     (low, high) = (at * band_hertz, (at + 1) * band_hertz)
     Band {
-      angle: pi * F64(low + high) / F64(rate),
+      center: polar(1.0, pi * F64(low + high) / F64(rate)),
       buzz: F64(pitch) / F64(max(low, pitch)) - F64(pitch) / F64(max(high, pitch)),
       hiss: 1.0 / F64(count),
     }
@@ -67,9 +77,13 @@ fn source_spectrum(rate: SampleRate, pitch: Hertz) -> List<Band> {
 // treble by as much as the others raise it, so it goes in the middle, with a high one on each side.
 const chain_order = [2, 4, 0, 1, 3]
 
-fn Sound.chain(self) -> List<Resonance> {
+// The pole of each filter in the chain.
+fn Sound.poles(self, rate: SampleRate) -> List<Complex> {
   rising = @resonances.sorted_by(resonance => (resonance.frequency, resonance.bandwidth))
-  chain_order.map(rank => rising[rank])
+  chain_order.map(rank => {
+    Resonance { frequency, bandwidth } = rising[rank]
+    polar((-pi * F64(bandwidth) / F64(rate)).exp(), tau * F64(frequency) / F64(rate))
+  })
 }
 
 // Each filter's gain is the most that amplifies neither source, even one that this sound doesn't
@@ -77,20 +91,20 @@ fn Sound.chain(self) -> List<Resonance> {
 pub fn tune(sound: Sound, rate: SampleRate, pitch: Hertz) -> Tuning {
   require sound.resonances.all(resonance => resonance.fits(rate))
 
+  poles = sound.poles(rate)
   var bands = source_spectrum(rate, pitch), filters = [Filter {}; resonance_count]
-  for stage, resonance in sound.chain() {
-    radius = (-pi * F64(resonance.bandwidth) / F64(rate)).exp()
-    angle = tau * F64(resonance.frequency) / F64(rate)
-    amplify(edit bands, at => power_response(radius, angle, at))
+  for stage, pole in poles {
+    amplify(edit bands, at => power_response(pole, at))
     power = max(bands.sum(band => band.buzz), bands.sum(band => band.hiss))
     amplify(edit bands, _ => 1.0 / power)
     filters[stage] = Filter {
-      pole_real: F32(radius * angle.cos()),
-      pole_imaginary: F32(radius * angle.sin()),
+      pole_real: F32(pole.real),
+      pole_imaginary: F32(pole.imaginary),
       gain_root: F32((1.0 / power.sqrt()).pow(0.25)),
     }
   }
 
+  measure_reaches(edit filters, poles, bands)
   Tuning {
     buzz: amplitude(sound.buzz, bands.sum(band => band.buzz)),
     hiss: amplitude(sound.hiss, bands.sum(band => band.hiss)),
@@ -98,19 +112,48 @@ pub fn tune(sound: Sound, rate: SampleRate, pitch: Hertz) -> Tuning {
   }
 }
 
-fn amplify(edit bands: [Band], factor_at: fn(F64) -> F64) {
+// Follows each filter's ringing through those after it. Adding up the bands' amplitudes, and not
+// their powers, measures how high it can peak.
+fn measure_reaches(edit filters: [Filter], poles: [Complex], bands: [Band]) {
+  require filters.size == poles.size
+
+  for band in bands {
+    var onward = 1.0  // What the later filters multiply this band's power by.
+    for stage, pole in reverse poles {
+      edit filter = filters[stage]
+      filter.reach += F32((ringing_power(pole, band.center) * onward).sqrt())
+      onward *= F64(filter.gain_root).powi(8) * power_response(pole, band.center)
+    }
+  }
+}
+
+fn amplify(edit bands: [Band], factor_at: fn(Complex) -> F64) {
   for edit band in bands {
-    factor = factor_at(band.angle)
+    factor = factor_at(band.center)
     band.buzz *= factor
     band.hiss *= factor
   }
 }
 
-// What a Filter with this pole and a gain of 1 multiplies the power at the angle `at` by.
-fn power_response(radius: F64, angle: F64, at: F64) -> F64 {
-  to_pole = 1.0 + radius * radius - 2.0 * radius * (at - angle).cos()
-  to_conjugate = 1.0 + radius * radius - 2.0 * radius * (at + angle).cos()
-  (radius * angle.sin()).powi(2) / (to_pole * to_conjugate)
+// What a Filter with this pole and a gain of 1 multiplies the power at the frequency `at` by.
+fn power_response(pole: Complex, at: Complex) -> F64 {
+  (to_pole, to_conjugate) = squared_distances(pole, at)
+  pole.imaginary.powi(2) / (to_pole * to_conjugate)
+}
+
+// The power at the frequency `at` of a Filter that's left to ring, taken over every phase that it
+// could be in.
+fn ringing_power(pole: Complex, at: Complex) -> F64 {
+  (to_pole, to_conjugate) = squared_distances(pole, at)
+  1.0 / to_pole + 1.0 / to_conjugate
+}
+
+// From `at` to the pole, and to its conjugate.
+fn squared_distances(pole: Complex, at: Complex) -> (F64, F64) {
+  across = (at.real - pole.real).powi(2)
+  to_pole = across + (at.imaginary - pole.imaginary).powi(2)
+  to_conjugate = across + (at.imaginary + pole.imaginary).powi(2)
+  (to_pole, to_conjugate)
 }
 
 // Both sources are spread evenly from -1 to 1, so each has a power of a third.

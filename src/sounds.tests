@@ -24,5 +24,6 @@ test "the most extreme resonances give stable filters and finite levels" {
   expect tuning.buzz.is_finite() and tuning.hiss.is_finite()
   for filter in tuning.filters {
     expect filter.pole_real.hypot(filter.pole_imaginary) < 1.0 and filter.gain_root.is_finite()
+    expect filter.reach > 0.0 and filter.reach.is_finite()
   }
 }

@@ -68,6 +68,15 @@ fn Throat.move_toward(edit self, target: Tuning, frames_between: Int) {
     filter.pole_real = blend(filter.pole_real, goal.pole_real, share)
     filter.pole_imaginary = blend(filter.pole_imaginary, goal.pole_imaginary, share)
     filter.gain_root = blend(filter.gain_root, goal.gain_root, share)
+
+    // What's still ringing mustn't come out louder than it did.
+    reach = blend(filter.reach, goal.reach, share)
+    if reach > filter.reach {
+      (x, y) = @states[stage]
+      @states[stage] = (x * (filter.reach / reach), y * (filter.reach / reach))
+    }
+
+    filter.reach = reach
   }
 }
 
