@@ -40,6 +40,18 @@ fn Tunings.set(edit self, lane: Lane, tuning: Tuning) {
   }
 }
 
+inline fn Tunings.gain(self) -> Stages {
+  var gain = [zeros; resonance_count]
+  for stage in 0..resonance_count {
+    for lane in 0..lane_count {
+      root = @gain_root[stage][lane]
+      gain[stage][lane] = (root * root) * (root * root)
+    }
+  }
+
+  gain
+}
+
 pub type Kernel {
   now: Tunings = Tunings {},
   target: Tunings = Tunings {},
@@ -89,11 +101,12 @@ pub simd fn Kernel.render(edit self, edit frames: [Frame; lane_count]) {
 
   @glide()
   var signal = [zeros; frame_size], samples = [[i16(0); lane_count]; frame_size]
-  @excite(edit signal)
 
-  // The state of all five filters wouldn't fit in AVX2's registers, so they take two passes.
-  @resonate(edit signal, 0, 3)
-  @resonate(edit signal, 3, resonance_count)
+  // The state of all five filters wouldn't fit in AVX2's registers, so they take two passes. The
+  // sources mostly wait on their own last step, so they cost little beside the first.
+  gain = @now.gain()
+  for at in 0..frame_size { signal[at] = @resonate(@excite(), gain, 0, 2) }
+  for at in 0..frame_size { signal[at] = @resonate(signal[at], gain, 2, resonance_count) }
 
   // A table that's too loud clips, as it would in any audio output.
   for at in 0..frame_size {
@@ -107,54 +120,36 @@ pub simd fn Kernel.render(edit self, edit frames: [Frame; lane_count]) {
   }
 }
 
-// Fills the signal with buzz and hiss.
-inline fn Kernel.excite(edit self, edit signal: [Row; frame_size]) {
-  var phase = @phase, noise = @noise, noise_scale = zeros
-  for lane in 0..lane_count { noise_scale[lane] = @now.hiss[lane] / 2_147_483_648.0 }
-  for at in 0..frame_size {
-    for lane in 0..lane_count {
-      climbed = phase[lane] + @phase_step[lane]
-      phase[lane] = if climbed >= 1.0 { climbed - 2.0 } else { climbed }
-      noise[lane] = noise[lane] *% 1_664_525 +% 1_013_904_223
-      hiss = F32(i32.wrap(noise[lane])).mul_add(noise_scale[lane], bias)
-      signal[at][lane] = buzz(phase[lane], @half_period[lane]).mul_add(@now.buzz[lane], hiss)
-    }
+// The next sample of buzz and hiss.
+inline fn Kernel.excite(edit self) -> Row {
+  var row = zeros
+  for lane in 0..lane_count {
+    climbed = @phase[lane] + @phase_step[lane]
+    @phase[lane] = if climbed >= 1.0 { climbed - 2.0 } else { climbed }
+    @noise[lane] = @noise[lane] *% 1_664_525 +% 1_013_904_223
+    hiss = F32(i32.wrap(@noise[lane])).mul_add(@now.hiss[lane] / 2_147_483_648.0, bias)
+    row[lane] = buzz(@phase[lane], @half_period[lane]).mul_add(@now.buzz[lane], hiss)
   }
 
-  (@phase, @noise) = (phase, noise)
+  row
 }
 
-// Passes the signal through the filters from `first` up to `end`.
-inline fn Kernel.resonate(edit self, edit signal: [Row; frame_size], first: Size, end: Size) {
+// Passes one sample through the filters from `first` up to `end`.
+inline fn Kernel.resonate(edit self, input: Row, gain: Stages, first: Size, end: Size) -> Row {
   require first < end <= resonance_count
 
-  var gain = [zeros; resonance_count]
+  var row = input
   for stage in first..end {
     for lane in 0..lane_count {
-      root = @now.gain_root[stage][lane]
-      gain[stage][lane] = (root * root) * (root * root)
+      (a, b) = (@now.pole_real[stage][lane], @now.pole_imaginary[stage][lane])
+      (x, y) = (@real[stage][lane], @imaginary[stage][lane])
+      @real[stage][lane] = a.mul_add(x, (-b).mul_add(y, gain[stage][lane] * row[lane]))
+      @imaginary[stage][lane] = b.mul_add(x, a * y)
+      row[lane] = @imaginary[stage][lane]
     }
   }
 
-  var real = copy @real, imaginary = copy @imaginary
-  for at in 0..frame_size {
-    var row = signal[at]
-    for stage in first..end {
-      for lane in 0..lane_count {
-        (a, b) = (@now.pole_real[stage][lane], @now.pole_imaginary[stage][lane])
-        (x, y) = (real[stage][lane], imaginary[stage][lane])
-        real[stage][lane] = a.mul_add(x, (-b).mul_add(y, gain[stage][lane] * row[lane]))
-        imaginary[stage][lane] = b.mul_add(x, a * y)
-        row[lane] = imaginary[stage][lane]
-      }
-    }
-
-    signal[at] = row
-  }
-
-  for stage in first..end {
-    (@real[stage], @imaginary[stage]) = (real[stage], imaginary[stage])
-  }
+  row
 }
 
 // Rounds off the sawtooth within a sample of its jump (a polyBLEP). A sharp jump would alias, and
