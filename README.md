@@ -77,7 +77,8 @@ These are about calls that return.
 - A token sounds the same whichever tokens share its batch. Its samples, their count and its word boundaries equal the plain version's exactly, under generated sequences of calls and in optimized builds. That's also what shows that a ticket gets its own token's speech, and that `collect` finishes.
 - A canceled token leaves nothing ringing in its lane.
 - A free lane takes the token that the search found.
-- What's heard has the listed loudness, resonances and pitch, and no pair of the English sounds clips.
+- What's heard has the listed loudness, resonances and pitch.
+- With the English table and the default pitches, no pair of sounds clips, or peaks above twice the loudest sound spoken alone, and a burst is heard after any sound. test/pairs.sh tries every pair at 575 mixes of rate, depth and speed, with rates from 16,000 to 192,000. A table of your own has no such bound, so try its pairs as tests/pairs.stet does.
 
 ## What's checked at run time
 `Voice.new` fails if a name is repeated, or a resonance's frequency or bandwidth isn't below half the sample rate. A number outside its type's range is the caller's mistake, and panics. Sample rates go from 8,000 to 192,000, pitches up to 1,000 Hz, and a sound's usual length up to an hour, with a minimum that's no longer.
