@@ -1,8 +1,10 @@
 #!/bin/sh
 # Other tests run vector code a lane at a time. This compares the real instructions with the plain
-# version, and fills the queue with a million tokens.
+# version, on a queue of a million tokens and on an editor's calls.
 set -e
-stet build bench/main.stet -o tmp/bench
-tmp/bench
-stet build bench/main.stet -o tmp/bench-narrow --no-avx512
-tmp/bench-narrow
+for flags in "" --no-avx512; do
+  stet build bench/main.stet -o tmp/bench $flags
+  tmp/bench
+  stet build bench/day.stet -o tmp/day $flags
+  tmp/day --files 2 --check
+done
