@@ -7,13 +7,14 @@ pub module
 
 import ./src/job
 import ./src/kernel
-import ./src/lanes { Lanes, TokenId }
+import ./src/lanes { Lanes }
 import ./src/pitch
-import ./src/score { Score }
+import ./src/recordings { RecordingId, Recordings }
+import ./src/score
 import ./src/sounds
 import ./src/timing
 import ./src/voice as voices
-import ./src/waiting { Waiting }
+import ./src/waiting { TokenId, Waiting }
 
 // The caller's table.
 pub type Sound = sounds.Sound
@@ -44,37 +45,55 @@ pub const frame_size = timing.frame_size
 
 const no_limit = 1 << 56  // The largest Size.
 
+// A token that shares a recording needs no lane, but still takes a little time to start. Starting
+// this many takes about as long as a frame, so a long run of them doesn't hold up the caller.
+const starts_per_frame = 64
+
 // Stands for a submitted token. Use it only with the batch that it came from.
 pub type Ticket { id: TokenId }
 
 pub Ticket is Equal
 
-// A token moves from `waiting` to `lanes` to `ready`, and leaves when it's collected.
+// A token that's still to be delivered.
+data Order { recording: RecordingId, is_waiting: Bool = true }
+
+// A token waits for its turn, and is then started. That gives its recording a lane, unless another
+// token has already done so. It's ready once the recording is made.
 pub unique type Batch {
   pub readonly voice: Voice,
   cursor: Size,
   submitted: Size,
+  orders: Map<TokenId, Order>,
   waiting: Waiting,
+  recordings: Recordings,
   lanes: Lanes,
-  ready: Map<TokenId, Speech>,
 }
 
 pub fn Batch.new(take voice: Voice) -> Batch {
   claim every id: TokenId { not result.holds(id) }
 
-  Batch { voice, cursor: 0, submitted: 0, waiting: Waiting.new(), lanes: Lanes.new(), ready: Map() }
+  Batch {
+    voice,
+    cursor: 0,
+    submitted: 0,
+    orders: Map(),
+    waiting: Waiting.new(),
+    recordings: Recordings.new(),
+    lanes: Lanes.new(),
+  }
 }
 
 // Queues a token. Its position can be in any unit that the cursor is, such as lines.
 pub fn Batch.submit(edit self, token: Token, position: Size) -> Ticket fails UnknownSound {
-  claim succeeds == token.fits(@voice)
+  tested claim succeeds == token.fits(@voice)
   claim if succeeds { @has_issued(result) and not (old self).has_issued(result) }
   claim every id: TokenId {
     @holds(id) == ((old self).holds(id) or (succeeds and id == result.id))
   }
 
   id: TokenId = (position, @submitted)
-  @waiting.add(id, Score.new(@voice, token))
+  @orders[id] = Order { recording: @recordings.share(token, @voice) }
+  @waiting.add(id)
   @submitted += 1
   Ticket { id }
 }
@@ -85,28 +104,25 @@ pub fn Batch.move_cursor(edit self, position: Size) { @cursor = position }
 // Whether the token is still to be delivered.
 pub fn Batch.has(self, ticket: Ticket) -> Bool { @holds(ticket.id) }
 
-// Whether `collect` would deliver the token with no more work.
-pub fn Batch.is_ready(self, ticket: Ticket) -> Bool { @ready.has(ticket.id) }
+// Whether the token has been made, so that `collect` would deliver it with no more work.
+pub fn Batch.is_ready(self, ticket: Ticket) -> Bool {
+  order = @orders.get(ticket.id) else return false
+  not order.is_waiting and @recordings.is_made(order.recording)
+}
 
 // Whether `work` has nothing to do.
 pub fn Batch.is_idle(self) -> Bool { @waiting.is_empty() and @lanes.is_empty() }
 
 pub spec fn Batch.has_issued(self, ticket: Ticket) -> Bool { ticket.id.1 < @submitted }
 
-fn Batch.holds(self, id: TokenId) -> Bool { @is_unfinished(id) or @ready.has(id) }
-
-fn Batch.is_unfinished(self, id: TokenId) -> Bool { @lanes.has(id) or @waiting.has(id) }
+fn Batch.holds(self, id: TokenId) -> Bool { @orders.has(id) }
 
 // Makes speech ahead of time, until all is made or the lanes have run for `max_frames`.
 pub fn Batch.work(edit self, max_frames: Size = no_limit) {
   claim every id: TokenId { @holds(id) == (old self).holds(id) }
 
   var frames_left = max_frames
-  while frames_left > 0 and not @is_idle() {
-    @fill_lanes(none)
-    frames_left -= @lanes.run(frames_left, @voice)
-    @gather_finished()
-  }
+  while frames_left > 0 and not @is_idle() { frames_left -= @advance(frames_left) }
 }
 
 // Delivers a token, or returns none if it's gone. One that isn't ready is finished first, and goes
@@ -115,55 +131,79 @@ pub fn Batch.collect(edit self, ticket: Ticket) -> Speech? {
   claim (result is not none) == (old self).has(ticket)
   claim every id: TokenId { @holds(id) == (id != ticket.id and (old self).holds(id)) }
 
-  while @is_unfinished(ticket.id) {
-    invariant every id: TokenId { @holds(id) == (old self).holds(id) }
+  Order { recording, is_waiting } = try @orders.get(ticket.id)
+  if is_waiting {
+    while @recordings.needs_lane(recording) and @lanes.first_free() is none {
+      _ = @advance(no_limit)
+    }
 
-    @fill_lanes(ticket.id)
-    _ = @lanes.run(no_limit, @voice)
-    @gather_finished()
+    @start(ticket.id)
   }
 
-  @ready.swap_remove(ticket.id)
+  while not @recordings.is_made(recording) { _ = @advance(no_limit) }
+  _ = @orders.swap_remove(ticket.id)
+  @recordings.deliver(recording)
 }
 
 // Makes sure that a token is never delivered, whether it's waiting, half made or ready.
 pub fn Batch.cancel(edit self, ticket: Ticket) {
   claim every id: TokenId { @holds(id) == (id != ticket.id and (old self).holds(id)) }
 
-  _ = @waiting.remove(ticket.id)
-  @lanes.evict(ticket.id)
-  _ = @ready.swap_remove(ticket.id)
+  Order { recording, is_waiting } = @orders.swap_remove(ticket.id) else return
+  if is_waiting {
+    _ = @waiting.remove(ticket.id)
+  } else if @recordings.stop(recording) {
+    @lanes.evict(recording)
+  }
+
+  @recordings.release(recording)
 }
 
 // Cancels every token, as when the listener opens another file or changes speed.
 pub fn Batch.cancel_all(edit self) {
   claim every id: TokenId { not @holds(id) }
 
+  @orders = Map()
   @waiting = Waiting.new()
+  @recordings = Recordings.new()
   @lanes = Lanes.new()
-  @ready = Map()
 }
 
-fn Batch.fill_lanes(edit self, urgent: TokenId?) {
+// Fills the lanes, and runs them until one is done or for `limit` frames. Returns how many they
+// ran.
+fn Batch.advance(edit self, limit: Size) -> Size {
   claim every id: TokenId { @holds(id) == (old self).holds(id) }
 
+  is_filled = @fill_lanes()
+  if @is_idle() { return 0 }
+  frames = @lanes.run(if is_filled { limit } else { 1 }, @voice)
   for lane in 0..lane_count {
-    if @lanes.token_in(lane) is not none { continue }
-    id = @next_to_start(urgent) else return
-    next = @waiting.remove(id) else panic("the next token to start is waiting")
-    @lanes.start(lane, id, next, @voice)
+    (recording, speech) = @lanes.take_finished(lane) else continue
+    @recordings.finish(recording, speech)
   }
+
+  frames
 }
 
-fn Batch.next_to_start(self, urgent: TokenId?) -> TokenId? {
-  if urgent is some(id) and @waiting.has(id) { id } else { @waiting.nearest(@cursor) }
-}
-
-fn Batch.gather_finished(edit self) {
+// Starts the nearest tokens while there's a free lane. Returns false if it stopped short.
+fn Batch.fill_lanes(edit self) -> Bool {
   claim every id: TokenId { @holds(id) == (old self).holds(id) }
 
-  for lane in 0..lane_count {
-    (id, speech) = @lanes.take_finished(lane) else continue
-    @ready[id] = speech
+  for _ in 0..starts_per_frame {
+    if @lanes.first_free() is none { return true }
+    @start(@waiting.nearest(@cursor) else return true)
   }
+
+  false
+}
+
+fn Batch.start(edit self, id: TokenId) {
+  claim every other: TokenId { @holds(other) == (old self).holds(other) }
+
+  _ = @waiting.remove(id)
+  edit order = @orders[id]
+  order.is_waiting = false
+  score = @recordings.start(order.recording) else return
+  lane = @lanes.first_free() else panic("a token that needs a lane waits until one is free")
+  @lanes.start(lane, order.recording, score, @voice)
 }

@@ -10,9 +10,12 @@ fn alone(voice: Voice, token: Token) -> Speech {
   batch.collect(ticket) else panic("it was just submitted")
 }
 
-// A vowel at each position from 0.
+// The first 200 of these take 10 frames each, and no two share a recording.
+fn nth_vowel(n: Size) -> Token { Token { ..vowel, depth: n % 20, speed: 100 + n / 20 } }
+
+// A different vowel at each position from 0.
 fn submit_vowels(edit batch: Batch, count: Size) -> List<Ticket> {
-  List.filled_by(count, position => batch.submit(vowel, position))
+  List.filled_by(count, position => batch.submit(nth_vowel(position), position))
 }
 
 fn ready_positions(batch: Batch, tickets: [Ticket]) -> List<Int> {
@@ -54,7 +57,7 @@ test "the tokens nearest the cursor are made first, wherever it moves" {
 
 test "a lane takes another token as soon as it finishes" {
   var batch = Batch.new(small_voice())
-  for _ in 1..lane_count { _ = batch.submit(Token { ..vowel, speed: 10 }, 0) }
+  for depth in 1..lane_count { _ = batch.submit(Token { ..vowel, depth, speed: 10 }, 0) }
   tickets = submit_vowels(edit batch, 4)
   batch.work(30)
   expect ready_positions(batch, tickets) == [0, 1, 2]
@@ -92,9 +95,11 @@ test "a sound that overloads its filters spoils neither its neighbors nor its la
 
   voice = Voice.new([samples.vowel(), wild], 16_000)
   var batch = Batch.new(voice)
-  for _ in 1..lane_count { _ = batch.submit(Token { words: [[0, 1, 0, 1]] }, 0) }
-  expected = Speaker.new(voice).speak(vowel)
-  for ticket in submit_vowels(edit batch, 20) { expect batch.collect(ticket) == expected }
+  for depth in 0..lane_count - 1 { _ = batch.submit(Token { words: [[0, 1, 0, 1]], depth }, 0) }
+  speaker = Speaker.new(voice)
+  for n, ticket in submit_vowels(edit batch, 20) {
+    expect batch.collect(ticket) == speaker.speak(nth_vowel(n))
+  }
 }
 
 test "the pitch that's heard marks the depth" {
@@ -121,4 +126,48 @@ test "a token that's canceled at any stage is gone, and the next in its lane is 
   next = batch.submit(vowel, 0)
   expect batch.collect(canceled) is none
   expect batch.collect(next) == Speaker.new(voice).speak(vowel)
+}
+
+test "a repeated token takes no lane, but waits for its turn" {
+  var batch = Batch.new(small_voice())
+  near = List.filled_by(40, _ => batch.submit(nth_vowel(0), 0))
+  far = batch.submit(nth_vowel(0), 99)
+  tickets = submit_vowels(edit batch, 20)
+  batch.work(10)
+  expect near.all(ticket => batch.is_ready(ticket)) and not batch.is_ready(far)
+  expect ready_positions(batch, tickets) == List.filled_by(16, at => at)
+  batch.work(1)
+  expect batch.is_ready(far)
+}
+
+test "a long run of repeats is spread over many frames" {
+  var batch = Batch.new(small_voice())
+  tickets = List.filled_by(20 * starts_per_frame, position => batch.submit(vowel, position))
+  batch.work(12)
+  expect tickets.count(ticket => batch.is_ready(ticket)) == 12 * starts_per_frame
+  batch.work(8)
+  expect batch.is_idle()
+}
+
+test "canceling a token at any stage leaves its twin whole" {
+  voice = small_voice()
+  var batch = Batch.new(voice)
+  first = batch.submit(vowel, 0)
+  batch.work(each(0..=11))
+  second = batch.submit(vowel, 0)
+  batch.work(each(0, 1))
+  (canceled, kept) = if each(true, false) { (first, second) } else { (second, first) }
+  batch.cancel(canceled)
+  expect batch.collect(canceled) is none
+  expect batch.collect(kept) == Speaker.new(voice).speak(vowel)
+  expect batch.is_idle()
+}
+
+test "a canceled token doesn't keep its lane for a twin that's still waiting" {
+  var batch = Batch.new(small_voice())
+  canceled = batch.submit(vowel, 0)
+  batch.work(5)
+  _ = batch.submit(vowel, 99)
+  batch.cancel(canceled)
+  expect batch.lanes.is_empty()
 }

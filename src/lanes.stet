@@ -1,32 +1,32 @@
 // Keeps track of which token each lane is speaking, and steers the kernel through its notes.
 import ./job { Job, Speech }
 import ./kernel { Frame, Kernel, Lane, lane_count }
+import ./recordings { RecordingId }
 import ./score { Score }
 import ./timing { frame_size }
 import ./voice { Voice }
 
-// A token's position, and a serial number that tells it from others at the same position.
-pub type TokenId = (Int, Int)
-
 pub type Lanes { kernel: Kernel, tenants: [Tenant?; lane_count], frames: [Frame; lane_count] }
 
-data Tenant { id: TokenId, job: Job }
+data Tenant { id: RecordingId, job: Job }
 
 pub fn Lanes.new() -> Lanes {
-  claim every id: TokenId { not result.has(id) }
+  claim every id: RecordingId { not result.has(id) }
 
   Lanes { kernel: Kernel.new(), tenants: [none; lane_count], frames: [[0; frame_size]; lane_count] }
 }
 
-pub fn Lanes.token_in(self, lane: Lane) -> TokenId? { @tenants[lane]?.id }
+pub fn Lanes.token_in(self, lane: Lane) -> RecordingId? { @tenants[lane]?.id }
 
-pub fn Lanes.has(self, id: TokenId) -> Bool { @tenants.any(tenant => tenant?.id == id) }
+pub fn Lanes.has(self, id: RecordingId) -> Bool { @tenants.any(tenant => tenant?.id == id) }
+
+pub fn Lanes.first_free(self) -> Lane? { @tenants.find_where(tenant => tenant is none) }
 
 pub fn Lanes.is_empty(self) -> Bool { @tenants.all(tenant => tenant is none) }
 
-pub fn Lanes.start(edit self, lane: Lane, id: TokenId, take score: Score, voice: Voice) {
+pub fn Lanes.start(edit self, lane: Lane, id: RecordingId, take score: Score, voice: Voice) {
   require @token_in(lane) is none
-  claim every other: TokenId { @has(other) == (other == id or (old self).has(other)) }
+  claim every other: RecordingId { @has(other) == (other == id or (old self).has(other)) }
 
   @kernel.restart(lane, score.pitch, voice.sample_rate)
   var job = Job.new(score)
@@ -38,7 +38,7 @@ pub fn Lanes.start(edit self, lane: Lane, id: TokenId, take score: Score, voice:
 
 // Runs all lanes until a token is done, or for `limit` frames. Returns how many frames it ran.
 pub fn Lanes.run(edit self, limit: Size, voice: Voice) -> Size {
-  claim every id: TokenId { @has(id) == (old self).has(id) }
+  claim every id: RecordingId { @has(id) == (old self).has(id) }
 
   var count: Size = 0
   var is_any_done = @tenants.any(slot => slot is some(tenant) and tenant.job.is_done())
@@ -61,9 +61,9 @@ pub fn Lanes.run(edit self, limit: Size, voice: Voice) -> Size {
 }
 
 // If the lane's token is done, frees the lane and returns the token's speech.
-pub fn Lanes.take_finished(edit self, lane: Lane) -> (TokenId, Speech)? {
+pub fn Lanes.take_finished(edit self, lane: Lane) -> (RecordingId, Speech)? {
   claim if result is some((id, _)) { (old self).has(id) }
-  claim every id: TokenId { result?.0 == id or @has(id) == (old self).has(id) }
+  claim every id: RecordingId { result?.0 == id or @has(id) == (old self).has(id) }
 
   if not (try @tenants[lane]).job.is_done() { return none }
   Tenant { id, job } = try @tenants[lane].take()
@@ -72,8 +72,8 @@ pub fn Lanes.take_finished(edit self, lane: Lane) -> (TokenId, Speech)? {
 }
 
 // Drops the token, along with what it has said so far, if it has a lane.
-pub fn Lanes.evict(edit self, id: TokenId) {
-  claim every other: TokenId { @has(other) == (other != id and (old self).has(other)) }
+pub fn Lanes.evict(edit self, id: RecordingId) {
+  claim every other: RecordingId { @has(other) == (other != id and (old self).has(other)) }
 
   for lane in 0..lane_count {
     if @token_in(lane) == id {

@@ -1,21 +1,23 @@
 import ../tests/plain { Speaker }
 import ../tests/samples { SampleToken, small_voice }
 
+fn id(number: Size) -> RecordingId { RecordingId.from_number(u64(number)) }
+
 test "any lane speaks as the plain version does" (sample: SampleToken, lane: Lane) {
   voice = small_voice()
   expected = Speaker.new(voice).speak(sample.token())
   var lanes = Lanes.new()
-  lanes.start(lane, (0, 0), Score.new(voice, sample.token()), voice)
+  lanes.start(lane, id(0), Score.new(voice, sample.token()), voice)
   expect lanes.run(1000, voice) * frame_size == expected.samples.size
-  expect lanes.take_finished(lane) == ((0, 0), expected)
+  expect lanes.take_finished(lane) == (id(0), expected)
   expect lanes.token_in(lane) is none
 }
 
 test "a run stops at its limit, or when the first token is done" {
   voice = small_voice()
   var lanes = Lanes.new()
-  lanes.start(0, (0, 0), Score.new(voice, score.Token { words: voice.spell(["a"]) }), voice)
-  lanes.start(1, (0, 1), Score.new(voice, score.Token { words: voice.spell(["s"]) }), voice)
+  lanes.start(0, id(0), Score.new(voice, score.Token { words: voice.spell(["a"]) }), voice)
+  lanes.start(1, id(1), Score.new(voice, score.Token { words: voice.spell(["s"]) }), voice)
   expect lanes.run(6, voice) == 6 and lanes.take_finished(1) is none
   expect lanes.run(6, voice) == 1
   expect lanes.take_finished(0) is none and lanes.take_finished(1) is not none
@@ -25,11 +27,11 @@ test "an evicted token stops ringing at once, and its neighbor carries on" {
   voice = small_voice()
   var lanes = Lanes.new()
   for lane in 0..2 {
-    lanes.start(lane, (0, lane), Score.new(voice, score.Token { words: [[0]] }), voice)
+    lanes.start(lane, id(lane), Score.new(voice, score.Token { words: [[0]] }), voice)
   }
 
   _ = lanes.run(each(0..10), voice)
-  lanes.evict((0, 0))
+  lanes.evict(id(0))
   _ = lanes.run(1, voice)
   expect lanes.frames[0].all(sample => sample == 0) and lanes.frames[1].any(sample => sample != 0)
 }

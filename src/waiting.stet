@@ -1,33 +1,34 @@
 // The tokens that have no lane yet. They're kept in order of position and not of distance, so
 // moving the cursor costs nothing.
 import sorted { SortedMap }
-import ./lanes { TokenId }
-import ./score { Score }
 
-pub type Waiting { scores: SortedMap<TokenId, Score> }
-  claim @scores.is_valid()
+// A token's position, and a serial number that tells it from others at the same position.
+pub type TokenId = (Int, Int)
+
+pub type Waiting { ids: SortedMap<TokenId, ()> }
+  claim @ids.is_valid()
 
 pub fn Waiting.new() -> Waiting {
   claim every id: TokenId { not result.has(id) }
 
-  Waiting { scores: SortedMap.new() }
+  Waiting { ids: SortedMap.new() }
 }
 
-pub fn Waiting.has(self, id: TokenId) -> Bool { @scores.has(id) }
+pub fn Waiting.has(self, id: TokenId) -> Bool { @ids.has(id) }
 
-pub fn Waiting.is_empty(self) -> Bool { @scores.is_empty() }
+pub fn Waiting.is_empty(self) -> Bool { @ids.is_empty() }
 
-pub fn Waiting.add(edit self, id: TokenId, take score: Score) {
+pub fn Waiting.add(edit self, id: TokenId) {
   claim every other: TokenId { @has(other) == (other == id or (old self).has(other)) }
 
-  _ = @scores.put(id, score)
+  _ = @ids.put(id, ())
 }
 
-pub fn Waiting.remove(edit self, id: TokenId) -> Score? {
-  claim (result is not none) == (old self).has(id)
+pub fn Waiting.remove(edit self, id: TokenId) -> Bool {
+  claim result == (old self).has(id)
   claim every other: TokenId { @has(other) == (other != id and (old self).has(other)) }
 
-  @scores.remove(id)
+  @ids.remove(id) is not none
 }
 
 // Of two positions that are equally near, the later wins, since code is mostly read forward.
@@ -46,9 +47,9 @@ pub fn Waiting.nearest(self, cursor: Int) -> TokenId? {
 }
 
 fn Waiting.first_from(self, position: Int) -> TokenId? {
-  @scores.iter().at_least((position, Int.min_value())).first()?.key
+  @ids.iter().at_least((position, Int.min_value())).first()?.key
 }
 
 fn Waiting.last_position_before(self, position: Int) -> Int? {
-  @scores.iter().less_than((position, Int.min_value())).descending().first()?.key.0
+  @ids.iter().less_than((position, Int.min_value())).descending().first()?.key.0
 }

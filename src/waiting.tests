@@ -1,8 +1,6 @@
 fn drain(positions: [Int], cursor: Int) -> List<TokenId> {
   var waiting = Waiting.new(), order = List<TokenId>()
-  for serial, position in positions {
-    waiting.add((position, serial), Score { notes: [], words: [], sample_count: 0, pitch: 100 })
-  }
+  for serial, position in positions { waiting.add((position, serial)) }
 
   while waiting.nearest(cursor) is some(id) {
     _ = waiting.remove(id)

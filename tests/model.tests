@@ -10,6 +10,7 @@ type Few = Int where 1 <= it <= 20
 // time, so that they outnumber the lanes.
 type Step =
   | submit(SampleToken, Line, Few)
+  | repeat(u8, Line)
   | move_cursor(Line)
   | work(Few)
   | collect(u8)
@@ -18,7 +19,7 @@ type Step =
 
 type Steps = List<Step> where it.size <= 24
 
-data Order { ticket: Ticket, owed: Token? }
+data Order { ticket: Ticket, token: Token, owed: Token? }
 
 test "all that isn't canceled is delivered once, as the plain version says it" (steps: Steps) {
   set_time_limit(120s)
@@ -29,7 +30,11 @@ test "all that isn't canceled is delivered once, as the plain version says it" (
     match step {
       :submit(sample, line, count) => for n in 0..count {
         token = Token { ..sample.token(), depth: n, speed: sample.speed + 40 * n }
-        orders.push(Order { ticket: batch.submit(token, line), owed: token })
+        orders.push(Order { ticket: batch.submit(token, line), token, owed: token })
+      }
+      :repeat(pick, line) => if not orders.is_empty() {
+        token = orders[Int(pick) % orders.size].token
+        orders.push(Order { ticket: batch.submit(token, line), token, owed: token })
       }
       :move_cursor(line) => batch.move_cursor(line)
       :work(frames) => batch.work(frames)
