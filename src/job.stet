@@ -6,38 +6,36 @@ import ./timing { frame_size }
 // Mono samples at the voice's rate, and the span of each of the token's words.
 pub data Speech { samples: List<i16>, words: List<Span> }
 
-pub type Job { score: Score, samples: List<i16>, notes_begun: Size = 0, frames_left: Size = 0 }
-  claim @notes_begun <= @score.notes.size
-  claim @samples.size + @frames_left * frame_size == samples_in(@score.notes[..@notes_begun])
+pub type Job { score: Score, samples: List<i16>, notes_begun: Size = 0 }
+
+const prefetch_distance = 4 * frame_size
 
 pub fn Job.new(take score: Score) -> Job {
   var samples = List<i16>()
-  samples.reserve(score.sample_count)
+  samples.reserve_exact(score.sample_count)
   Job { score, samples }
 }
 
-// Moves on to the next note if this one is over, and returns it.
 pub fn Job.next_note(edit self) -> Note? {
-  if @frames_left > 0 { return none }
   note = try @score.notes.get(@notes_begun)
   @notes_begun += 1
-  @frames_left = note.frames
   note
 }
 
-pub fn Job.add(edit self, frame: Frame) {
-  require @frames_left > 0
+pub inline fn Job.add(edit self, frame: Frame) {
+  require not @is_done()
 
-  @frames_left -= 1
   @samples.extend(frame)
+  @samples.prefetch(@samples.size + prefetch_distance)
 }
 
-pub fn Job.is_done(self) -> Bool { @frames_left == 0 and @notes_begun == @score.notes.size }
+pub fn Job.is_done(self) -> Bool { @samples.size == @score.sample_count }
 
 // The last frame fades out, since a wave that's cut off would click.
 pub fn Job.finish(take self) -> Speech {
   require @is_done()
-  claim result.samples.size == samples_in(old @score.notes) and result.words == old @score.words
+  tested claim result.samples.size == samples_in(old @score.notes)
+    and result.words == old @score.words
 
   Job { score, samples, .. } = take self
   var faded = samples

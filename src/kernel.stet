@@ -1,5 +1,6 @@
 // The vector code. Every quantity is a row with an item for each lane, and no arithmetic mixes
 // one lane with another.
+import hint
 import ./pitch { Pitch }
 import ./sounds { Tuning, resonance_count }
 import ./timing { SampleRate, frame_size }
@@ -13,6 +14,11 @@ pub type Frame = [i16; frame_size]
 type Row = [F32; lane_count]
 type Stages = [Row; resonance_count]
 
+// A frame of every lane, with two samples in each item. That halves the work of sorting it by lane.
+type Pairs = [[u32; lane_count]; pair_count]
+type Turns = Int where 0 <= it <= pair_count
+
+const pair_count = frame_size / 2
 const zeros: Row = [0.0; lane_count]
 
 // Far too small to reach a sample. It's added to the source so that in a pause the filters don't
@@ -29,14 +35,21 @@ data Tunings {
   reach: Stages = [zeros; resonance_count],
 }
 
-fn Tunings.set(edit self, lane: Lane, tuning: Tuning) {
-  @buzz[lane] = tuning.buzz
-  @hiss[lane] = tuning.hiss
-  for stage, filter in tuning.filters {
-    @pole_real[stage][lane] = filter.pole_real
-    @pole_imaginary[stage][lane] = filter.pole_imaginary
-    @gain_root[stage][lane] = filter.gain_root
-    @reach[stage][lane] = filter.reach
+inline fn Tunings.set(edit self, lane: Lane, tuning: Tuning) {
+  put(edit @buzz, lane, tuning.buzz)
+  put(edit @hiss, lane, tuning.hiss)
+  for stage in 0..resonance_count {
+    put(edit @pole_real[stage], lane, tuning.filters[stage].pole_real)
+    put(edit @pole_imaginary[stage], lane, tuning.filters[stage].pole_imaginary)
+    put(edit @gain_root[stage], lane, tuning.filters[stage].gain_root)
+    put(edit @reach[stage], lane, tuning.filters[stage].reach)
+  }
+}
+
+// Rewrites the whole row, since a store of just one item would stall the row's next load.
+inline fn put(edit row: Row, lane: Lane, value: F32) {
+  for at in 0..lane_count {
+    row[at] = if u32(at) == u32(lane) { value } else { row[at] }
   }
 }
 
@@ -52,29 +65,41 @@ inline fn Tunings.gain(self) -> Stages {
   gain
 }
 
+// Each part is worked out a sample before it's needed, so that the filters don't wait for it.
+data Sources {
+  // The buzz and the hiss of the coming sample.
+  wave: Row = zeros,
+  noise: [u32; lane_count] = [0; lane_count],
+  // The sawtooth at the sample after that. It climbs from -1 to 1 in each period.
+  phase: Row = zeros,
+}
+
 pub type Kernel {
   now: Tunings = Tunings {},
   target: Tunings = Tunings {},
   glide_frames: Row = zeros,  // The frames that are still to come between `now` and `target`.
-  phase: Row = zeros,         // The sawtooth, which climbs from -1 to 1 in each period.
   phase_step: Row = zeros,
   half_period: Row = zeros,  // In samples, so it's 1 / phase_step.
-  noise: [u32; lane_count] = [0; lane_count],
+  sources: Sources = Sources {},
   real: Stages = [zeros; resonance_count],
   imaginary: Stages = [zeros; resonance_count],
+  // This never changes. With a constant, the loop in `render` would be unrolled, and its AVX2 code
+  // would no longer fit in the instruction cache.
+  turns: Turns = pair_count,
 }
 
 pub fn Kernel.new() -> Kernel { Kernel {} }
 
 // Leaves no trace of what the lane was saying.
-pub fn Kernel.silence(edit self, lane: Lane) {
+pub simd fn Kernel.silence(edit self, lane: Lane) {
   @now.set(lane, Tuning {})
   @target.set(lane, Tuning {})
   @glide_frames[lane] = 0.0
-  @phase[lane] = 0.0
   @phase_step[lane] = 0.0
   @half_period[lane] = 0.0
-  @noise[lane] = 0
+  @sources.wave[lane] = 0.0
+  @sources.noise[lane] = 0
+  @sources.phase[lane] = 0.0
   for stage in 0..resonance_count {
     @real[stage][lane] = 0.0
     @imaginary[stage][lane] = 0.0
@@ -85,83 +110,120 @@ pub fn Kernel.silence(edit self, lane: Lane) {
 // too.
 pub fn Kernel.restart(edit self, lane: Lane, pitch: Pitch, rate: SampleRate) {
   @silence(lane)
-  @phase_step[lane] = F32(2 * pitch) / F32(rate)
-  @half_period[lane] = F32(rate) / F32(2 * pitch)
+  (step, half_period) = (F32(2 * pitch) / F32(rate), F32(rate) / F32(2 * pitch))
+  @phase_step[lane] = step
+  @half_period[lane] = half_period
+  @sources.wave[lane] = buzz(step, half_period)
+  @sources.noise[lane] = scramble(0)
+  @sources.phase[lane] = climb(step, step)
 }
 
 // Moves a lane to a new tuning in even steps, with this many frames in between.
-pub fn Kernel.glide_to(edit self, lane: Lane, tuning: Tuning, frames: Size) {
+pub simd fn Kernel.glide_to(edit self, lane: Lane, tuning: Tuning, frames: Size) {
+  hint.no_inline()
   @target.set(lane, tuning)
-  @glide_frames[lane] = F32(frames)
+  put(edit @glide_frames, lane, F32(frames))
 }
 
-// Makes the next frame of every lane.
-pub simd fn Kernel.render(edit self, edit frames: [Frame; lane_count]) {
-  claim never allocates
-
-  @glide()
-  var signal = [zeros; frame_size], samples = [[i16(0); lane_count]; frame_size]
-
-  // The state of all five filters wouldn't fit in AVX2's registers, so they take two passes. The
-  // sources mostly wait on their own last step, so they cost little beside the first.
+// Replaces each lane's frame with its next. It first passes the old one to `record`, a lane at a
+// time in between samples, where that work overlaps the arithmetic and its stores are spread out.
+pub inline fn Kernel.render(edit self, edit frames: [Frame; lane_count], record: fn(Lane, Frame)) {
+  kept = @glide()
   gain = @now.gain()
-  for at in 0..frame_size { signal[at] = @resonate(@excite(), gain, 0, 2) }
-  for at in 0..frame_size { signal[at] = @resonate(signal[at], gain, 2, resonance_count) }
 
-  // A table that's too loud clips, as it would in any audio output.
-  for at in 0..frame_size {
-    for lane in 0..lane_count {
-      samples[at][lane] = i16(signal[at][lane].to_int_clamped(-32_767, 32_767))
-    }
+  // The state is copied to locals so that it stays in registers.
+  var real = scaled(@real, kept), imaginary = scaled(@imaginary, kept), sources = @sources
+  var pairs: Pairs = [[0; lane_count]; pair_count]
+  for at in 0..@turns {
+    // There happen to be as many pairs as lanes.
+    record(at, frames[at])
+    first = @resonate(@excite(edit sources), gain, edit real, edit imaginary)
+    second = @resonate(@excite(edit sources), gain, edit real, edit imaginary)
+    for lane in 0..lane_count { pairs[at][lane] = pack(first[lane], second[lane]) }
   }
 
-  for lane in 0..lane_count {
-    for at in 0..frame_size { frames[lane][at] = samples[at][lane] }
-  }
+  @real = real
+  @imaginary = imaginary
+  @sources = sources
+  unpack(pairs, edit frames)
 }
 
 // The next sample of buzz and hiss.
-inline fn Kernel.excite(edit self) -> Row {
+inline fn Kernel.excite(self, edit sources: Sources) -> Row {
   var row = zeros
   for lane in 0..lane_count {
-    climbed = @phase[lane] + @phase_step[lane]
-    @phase[lane] = if climbed >= 1.0 { climbed - 2.0 } else { climbed }
-    @noise[lane] = @noise[lane] *% 1_664_525 +% 1_013_904_223
-    hiss = F32(i32.wrap(@noise[lane])).mul_add(@now.hiss[lane] / 2_147_483_648.0, bias)
-    row[lane] = buzz(@phase[lane], @half_period[lane]).mul_add(@now.buzz[lane], hiss)
+    hiss = F32(i32.wrap(sources.noise[lane])).mul_add(@now.hiss[lane] / 2_147_483_648.0, bias)
+    row[lane] = sources.wave[lane].mul_add(@now.buzz[lane], hiss)
+    sources.wave[lane] = buzz(sources.phase[lane], @half_period[lane])
+    sources.phase[lane] = climb(sources.phase[lane], @phase_step[lane])
+    sources.noise[lane] = scramble(sources.noise[lane])
   }
 
   row
 }
 
-// Passes one sample through the filters from `first` up to `end`.
-inline fn Kernel.resonate(edit self, input: Row, gain: Stages, first: Size, end: Size) -> Row {
-  require first < end <= resonance_count
-
-  var row = input
-  for stage in first..end {
-    for lane in 0..lane_count {
-      (a, b) = (@now.pole_real[stage][lane], @now.pole_imaginary[stage][lane])
-      (x, y) = (@real[stage][lane], @imaginary[stage][lane])
-      @real[stage][lane] = a.mul_add(x, (-b).mul_add(y, gain[stage][lane] * row[lane]))
-      @imaginary[stage][lane] = b.mul_add(x, a * y)
-      row[lane] = @imaginary[stage][lane]
-    }
-  }
-
-  row
+inline fn climb(phase: F32, step: F32) -> F32 {
+  climbed = phase + step
+  if climbed >= 1.0 { climbed - 2.0 } else { climbed }
 }
+
+inline fn scramble(noise: u32) -> u32 { noise *% 1_664_525 +% 1_013_904_223 }
 
 // Rounds off the sawtooth within a sample of its jump (a polyBLEP). A sharp jump would alias, and
-// make some pitches sound rough.
+// make some pitches sound rough. The plain version subtracts 1 from the phase and not from the half
+// period, but near a jump both differences are exact, so the results are the same.
 inline fn buzz(phase: F32, half_period: F32) -> F32 {
-  nearness = (phase.abs() - 1.0).mul_add(half_period, 1.0)
+  nearness = phase.abs().mul_add(half_period, 1.0 - half_period)
   edge = if nearness > 0.0 { nearness } else { 0.0 }
   phase * (-edge).mul_add(edge, 1.0)
 }
 
-inline fn Kernel.glide(edit self) {
-  var remaining = zeros
+// Passes one sample through the filters.
+inline fn Kernel.resonate(
+  self,
+  input: Row,
+  gain: Stages,
+  edit real: Stages,
+  edit imaginary: Stages,
+) -> Row {
+  var row = input
+  for stage in 0..resonance_count {
+    for lane in 0..lane_count {
+      (a, b) = (@now.pole_real[stage][lane], @now.pole_imaginary[stage][lane])
+      (x, y) = (real[stage][lane], imaginary[stage][lane])
+      real[stage][lane] = a.mul_add(x, (-b).mul_add(y, gain[stage][lane] * row[lane]))
+      imaginary[stage][lane] = b.mul_add(x, a * y)
+      row[lane] = imaginary[stage][lane]
+    }
+  }
+
+  row
+}
+
+// A table that's too loud clips, as it would in any audio output.
+inline fn pack(first: F32, second: F32) -> u32 {
+  low = u32.wrap(first.to_int_clamped(-32_767, 32_767))
+  high = u32.wrap(second.to_int_clamped(-32_767, 32_767))
+  (low & 0xffff) | (high <<% 16)
+}
+
+inline fn unpack(pairs: Pairs, edit frames: [Frame; lane_count]) {
+  var by_lane = [[u32(0); pair_count]; lane_count]
+  for lane in 0..lane_count {
+    for at in 0..pair_count { by_lane[lane][at] = pairs[at][lane] }
+  }
+
+  for lane in 0..lane_count {
+    for at in 0..pair_count {
+      frames[lane][2 * at] = i16.wrap(by_lane[lane][at])
+      frames[lane][2 * at + 1] = i16.wrap(by_lane[lane][at] >> 16)
+    }
+  }
+}
+
+// Moves the tunings on by a frame, and returns how much of each filter's ringing to keep.
+inline fn Kernel.glide(edit self) -> Stages {
+  var remaining = zeros, kept = [zeros; resonance_count]
   for lane in 0..lane_count {
     frames = @glide_frames[lane]
     remaining[lane] = frames / (frames + 1.0)
@@ -176,21 +238,33 @@ inline fn Kernel.glide(edit self) {
     approach(edit @now.gain_root[stage], @target.gain_root[stage], remaining)
     reach_before = @now.reach[stage]
     approach(edit @now.reach[stage], @target.reach[stage], remaining)
-    @damp(stage, reach_before)
+    kept[stage] = damping(reach_before, @now.reach[stage])
   }
+
+  kept
 }
 
 // A filter still rings with what it was given before. Where the new tuning would make that ringing
 // louder, this turns it down by as much.
-inline fn Kernel.damp(edit self, stage: Size, reach_before: Row) {
-  require stage < resonance_count
-
+inline fn damping(reach_before: Row, reach_after: Row) -> Row {
+  var kept = zeros
   for lane in 0..lane_count {
-    (before, after) = (reach_before[lane], @now.reach[stage][lane])
-    kept: F32 = if after > before { before / after } else { 1.0 }
-    @real[stage][lane] *= kept
-    @imaginary[stage][lane] *= kept
+    (before, after) = (reach_before[lane], reach_after[lane])
+    kept[lane] = if after > before { before / after } else { 1.0 }
   }
+
+  kept
+}
+
+inline fn scaled(stages: Stages, factors: Stages) -> Stages {
+  var products = stages
+  for stage in 0..resonance_count {
+    for lane in 0..lane_count {
+      products[stage][lane] = stages[stage][lane] * factors[stage][lane]
+    }
+  }
+
+  products
 }
 
 // Leaves the `remaining` share of the distance to the target.

@@ -12,7 +12,7 @@ fn Kernel.play(edit self, lane: Lane, sound: Sound) {
 fn Kernel.listen(edit self, lane: Lane, frame_count: Int) -> List<i16> {
   var heard = List<i16>(), frames = [[i16(0); frame_size]; lane_count]
   for _ in 0..frame_count {
-    @render(edit frames)
+    @render(edit frames, (_, _) => {})
     heard.extend(frames[lane])
   }
 
@@ -51,7 +51,8 @@ test "a lane that's silenced in the middle of a glide is as good as new" {
   kernel.silence(lane)
 
   // The noise of the other lanes runs on, unheard.
-  expect kernel.noise[lane] == 0 and kernel == Kernel { noise: kernel.noise }
+  noise = kernel.sources.noise
+  expect noise[lane] == 0 and kernel == Kernel { sources: Sources { noise } }
   expect level(kernel.listen(lane, 4)) == 0.0
 }
 

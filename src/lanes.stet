@@ -1,4 +1,6 @@
 // Keeps track of which token each lane is speaking, and steers the kernel through its notes.
+import hint
+import masks
 import ./job { Job, Speech }
 import ./kernel { Frame, Kernel, Lane, lane_count }
 import ./recordings { RecordingId }
@@ -6,14 +8,19 @@ import ./score { Score }
 import ./timing { frame_size }
 import ./voice { Voice }
 
-pub type Lanes { kernel: Kernel, tenants: [Tenant?; lane_count], frames: [Frame; lane_count] }
+pub type Lanes {
+  kernel: Kernel = Kernel.new(),
+  tenants: [Tenant?; lane_count] = [none; lane_count],
+  frames: [Frame; lane_count] = [[0; frame_size]; lane_count],  // The latest of each lane.
+  frames_left: [u32; lane_count] = [0; lane_count],             // In each lane's note.
+}
 
 data Tenant { id: RecordingId, job: Job }
 
 pub fn Lanes.new() -> Lanes {
   claim every id: RecordingId { not result.has(id) }
 
-  Lanes { kernel: Kernel.new(), tenants: [none; lane_count], frames: [[0; frame_size]; lane_count] }
+  Lanes {}
 }
 
 pub fn Lanes.token_in(self, lane: Lane) -> RecordingId? { @tenants[lane]?.id }
@@ -32,32 +39,62 @@ pub fn Lanes.start(edit self, lane: Lane, id: RecordingId, take score: Score, vo
   var job = Job.new(score)
 
   // The first sound has nothing to glide from.
-  if job.next_note() is some(note) { @kernel.glide_to(lane, voice.tuning(note.row), 0) }
+  if job.next_note() is some(note) {
+    @kernel.glide_to(lane, voice.tuning(note.row), 0)
+    @frames_left[lane] = u32(note.frames)
+  }
+
   @tenants[lane] = Tenant { id, job }
 }
 
 // Runs all lanes until a token is done, or for `limit` frames. Returns how many frames it ran.
-pub fn Lanes.run(edit self, limit: Size, voice: Voice) -> Size {
+pub simd fn Lanes.run(edit self, limit: Size, voice: Voice) -> Size {
   claim every id: RecordingId { @has(id) == (old self).has(id) }
 
+  if limit == 0 or @tenants.any(slot => slot is some(tenant) and tenant.job.is_done()) { return 0 }
   var count: Size = 0
-  var is_any_done = @tenants.any(slot => slot is some(tenant) and tenant.job.is_done())
-  while count < limit and not is_any_done {
-    @kernel.render(edit @frames)
+  loop {
+    @render(has_frames: count > 0)
     count += 1
-    for lane in 0..lane_count {
-      edit tenant = @tenants[lane] else continue
-      tenant.job.add(@frames[lane])
-      if tenant.job.next_note() is some(note) {
-        glide_frames = (note.frames - 1) * voice.sounds[note.row].glide / 100
-        @kernel.glide_to(lane, voice.tuning(note.row), glide_frames)
-      } else if tenant.job.is_done() {
-        is_any_done = true
-      }
+    is_any_over = @steer(voice)
+    if is_any_over or count == limit { break }
+  }
+
+  for lane in 0..lane_count { record(edit @tenants[lane], @frames[lane]) }
+  count
+}
+
+// Makes the next frames, and records the ones before them if there are any.
+simd fn Lanes.render(edit self, has_frames: Bool) {
+  hint.no_inline()
+  @kernel.render(edit @frames, (lane, frame) => {
+    if has_frames { record(edit @tenants[lane], frame) }
+  })
+}
+
+inline fn record(edit slot: Tenant?, frame: Frame) {
+  if edit slot is some(tenant) { tenant.job.add(frame) }
+}
+
+// Counts off a frame, and moves each lane whose note has ended to its next. Returns whether any had
+// no more.
+inline fn Lanes.steer(edit self, voice: Voice) -> Bool {
+  var ended = u64(masks.bitmask_x16(lane => @frames_left[lane] == 1)), is_any_over = false
+  for lane in 0..lane_count { @frames_left[lane] = max(@frames_left[lane], 1) - 1 }
+  while ended != 0 {
+    lane = masks.first_set_bit(ended)
+    ended = masks.clear_first_set_bit(ended)
+    edit tenant = @tenants[lane] else continue
+    if tenant.job.next_note() is some(note) {
+      glide_frames = (note.frames - 1) * voice.sounds[note.row].glide / 100
+      @kernel.glide_to(lane, voice.tuning(note.row), glide_frames)
+      @frames_left[lane] = u32(note.frames)
+    } else {
+      is_any_over = true
     }
   }
 
-  count
+  is_any_over
 }
 
 // If the lane's token is done, frees the lane and returns the token's speech.

@@ -13,7 +13,13 @@ pub data Span { start: Size, end: Size }
 // One sound of a token.
 pub data Note { row: Size, frames: Size } where frames >= 1
 
-pub data Score { notes: List<Note>, words: List<Span>, sample_count: Size, pitch: Pitch }
+pub type Score {
+  pub readonly notes: List<Note>,
+  pub readonly words: List<Span>,
+  pub readonly sample_count: Size,
+  pub readonly pitch: Pitch,
+}
+  claim @sample_count == samples_in(@notes)
 
 // The voice's table has every row that the token names.
 pub spec fn Token.fits(self, voice: Voice) -> Bool {
@@ -43,7 +49,6 @@ pub fn Score.new(voice: Voice, token: Token) -> Score fails UnknownSound {
     result.notes.map(note => note.row) == token.words.flat_map(word => word)
   }
 
-  claim if succeeds { result.sample_count == samples_in(result.notes) }
   claim if succeeds {
     every note in result.notes { note.keeps_minimum(voice) }
   }
