@@ -8,13 +8,14 @@ pub module
 import ./src/job
 import ./src/kernel
 import ./src/lanes { Lanes }
+import ./src/orders { Order, Orders, TokenId }
 import ./src/pitch
-import ./src/recordings { RecordingId, Recordings }
+import ./src/recordings { Recordings }
 import ./src/score
 import ./src/sounds
 import ./src/timing
 import ./src/voice as voices
-import ./src/waiting { TokenId, Waiting }
+import ./src/waiting { Waiting }
 
 // The caller's table.
 pub type Sound = sounds.Sound
@@ -54,16 +55,12 @@ pub type Ticket { id: TokenId }
 
 pub Ticket is Equal
 
-// A token that's still to be delivered.
-data Order { recording: RecordingId, is_waiting: Bool = true }
-
 // A token waits for its turn, and is then started. That gives its recording a lane, unless another
 // token has already done so. It's ready once the recording is made.
 pub unique type Batch {
   pub readonly voice: Voice,
   cursor: Size,
-  submitted: Size,
-  orders: Map<TokenId, Order>,
+  orders: Orders,
   waiting: Waiting,
   recordings: Recordings,
   lanes: Lanes,
@@ -75,8 +72,7 @@ pub fn Batch.new(take voice: Voice) -> Batch {
   Batch {
     voice,
     cursor: 0,
-    submitted: 0,
-    orders: Map(),
+    orders: Orders.new(),
     waiting: Waiting.new(),
     recordings: Recordings.new(),
     lanes: Lanes.new(),
@@ -91,10 +87,8 @@ pub fn Batch.submit(edit self, token: Token, position: Size) -> Ticket fails Unk
     @holds(id) == ((old self).holds(id) or (succeeds and id == result.id))
   }
 
-  id: TokenId = (position, @submitted)
-  @orders[id] = Order { recording: @recordings.share(token, @voice) }
+  id = @orders.add(position, @recordings.share(token, @voice))
   @waiting.add(id)
-  @submitted += 1
   Ticket { id }
 }
 
@@ -113,7 +107,7 @@ pub fn Batch.is_ready(self, ticket: Ticket) -> Bool {
 // Whether `work` has nothing to do.
 pub fn Batch.is_idle(self) -> Bool { @waiting.is_empty() and @lanes.is_empty() }
 
-pub spec fn Batch.has_issued(self, ticket: Ticket) -> Bool { ticket.id.1 < @submitted }
+pub spec fn Batch.has_issued(self, ticket: Ticket) -> Bool { ticket.id.serial < @orders.submitted }
 
 fn Batch.holds(self, id: TokenId) -> Bool { @orders.has(id) }
 
@@ -131,7 +125,7 @@ pub fn Batch.collect(edit self, ticket: Ticket) -> Speech? {
   claim (result is not none) == (old self).has(ticket)
   claim every id: TokenId { @holds(id) == (id != ticket.id and (old self).holds(id)) }
 
-  Order { recording, is_waiting } = try @orders.get(ticket.id)
+  Order { recording, is_waiting, .. } = try @orders.get(ticket.id)
   if is_waiting {
     while @recordings.needs_lane(recording) and @lanes.first_free() is none {
       _ = @advance(no_limit)
@@ -141,7 +135,7 @@ pub fn Batch.collect(edit self, ticket: Ticket) -> Speech? {
   }
 
   while not @recordings.is_made(recording) { _ = @advance(no_limit) }
-  _ = @orders.swap_remove(ticket.id)
+  _ = @orders.remove(ticket.id)
   @recordings.deliver(recording)
 }
 
@@ -149,7 +143,7 @@ pub fn Batch.collect(edit self, ticket: Ticket) -> Speech? {
 pub fn Batch.cancel(edit self, ticket: Ticket) {
   claim every id: TokenId { @holds(id) == (id != ticket.id and (old self).holds(id)) }
 
-  Order { recording, is_waiting } = @orders.swap_remove(ticket.id) else return
+  Order { recording, is_waiting, .. } = @orders.remove(ticket.id) else return
   if is_waiting {
     _ = @waiting.remove(ticket.id)
   } else if @recordings.stop(recording) {
@@ -163,7 +157,7 @@ pub fn Batch.cancel(edit self, ticket: Ticket) {
 pub fn Batch.cancel_all(edit self) {
   claim every id: TokenId { not @holds(id) }
 
-  @orders = Map()
+  @orders.clear()
   @waiting = Waiting.new()
   @recordings = Recordings.new()
   @lanes = Lanes.new()
@@ -201,9 +195,8 @@ fn Batch.start(edit self, id: TokenId) {
   claim every other: TokenId { @holds(other) == (old self).holds(other) }
 
   _ = @waiting.remove(id)
-  edit order = @orders[id]
-  order.is_waiting = false
-  score = @recordings.start(order.recording) else return
+  recording = @orders.start(id)
+  score = @recordings.start(recording) else return
   lane = @lanes.first_free() else panic("a token that needs a lane waits until one is free")
-  @lanes.start(lane, order.recording, score, @voice)
+  @lanes.start(lane, recording, score, @voice)
 }

@@ -18,8 +18,8 @@ fn submit_vowels(edit batch: Batch, count: Size) -> List<Ticket> {
   List.filled_by(count, position => batch.submit(nth_vowel(position), position))
 }
 
-fn ready_positions(batch: Batch, tickets: [Ticket]) -> List<Int> {
-  tickets.filter(ticket => batch.is_ready(ticket)).map(ticket => ticket.id.0)
+fn ready_positions(batch: Batch, tickets: [Ticket]) -> List<Size> {
+  tickets.filter(ticket => batch.is_ready(ticket)).map(ticket => ticket.id.position)
 }
 
 test "a token is delivered once" {

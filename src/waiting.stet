@@ -1,9 +1,7 @@
 // The tokens that have no lane yet. They're kept in order of position and not of distance, so
 // moving the cursor costs nothing.
 import sorted { SortedMap }
-
-// A token's position, and a serial number that tells it from others at the same position.
-pub type TokenId = (Int, Int)
+import ./orders { TokenId }
 
 pub type Waiting { ids: SortedMap<TokenId, ()> }
   claim @ids.is_valid()
@@ -33,23 +31,27 @@ pub fn Waiting.remove(edit self, id: TokenId) -> Bool {
 
 // Of two positions that are equally near, the later wins, since code is mostly read forward.
 // Tokens at one position go in the order that they were submitted.
-pub fn Waiting.nearest(self, cursor: Int) -> TokenId? {
+pub fn Waiting.nearest(self, cursor: Size) -> TokenId? {
   claim if result is some(id) { @has(id) }
   claim every other: TokenId {
     if @has(other) {
-      result is some(id) and (id.0 - cursor).abs() <= (other.0 - cursor).abs()
+      result is some(id) and (id.position - cursor).abs() <= (other.position - cursor).abs()
     }
   }
 
   ahead = @first_from(cursor)
   behind = @last_position_before(cursor) else return ahead
-  if ahead is some(id) and id.0 - cursor <= cursor - behind { ahead } else { @first_from(behind) }
+  if ahead is some(id) and id.position - cursor <= cursor - behind {
+    ahead
+  } else {
+    @first_from(behind)
+  }
 }
 
-fn Waiting.first_from(self, position: Int) -> TokenId? {
-  @ids.iter().at_least((position, Int.min_value())).first()?.key
+fn Waiting.first_from(self, position: Size) -> TokenId? {
+  @ids.iter().at_least(TokenId { position, serial: 0, slot: 0 }).first()?.key
 }
 
-fn Waiting.last_position_before(self, position: Int) -> Int? {
-  @ids.iter().less_than((position, Int.min_value())).descending().first()?.key.0
+fn Waiting.last_position_before(self, position: Size) -> Size? {
+  @ids.iter().less_than(TokenId { position, serial: 0, slot: 0 }).descending().first()?.key.position
 }

@@ -1,10 +1,11 @@
-fn drain(positions: [Int], cursor: Int) -> List<TokenId> {
-  var waiting = Waiting.new(), order = List<TokenId>()
-  for serial, position in positions { waiting.add((position, serial)) }
+// The position and serial number of each token, in the order that they come out.
+fn drain(positions: [Size], cursor: Size) -> List<(Int, Int)> {
+  var waiting = Waiting.new(), order = List<(Int, Int)>()
+  for serial, position in positions { waiting.add(TokenId { position, serial, slot: 0 }) }
 
   while waiting.nearest(cursor) is some(id) {
     _ = waiting.remove(id)
-    order.push(id)
+    order.push((id.position, id.serial))
   }
 
   order
@@ -23,5 +24,5 @@ type Line = Int where 0 <= it < 8
 test "tokens come out as a sort by distance would have them" (lines: List<Line>, cursor: Line) {
   ids = List.filled_by(lines.size, serial => (Int(lines[serial]), Int(serial)))
   expected = ids.sorted_by(((line, serial)) => ((line - cursor).abs(), -line, serial))
-  expect drain(lines.map(line => Int(line)), cursor) == expected
+  expect drain(lines.map(line => Size(line)), cursor) == expected
 }

@@ -1,0 +1,55 @@
+// The tokens that are still to be delivered. Each id names its own slot, so nothing is searched
+// for.
+import ./recordings { RecordingId }
+
+// The serial number tells a token from others at the same position, and from its slot's other
+// users.
+pub data TokenId { position: Size, serial: Size, slot: Size }
+
+pub TokenId is Ordered
+
+pub data Order { id: TokenId, recording: RecordingId, is_waiting: Bool = true }
+
+// The vacant slots form a chain, which ends just past the last slot.
+type Slot = taken(Order) | vacant(Size)
+
+pub type Orders { slots: List<Slot> = [], first_vacant: Size = 0, pub readonly submitted: Size = 0 }
+
+pub fn Orders.new() -> Orders { Orders {} }
+
+pub fn Orders.get(self, id: TokenId) -> Order? {
+  :taken(order) = try @slots.get(id.slot) else return none
+  if order.id == id { order } else { none }
+}
+
+pub fn Orders.has(self, id: TokenId) -> Bool { @get(id) is not none }
+
+pub fn Orders.add(edit self, position: Size, recording: RecordingId) -> TokenId {
+  id = TokenId { position, serial: @submitted, slot: @first_vacant }
+  if id.slot == @slots.size { @slots.push(:vacant(id.slot + 1)) }
+  :vacant(next) = @slots[id.slot] else panic("the chain has only vacant slots")
+  @slots[id.slot] = :taken(Order { id, recording })
+  @first_vacant = next
+  @submitted += 1
+  id
+}
+
+// Notes that a token has stopped waiting, and returns its recording.
+pub fn Orders.start(edit self, id: TokenId) -> RecordingId {
+  order = @get(id) else panic("only a token that's owed is started")
+  @slots[id.slot] = :taken(Order { ..order, is_waiting: false })
+  order.recording
+}
+
+pub fn Orders.remove(edit self, id: TokenId) -> Order? {
+  order = try @get(id)
+  @slots[id.slot] = :vacant(@first_vacant)
+  @first_vacant = id.slot
+  order
+}
+
+// Serial numbers carry on, so the old ids never match again.
+pub fn Orders.clear(edit self) {
+  @slots = []
+  @first_vacant = 0
+}
