@@ -131,6 +131,7 @@ pub fn Batch.collect(edit self, ticket: Ticket) -> Speech? {
       _ = @advance(no_limit)
     }
 
+    @waiting.remove(ticket.id)
     @start(ticket.id)
   }
 
@@ -145,7 +146,7 @@ pub fn Batch.cancel(edit self, ticket: Ticket) {
 
   Order { recording, is_waiting, .. } = @orders.remove(ticket.id) else return
   if is_waiting {
-    _ = @waiting.remove(ticket.id)
+    @waiting.remove(ticket.id)
   } else if @recordings.stop(recording) {
     @lanes.evict(recording)
   }
@@ -185,16 +186,16 @@ fn Batch.fill_lanes(edit self) -> Bool {
 
   for _ in 0..starts_per_frame {
     if @lanes.first_free() is none { return true }
-    @start(@waiting.nearest(@cursor) else return true)
+    @start(@waiting.take_nearest(@cursor) else return true)
   }
 
   false
 }
 
+// Starts a token that has just left the queue.
 fn Batch.start(edit self, id: TokenId) {
   claim every other: TokenId { @holds(other) == (old self).holds(other) }
 
-  _ = @waiting.remove(id)
   recording = @orders.start(id)
   score = @recordings.start(recording) else return
   lane = @lanes.first_free() else panic("a token that needs a lane waits until one is free")

@@ -6,8 +6,6 @@ import ./recordings { RecordingId }
 // users.
 pub data TokenId { position: Size, serial: Size, slot: Size }
 
-pub TokenId is Ordered
-
 pub data Order { id: TokenId, recording: RecordingId, is_waiting: Bool = true }
 
 // The vacant slots form a chain, which ends just past the last slot.

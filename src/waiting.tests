@@ -1,12 +1,11 @@
+import random
+
 // The position and serial number of each token, in the order that they come out.
 fn drain(positions: [Size], cursor: Size) -> List<(Int, Int)> {
   var waiting = Waiting.new(), order = List<(Int, Int)>()
   for serial, position in positions { waiting.add(TokenId { position, serial, slot: 0 }) }
 
-  while waiting.nearest(cursor) is some(id) {
-    _ = waiting.remove(id)
-    order.push((id.position, id.serial))
-  }
+  while waiting.take_nearest(cursor) is some(id) { order.push((id.position, id.serial)) }
 
   order
 }
@@ -25,4 +24,28 @@ test "tokens come out as a sort by distance would have them" (lines: List<Line>,
   ids = List.filled_by(lines.size, serial => (Int(lines[serial]), Int(serial)))
   expected = ids.sorted_by(((line, serial)) => ((line - cursor).abs(), -line, serial))
   expect drain(lines.map(line => Size(line)), cursor) == expected
+}
+
+test "many pages behave as one list does" (seed: u16) {
+  var rng = random.new(seed), waiting = Waiting.new(), model = List<TokenId>()
+  spread = [1, 10, 1000][rng.below(3)]
+  for serial in 0..4 * page_size {
+    // The first hundred come in order, as a file's tokens would.
+    position = if serial < 100 { serial * spread / 100 } else { rng.below(spread) }
+    id = TokenId { position, serial, slot: 0 }
+    waiting.add(id)
+    model.push(id)
+  }
+
+  while not model.is_empty() {
+    cursor = rng.below(spread + 1)
+    if rng.chance(0.3) {
+      waiting.remove(model.remove(rng.below(model.size)))
+    } else {
+      at = model.find_min_by(id => ((id.position - cursor).abs(), -id.position, id.serial))
+      expect waiting.take_nearest(cursor) == model.remove(at else panic("it isn't empty"))
+    }
+  }
+
+  expect waiting.is_empty()
 }
