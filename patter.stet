@@ -11,7 +11,7 @@ import ./src/lanes { Lanes }
 import ./src/orders { Order, Orders, TokenId }
 import ./src/pitch
 import ./src/recordings { Recordings }
-import ./src/score
+import ./src/score { Score }
 import ./src/sounds
 import ./src/timing
 import ./src/voice as voices
@@ -197,7 +197,11 @@ fn Batch.start(edit self, id: TokenId) {
   claim every other: TokenId { @holds(other) == (old self).holds(other) }
 
   recording = @orders.start(id)
-  score = @recordings.start(recording) else return
+  if not @recordings.start(recording) { return }
+  score = Score.new(@voice, @recordings.token(recording)) catch _ {
+    panic("submit checked its rows")
+  }
+
   lane = @lanes.first_free() else panic("a token that needs a lane waits until one is free")
   @lanes.start(lane, recording, score, @voice)
 }

@@ -8,11 +8,9 @@ fn are_shared(first: Token, second: Token) -> Bool {
 
 const token = Token { words: [[0, 1], [2]], depth: 25, speed: 300 }
 
-test "tokens share a recording if they differ only in depths that have one pitch" {
-  expect are_shared(token, Token { ..token, depth: each(25, 26, 1 << 56) })
-}
+test "equal tokens share a recording" { expect are_shared(token, token) }
 
-test "tokens that differ in any other way don't" {
+test "tokens that differ in any way don't" {
   other = each(
     Token { ..token, depth: 24 },
     Token { ..token, speed: 300 + 256 },
@@ -30,7 +28,7 @@ test "a recording is dropped with its last token" {
   var recordings = Recordings.new()
   ids = [recordings.share(token, voice), recordings.share(token, voice)]
   recordings.release(ids[0])
-  expect recordings.by_key.has(ids[1])
+  expect recordings.by_token.has(ids[1])
   recordings.release(ids[1])
-  expect not recordings.by_key.has(ids[1])
+  expect not recordings.by_token.has(ids[1])
 }

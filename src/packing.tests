@@ -1,0 +1,23 @@
+import ../tests/samples { SampleToken, small_voice, vowel }
+import ./sounds { Sound }
+
+fn round_trip(token: Token, voice: Voice) -> Token {
+  var bytes: List<u8> = [9, 9]
+  pack(token, voice, edit bytes)
+  unpack(bytes)
+}
+
+test "a token is unpacked as it was" (sample: SampleToken) {
+  expect round_trip(sample.token(), small_voice()) == sample.token()
+}
+
+test "numbers that need several bytes are kept whole" {
+  voice = Voice.new(List.filled_by(257, row => Sound { ..vowel(), name: "{row}" }), 9000)
+  token = Token { words: [[126, 127, 255, 256], []], depth: 1 << 56, speed: Int.max_value() }
+  expect round_trip(token, voice) == token
+}
+
+test "a row outside the table is refused" {
+  row = each(Int.min_value(), -1, 3, Int.max_value())
+  expect round_trip(Token { words: [[0], [1, row]] }, small_voice()) fails :at_row(_)
+}
