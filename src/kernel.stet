@@ -12,6 +12,7 @@ pub type Lane = Int where 0 <= it < lane_count
 pub type Frame = [i16; frame_size]
 
 type Row = [F32; lane_count]
+type Stage = Int where 0 <= it < resonance_count
 type Stages = [Row; resonance_count]
 
 // A frame of every lane, with two samples in each item. That halves the work of sorting it by lane.
@@ -137,8 +138,7 @@ pub inline fn Kernel.render(edit self, edit frames: [Frame; lane_count], record:
   for at in 0..@turns {
     // There happen to be as many pairs as lanes.
     record(at, frames[at])
-    first = @resonate(@excite(edit sources), gain, edit real, edit imaginary)
-    second = @resonate(@excite(edit sources), gain, edit real, edit imaginary)
+    (first, second) = @next_pair(gain, edit sources, edit real, edit imaginary)
     for lane in 0..lane_count { pairs[at][lane] = pack(first[lane], second[lane]) }
   }
 
@@ -146,6 +146,56 @@ pub inline fn Kernel.render(edit self, edit frames: [Frame; lane_count], record:
   @imaginary = imaginary
   @sources = sources
   unpack(pairs, edit frames)
+}
+
+// The next two samples. AVX2 has too few registers for all five filters, so there each filter takes
+// both samples while it's loaded.
+inline fn Kernel.next_pair(
+  self,
+  gain: Stages,
+  edit sources: Sources,
+  edit real: Stages,
+  edit imaginary: Stages,
+) -> (Row, Row) {
+  claim same as Kernel.next_pair_in_turn
+
+  if has_avx512() {
+    return @next_pair_in_turn(gain, edit sources, edit real, edit imaginary)
+  }
+
+  var first = @excite(edit sources), second = @excite(edit sources)
+  for stage in 0..resonance_count {
+    @now.resonate(stage, gain[stage], edit first, edit real[stage], edit imaginary[stage])
+    @now.resonate(stage, gain[stage], edit second, edit real[stage], edit imaginary[stage])
+  }
+
+  (first, second)
+}
+
+inline fn Kernel.next_pair_in_turn(
+  self,
+  gain: Stages,
+  edit sources: Sources,
+  edit real: Stages,
+  edit imaginary: Stages,
+) -> (Row, Row) {
+  first = @next_sample(gain, edit sources, edit real, edit imaginary)
+  (first, @next_sample(gain, edit sources, edit real, edit imaginary))
+}
+
+inline fn Kernel.next_sample(
+  self,
+  gain: Stages,
+  edit sources: Sources,
+  edit real: Stages,
+  edit imaginary: Stages,
+) -> Row {
+  var row = @excite(edit sources)
+  for stage in 0..resonance_count {
+    @now.resonate(stage, gain[stage], edit row, edit real[stage], edit imaginary[stage])
+  }
+
+  row
 }
 
 // The next sample of buzz and hiss.
@@ -178,26 +228,22 @@ inline fn buzz(phase: F32, half_period: F32) -> F32 {
   phase * (-edge).mul_add(edge, 1.0)
 }
 
-// Passes one sample through the filters.
-inline fn Kernel.resonate(
+// Passes one sample through one filter.
+inline fn Tunings.resonate(
   self,
-  input: Row,
-  gain: Stages,
-  edit real: Stages,
-  edit imaginary: Stages,
-) -> Row {
-  var row = input
-  for stage in 0..resonance_count {
-    for lane in 0..lane_count {
-      (a, b) = (@now.pole_real[stage][lane], @now.pole_imaginary[stage][lane])
-      (x, y) = (real[stage][lane], imaginary[stage][lane])
-      real[stage][lane] = a.mul_add(x, (-b).mul_add(y, gain[stage][lane] * row[lane]))
-      imaginary[stage][lane] = b.mul_add(x, a * y)
-      row[lane] = imaginary[stage][lane]
-    }
+  stage: Stage,
+  gain: Row,
+  edit row: Row,
+  edit real: Row,
+  edit imaginary: Row,
+) {
+  for lane in 0..lane_count {
+    (a, b) = (@pole_real[stage][lane], @pole_imaginary[stage][lane])
+    (x, y) = (real[lane], imaginary[lane])
+    real[lane] = a.mul_add(x, (-b).mul_add(y, gain[lane] * row[lane]))
+    imaginary[lane] = b.mul_add(x, a * y)
+    row[lane] = imaginary[lane]
   }
-
-  row
 }
 
 // A table that's too loud clips, as it would in any audio output.
