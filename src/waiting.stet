@@ -7,7 +7,7 @@ import ./orders { TokenId }
 // SortedMap.
 pub type Waiting { pages: List<List<TokenId>> = [] }
 
-const page_size = 64
+const page_size = 128
 
 // An id's place in the list. Past the last id, it's the start of a page that doesn't exist.
 data Place { page: Size, at: Size }
