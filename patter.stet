@@ -81,7 +81,7 @@ pub fn Batch.new(take voice: Voice) -> Batch {
 
 // Queues a token. Its position can be in any unit that the cursor is, such as lines.
 pub fn Batch.submit(edit self, token: Token, position: Size) -> Ticket fails UnknownSound {
-  tested claim succeeds == token.fits(@voice)
+  claim succeeds == token.fits(@voice)
   claim if succeeds { @has_issued(result) and not (old self).has_issued(result) }
   claim every id: TokenId {
     @holds(id) == ((old self).holds(id) or (succeeds and id == result.id))

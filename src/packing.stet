@@ -6,7 +6,7 @@ import ./voice { UnknownSound, Voice }
 // Replaces `bytes` with the token's speed, its depth and then its words. Each row is stored as one
 // more than itself, so that a 0 can end each word.
 pub fn pack(token: Token, voice: Voice, edit bytes: List<u8>) fails UnknownSound {
-  tested claim succeeds == token.fits(voice)
+  claim succeeds == token.fits(voice)
 
   bytes.clear()
   leb128.put(edit bytes, u64(token.speed))

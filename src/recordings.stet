@@ -23,7 +23,7 @@ pub fn Recordings.new() -> Recordings { Recordings { by_token: NamedIdMap.new(),
 
 // Finds or adds the recording for a token that has just been submitted.
 pub fn Recordings.share(edit self, token: Token, voice: Voice) -> RecordingId fails UnknownSound {
-  tested claim succeeds == token.fits(voice)
+  claim succeeds == token.fits(voice)
 
   pack(token, voice, edit @packed)
   id = @by_token.find_or_add_by(@packed, _ => Recording {})
