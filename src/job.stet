@@ -34,8 +34,7 @@ pub fn Job.is_done(self) -> Bool { @samples.size == @score.sample_count }
 // The last frame fades out, since a wave that's cut off would click.
 pub fn Job.finish(take self) -> Speech {
   require @is_done()
-  claim result.samples.size == samples_in(old @score.notes)
-    and result.words == old @score.words
+  claim result.samples.size == samples_in(old @score.notes) and result.words == old @score.words
 
   Job { score, samples, .. } = take self
   var faded = samples
