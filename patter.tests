@@ -171,3 +171,10 @@ test "a canceled token doesn't keep its lane for a twin that's still waiting" {
   batch.cancel(canceled)
   expect batch.lanes.is_empty()
 }
+
+test "the extremes of rate and pitch sound as the plain version does" {
+  sound = Sound { ..samples.vowel(), hiss: 3, resonances: samples.resonances([900; 5], 200) }
+  pitch = each(1, 333, 1000)
+  voice = Voice.new([sound], each(8000, 192_000), PitchScale { lowest: pitch, highest: pitch })
+  expect alone(voice, vowel) == Speaker.new(voice).speak(vowel)
+}

@@ -67,3 +67,13 @@ test "a long pause is silent, and doesn't decay into subnormal floats" {
     expect kernel.real[stage][0].abs() > 1e-20 and kernel.imaginary[stage][0].abs() > 1e-20
   }
 }
+
+test "the buzz is rounded as in the plain version" (any_rate: SampleRate, pitch: Pitch, n: u8) {
+  half_period = F32(any_rate) / F32(2 * pitch)
+  near_jump = 1.0 - F32(n) / 128.0 / half_period
+  for phase in [near_jump, -near_jump, F32(n) / 256.0] {
+    edge = (phase.abs() - 1.0).mul_add(half_period, 1.0)
+    expect buzz(phase, half_period)
+      == if edge > 0.0 { phase * (-edge).mul_add(edge, 1.0) } else { phase }
+  }
+}
