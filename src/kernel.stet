@@ -1,6 +1,5 @@
 // The vector code. Every quantity is a row with an item for each lane, and no arithmetic mixes
 // one lane with another.
-import hint
 import ./pitch { Pitch }
 import ./sounds { Tuning, resonance_count }
 import ./timing { SampleRate, frame_size }
@@ -121,7 +120,6 @@ pub fn Kernel.restart(edit self, lane: Lane, pitch: Pitch, rate: SampleRate) {
 
 // Moves a lane to a new tuning in even steps, with this many frames in between.
 pub simd fn Kernel.glide_to(edit self, lane: Lane, tuning: Tuning, frames: Size) {
-  hint.no_inline()
   @target.set(lane, tuning)
   put(edit @glide_frames, lane, F32(frames))
 }

@@ -1,5 +1,4 @@
 // Keeps track of which token each lane is speaking, and steers the kernel through its notes.
-import hint
 import masks
 import ./job { Job, Speech }
 import ./kernel { Frame, Kernel, Lane, lane_count }
@@ -48,7 +47,7 @@ pub fn Lanes.start(edit self, lane: Lane, id: RecordingId, take score: Score, vo
 }
 
 // Runs all lanes until a token is done, or for `limit` frames. Returns how many frames it ran.
-pub simd fn Lanes.run(edit self, limit: Size, voice: Voice) -> Size {
+pub fn Lanes.run(edit self, limit: Size, voice: Voice) -> Size {
   claim every id: RecordingId { @has(id) == (old self).has(id) }
 
   if limit == 0 or @tenants.any(slot => slot is some(tenant) and tenant.job.is_done()) { return 0 }
@@ -66,7 +65,6 @@ pub simd fn Lanes.run(edit self, limit: Size, voice: Voice) -> Size {
 
 // Makes the next frames, and records the ones before them if there are any.
 simd fn Lanes.render(edit self, has_frames: Bool) {
-  hint.no_inline()
   @kernel.render(edit @frames, (lane, frame) => {
     if has_frames { record(edit @tenants[lane], frame) }
   })
