@@ -1,4 +1,5 @@
-// Keeps track of which token each lane is speaking, and steers the kernel through its notes.
+// Keeps track of which token each lane is speaking, and steers the kernel through its notes. A
+// token is known here by its recording, which its repeats share.
 import masks
 import ./job { Job, Speech }
 import ./kernel { Frame, Kernel, Lane, lane_count }
