@@ -3,30 +3,36 @@ import leb128
 import ./score { Token }
 import ./voice { UnknownSound, Voice }
 
-// Replaces `bytes` with the token's speed, its depth and then its words. Each row is stored as one
-// more than itself, so that a 0 can end each word.
-pub fn pack(token: Token, voice: Voice, edit bytes: List<u8>) fails UnknownSound {
+// The token's speed, its depth and then its words. Each row is stored as one more than itself, so
+// that a 0 can end each word.
+pub type Packed { bytes: List<u8> }
+
+// A token with no words, at a speed of 100 and a depth of 0.
+pub fn Packed.new() -> Packed { Packed { bytes: [100, 0] } }
+
+// Replaces the token that's held. If this fails, pack another before it's read.
+pub fn Packed.pack(edit self, token: Token, voice: Voice) fails UnknownSound {
   claim succeeds == token.fits(voice)
 
-  bytes.clear()
-  leb128.put(edit bytes, u64(token.speed))
-  leb128.put(edit bytes, u64(token.depth))
+  @bytes.clear()
+  leb128.put(edit @bytes, u64(token.speed))
+  leb128.put(edit @bytes, u64(token.depth))
   for word in token.words {
     for row in word {
       if not 0 <= row < voice.sounds.size { fail :at_row(row) }
-      leb128.put(edit bytes, u64(row + 1))
+      leb128.put(edit @bytes, u64(row + 1))
     }
 
-    bytes.push(0)
+    @bytes.push(0)
   }
 }
 
-pub fn unpack(bytes: [u8]) -> Token {
+pub fn Packed.unpack(self) -> Token {
   var at = 0, word = List<Int>()
-  speed = read_number(bytes, edit at)
-  var token = Token { words: [], depth: read_number(bytes, edit at), speed }
-  while at < bytes.size {
-    match read_number(bytes, edit at) {
+  speed = @read_number(edit at)
+  var token = Token { words: [], depth: @read_number(edit at), speed }
+  while at < @bytes.size {
+    match @read_number(edit at) {
       0 => token.words.push(word.take())
       number => word.push(number - 1)
     }
@@ -35,6 +41,6 @@ pub fn unpack(bytes: [u8]) -> Token {
   token
 }
 
-fn read_number(bytes: [u8], edit at: Int) -> Int {
-  Int(leb128.read(bytes, edit at) else panic("the bytes come from pack"))
+fn Packed.read_number(self, edit at: Int) -> Int {
+  Int(leb128.read(@bytes, edit at) else panic("the bytes come from pack"))
 }

@@ -2,9 +2,9 @@ import ../tests/samples { SampleToken, small_voice, vowel }
 import ./sounds { Sound }
 
 fn round_trip(token: Token, voice: Voice) -> Token {
-  var bytes: List<u8> = [9, 9]
-  pack(token, voice, edit bytes)
-  unpack(bytes)
+  var packed = Packed.new()
+  packed.pack(token, voice)
+  packed.unpack()
 }
 
 test "a token is unpacked as it was" (sample: SampleToken) {

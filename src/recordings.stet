@@ -2,7 +2,7 @@
 // and kept for as long as any of them is owed.
 import idmap { Id, NamedIdMap }
 import ./job { Speech }
-import ./packing { pack, unpack }
+import ./packing { Packed }
 import ./score { Token }
 import ./voice { UnknownSound, Voice }
 
@@ -15,23 +15,25 @@ pub type Recording {
 }
 
 pub type Recordings {
-  by_token: NamedIdMap<List<u8>, Recording>,
-  packed: List<u8>,  // Scratch space, so that a repeated token allocates nothing.
+  by_token: NamedIdMap<Packed, Recording>,
+  packed: Packed,  // Scratch space, so that a repeated token allocates nothing.
 }
 
-pub fn Recordings.new() -> Recordings { Recordings { by_token: NamedIdMap.new(), packed: [] } }
+pub fn Recordings.new() -> Recordings {
+  Recordings { by_token: NamedIdMap.new(), packed: Packed.new() }
+}
 
 // Finds or adds the recording for a token that has just been submitted.
 pub fn Recordings.share(edit self, token: Token, voice: Voice) -> RecordingId fails UnknownSound {
   claim succeeds == token.fits(voice)
 
-  pack(token, voice, edit @packed)
+  @packed.pack(token, voice)
   id = @by_token.find_or_add_by(@packed, _ => Recording {})
   @by_token.at(id).owed += 1
   id
 }
 
-pub fn Recordings.token(self, id: RecordingId) -> Token { unpack(@by_token.name_of(id)) }
+pub fn Recordings.token(self, id: RecordingId) -> Token { @by_token.name_of(id).unpack() }
 
 pub fn Recordings.is_made(self, id: RecordingId) -> Bool { @by_token.at(id).speech is not none }
 
