@@ -172,6 +172,43 @@ test "a canceled token doesn't keep its lane for a twin that's still waiting" {
   expect batch.lanes.is_empty()
 }
 
+test "shared speech is kept until its last token is collected or canceled, and no longer" {
+  var batch = Batch.new(small_voice())
+  tickets = [batch.submit(vowel, 0), batch.submit(vowel, 1)]
+  recording = batch.orders.get(tickets[0].id)?.recording else panic("it was just submitted")
+  batch.work(each(0, 5, 10))
+  for ticket in tickets {
+    expect batch.recordings.has(recording)
+    if each(true, false) { batch.cancel(ticket) } else { _ = batch.collect(ticket) }
+  }
+
+  expect not batch.recordings.has(recording)
+}
+
+test "canceling everything keeps no speech" {
+  var batch = Batch.new(small_voice())
+  ticket = batch.submit(vowel, 0)
+  recording = batch.orders.get(ticket.id)?.recording else panic("it was just submitted")
+  batch.work(each(0, 5, 10))
+  batch.cancel_all()
+  expect not batch.recordings.has(recording)
+}
+
+test "a waiting repeat of a token that's made is collected at once, though every lane is busy" {
+  var batch = Batch.new(small_voice())
+  twin = batch.submit(nth_vowel(99), 0)
+  batch.work()
+  repeat = batch.submit(nth_vowel(99), 99)
+  tickets = submit_vowels(edit batch, lane_count)
+  batch.work(1)
+  expect batch.is_ready(twin) and not batch.is_ready(repeat)
+  expect batch.collect(repeat) is not none
+
+  // The lanes still have 9 of their 10 frames to go.
+  batch.work(8)
+  expect ready_positions(batch, tickets).is_empty()
+}
+
 test "the extremes of rate and pitch sound as the plain version does" {
   sound = Sound { ..samples.vowel(), hiss: 3, resonances: samples.resonances([900; 5], 200) }
   pitch = each(1, 333, 1000)

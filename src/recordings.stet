@@ -23,6 +23,8 @@ pub fn Recordings.new() -> Recordings {
   Recordings { by_token: NamedIdMap.new(), packed: Packed.new() }
 }
 
+pub fn Recordings.has(self, id: RecordingId) -> Bool { @by_token.has(id) }
+
 // Finds or adds the recording for a token that has just been submitted.
 pub fn Recordings.share(edit self, token: Token, voice: Voice) -> RecordingId fails UnknownSound {
   claim succeeds == token.fits(voice)

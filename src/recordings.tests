@@ -28,7 +28,7 @@ test "a recording is dropped with its last token" {
   var recordings = Recordings.new()
   ids = [recordings.share(token, voice), recordings.share(token, voice)]
   recordings.release(ids[0])
-  expect recordings.by_token.has(ids[1])
+  expect recordings.has(ids[1])
   recordings.release(ids[1])
-  expect not recordings.by_token.has(ids[1])
+  expect not recordings.has(ids[1])
 }
