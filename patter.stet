@@ -10,12 +10,12 @@ import ./src/kernel
 import ./src/lanes { Lanes }
 import ./src/orders { Order, Orders, TokenId }
 import ./src/pitch
-import ./src/recordings { Recordings }
+import ./src/recordings { RecordingId, Recordings }
 import ./src/score { Score }
 import ./src/sounds
 import ./src/timing
 import ./src/voice as voices
-import ./src/waiting { Waiting }
+import ./src/waiting { Waiting, goes_first }
 
 // The caller's table.
 pub type Sound = sounds.Sound
@@ -65,6 +65,8 @@ pub unique type Batch {
   recordings: Recordings,
   lanes: Lanes,
 }
+  // The queue has just the tokens that are owed and haven't been started.
+  claim every id: TokenId { @waiting.has(id) == @orders.is_waiting(id) }
 
 pub fn Batch.new(take voice: Voice) -> Batch {
   claim every id: TokenId { not result.holds(id) }
@@ -111,8 +113,23 @@ pub spec fn Batch.has_issued(self, ticket: Ticket) -> Bool { ticket.id.serial < 
 
 fn Batch.holds(self, id: TokenId) -> Bool { @orders.has(id) }
 
+// Each token that has left the queue since `before` was nearer than all that are still in it, apart
+// from one that was asked for.
+spec fn Batch.started_nearest(self, before: Batch, asked_for: TokenId?) -> Bool {
+  @cursor == before.cursor and every behind: TokenId {
+    if @waiting.has(behind) {
+      before.waiting.has(behind) and every id: TokenId {
+        if before.waiting.has(id) and not @waiting.has(id) and id != asked_for {
+          goes_first(id, behind, @cursor)
+        }
+      }
+    }
+  }
+}
+
 // Makes speech ahead of time, until all is made or the lanes have run for `max_frames`.
 pub fn Batch.work(edit self, max_frames: Size = no_limit) {
+  claim @started_nearest(old self, none)
   claim every id: TokenId { @holds(id) == (old self).holds(id) }
 
   var frames_left = max_frames
@@ -123,21 +140,30 @@ pub fn Batch.work(edit self, max_frames: Size = no_limit) {
 // ahead of all that are waiting. Other tokens may become ready along the way.
 pub fn Batch.collect(edit self, ticket: Ticket) -> Speech? {
   claim (result is not none) == (old self).has(ticket)
+  claim @started_nearest(old self, ticket.id)
   claim every id: TokenId { @holds(id) == (id != ticket.id and (old self).holds(id)) }
 
   Order { recording, is_waiting, .. } = try @orders.get(ticket.id)
-  if is_waiting {
-    while @recordings.needs_lane(recording) and @lanes.first_free() is none {
-      _ = @advance(no_limit)
-    }
+  if is_waiting { @start_now(ticket.id, recording) }
+  while not @recordings.is_made(recording) {
+    invariant @started_nearest(old self, ticket.id) and not @waiting.has(ticket.id)
 
-    @waiting.remove(ticket.id)
-    @start(ticket.id)
+    _ = @advance(no_limit)
   }
 
-  while not @recordings.is_made(recording) { _ = @advance(no_limit) }
   _ = @orders.remove(ticket.id)
   @recordings.deliver(recording)
+}
+
+// Starts a token ahead of its turn, after waiting for a lane if it needs one.
+fn Batch.start_now(edit self, wanted: TokenId, recording: RecordingId) {
+  claim @started_nearest(old self, wanted) and not @waiting.has(wanted)
+  claim every id: TokenId { @holds(id) == (old self).holds(id) }
+
+  while @recordings.needs_lane(recording) and @lanes.first_free() is none { _ = @advance(no_limit) }
+
+  @waiting.remove(wanted)
+  start(@orders.start(wanted), edit @recordings, edit @lanes, @voice)
 }
 
 // Makes sure that a token is never delivered, whether it's waiting, half made or ready.
@@ -167,7 +193,11 @@ pub fn Batch.cancel_all(edit self) {
 // Fills the lanes, and runs them until one is done or for `limit` frames. Returns how many they
 // ran.
 fn Batch.advance(edit self, limit: Size) -> Size {
+  claim @started_nearest(old self, none)
   claim every id: TokenId { @holds(id) == (old self).holds(id) }
+
+  // A lane isn't left free while a token waits, except for a frame after a long run of repeats.
+  claim before Lanes.run(_, at_most, _) { at_most == 1 or last Batch.fill_lanes returned true }
 
   is_filled = @fill_lanes()
   if @is_idle() { return 0 }
@@ -182,26 +212,25 @@ fn Batch.advance(edit self, limit: Size) -> Size {
 
 // Starts the nearest tokens while there's a free lane. Returns false if it stopped short.
 fn Batch.fill_lanes(edit self) -> Bool {
+  claim @started_nearest(old self, none)
+  claim if result { @lanes.first_free() is none or @waiting.is_empty() }
+  claim result or start.calls.size == starts_per_frame
   claim every id: TokenId { @holds(id) == (old self).holds(id) }
 
   for _ in 0..starts_per_frame {
     if @lanes.first_free() is none { return true }
-    @start(@waiting.take_nearest(@cursor) else return true)
+    id = @waiting.take_nearest(@cursor) else return true
+    start(@orders.start(id), edit @recordings, edit @lanes, @voice)
   }
 
   false
 }
 
-// Starts a token that has just left the queue.
-fn Batch.start(edit self, id: TokenId) {
-  claim every other: TokenId { @holds(other) == (old self).holds(other) }
+// Starts a token that has just left the queue, given its recording.
+fn start(recording: RecordingId, edit recordings: Recordings, edit lanes: Lanes, voice: Voice) {
+  if not recordings.start(recording) { return }
+  score = Score.new(voice, recordings.token(recording)) catch _ { panic("submit checked its rows") }
 
-  recording = @orders.start(id)
-  if not @recordings.start(recording) { return }
-  score = Score.new(@voice, @recordings.token(recording)) catch _ {
-    panic("submit checked its rows")
-  }
-
-  lane = @lanes.first_free() else panic("a token that needs a lane waits until one is free")
-  @lanes.start(lane, recording, score, @voice)
+  lane = lanes.first_free() else panic("a token that needs a lane waits until one is free")
+  lanes.start(lane, recording, score, voice)
 }

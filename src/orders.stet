@@ -12,8 +12,15 @@ pub data Order { id: TokenId, recording: RecordingId, is_waiting: Bool = true }
 type Slot = taken(Order) | vacant(Size)
 
 pub type Orders { slots: List<Slot> = [], first_vacant: Size = 0, pub readonly submitted: Size = 0 }
+  claim every at, slot in @slots {
+    if slot is :taken(order) { order.id.slot == at and order.id.serial < @submitted }
+  }
 
-pub fn Orders.new() -> Orders { Orders {} }
+pub fn Orders.new() -> Orders {
+  claim every id: TokenId { not result.has(id) }
+
+  Orders {}
+}
 
 pub fn Orders.get(self, id: TokenId) -> Order? {
   :taken(order) = try @slots.get(id.slot) else return none
@@ -22,7 +29,16 @@ pub fn Orders.get(self, id: TokenId) -> Order? {
 
 pub fn Orders.has(self, id: TokenId) -> Bool { @get(id) is not none }
 
+pub spec fn Orders.is_waiting(self, id: TokenId) -> Bool {
+  @get(id) is some(order) and order.is_waiting
+}
+
 pub fn Orders.add(edit self, position: Size, recording: RecordingId) -> TokenId {
+  claim result.position == position and result.serial == old @submitted
+  claim @submitted == old @submitted + 1
+  claim @get(result) == Order { id: result, recording }
+  claim every id: TokenId { id == result or @get(id) == (old self).get(id) }
+
   id = TokenId { position, serial: @submitted, slot: @first_vacant }
   if id.slot == @slots.size { @slots.push(:vacant(id.slot + 1)) }
   :vacant(next) = @slots[id.slot] else panic("the chain has only vacant slots")
@@ -34,12 +50,20 @@ pub fn Orders.add(edit self, position: Size, recording: RecordingId) -> TokenId 
 
 // Notes that a token has stopped waiting, and returns its recording.
 pub fn Orders.start(edit self, id: TokenId) -> RecordingId {
+  claim (old self).get(id) is some(order)
+    and result == order.recording
+    and @get(id) == Order { ..order, is_waiting: false }
+  claim every other: TokenId { other == id or @get(other) == (old self).get(other) }
+
   order = @get(id) else panic("only a token that's owed is started")
   @slots[id.slot] = :taken(Order { ..order, is_waiting: false })
   order.recording
 }
 
 pub fn Orders.remove(edit self, id: TokenId) -> Order? {
+  claim result == (old self).get(id) and not @has(id)
+  claim every other: TokenId { other == id or @get(other) == (old self).get(other) }
+
   order = try @get(id)
   @slots[id.slot] = :vacant(@first_vacant)
   @first_vacant = id.slot
@@ -48,6 +72,8 @@ pub fn Orders.remove(edit self, id: TokenId) -> Order? {
 
 // Serial numbers carry on, so the old ids never match again.
 pub fn Orders.clear(edit self) {
+  claim every id: TokenId { not @has(id) }
+
   @slots = []
   @first_vacant = 0
 }

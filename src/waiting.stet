@@ -10,18 +10,31 @@ pub type Waiting { pages: List<List<TokenId>> = [] }
   claim every i in 0..@pages.size {
     every j in i + 1..@pages.size {
       every a in @pages[i] {
-        every b in @pages[j] { a.position <= b.position }
+        every b in @pages[j] { precedes(a, b) }
       }
     }
   }
 
 spec fn is_in_order(ids: [TokenId]) -> Bool {
   every i in 0..ids.size {
-    every j in i..ids.size { ids[i].position <= ids[j].position }
+    every j in i + 1..ids.size { precedes(ids[i], ids[j]) }
   }
 }
 
-spec fn Waiting.has(self, id: TokenId) -> Bool {
+spec fn precedes(a: TokenId, b: TokenId) -> Bool {
+  a.position < b.position or (a.position == b.position and a.serial < b.serial)
+}
+
+// Whether `a` is to be started before `b`. Of two positions that are equally near, the later wins,
+// since code is mostly read forward. Tokens at one position go in the order that they were
+// submitted.
+pub spec fn goes_first(a: TokenId, b: TokenId, cursor: Int) -> Bool {
+  (to_a, to_b) = ((a.position - cursor).abs(), (b.position - cursor).abs())
+  if to_a != to_b { return to_a < to_b }
+  if a.position != b.position { a.position > b.position } else { a.serial < b.serial }
+}
+
+pub spec fn Waiting.has(self, id: TokenId) -> Bool {
   any page in @pages { page.has(id) }
 }
 
@@ -30,11 +43,27 @@ const page_size = 128
 // An id's place in the list. Past the last id, it's the start of a page that doesn't exist.
 data Place { page: Size, at: Size }
 
-pub fn Waiting.new() -> Waiting { Waiting {} }
+pub fn Waiting.new() -> Waiting {
+  claim every id: TokenId { not result.has(id) }
 
-pub fn Waiting.is_empty(self) -> Bool { @pages.is_empty() }
+  Waiting {}
+}
+
+pub fn Waiting.is_empty(self) -> Bool {
+  claim result == every id: TokenId { not @has(id) }
+
+  prove if not @pages.is_empty() { @has(@pages[0][0]) }
+  @pages.is_empty()
+}
+
+spec fn Waiting.is_newer(self, id: TokenId) -> Bool {
+  every other: TokenId {
+    if @has(other) { other.serial < id.serial }
+  }
+}
 
 pub fn Waiting.add(edit self, id: TokenId) {
+  proved require @is_newer(id)
   claim every other: TokenId { @has(other) == (other == id or (old self).has(other)) }
 
   if @pages.last()?.last() is some(last) and not is_before(last, id.position, id.serial) {
@@ -50,6 +79,7 @@ pub fn Waiting.add(edit self, id: TokenId) {
 }
 
 fn Waiting.insert(edit self, id: TokenId) {
+  proved require @is_newer(id)
   proved require @pages.last()?.last() is some(last) and not is_before(last, id.position, id.serial)
   claim every other: TokenId { @has(other) == (other == id or (old self).has(other)) }
 
@@ -60,11 +90,24 @@ fn Waiting.insert(edit self, id: TokenId) {
 
 fn Waiting.insert_at(edit self, place: Place, id: TokenId) {
   proved require place.page < @pages.size and place.at < @pages[place.page].size
-  proved require @divides(place, id.position)
+  proved require @is_newer(id) and @divides(place, id.position, id.serial)
   claim @pages.size == old @pages.size
   claim every other: TokenId { @has(other) == (other == id or (old self).has(other)) }
 
+  prove every i, page in @pages {
+    every at, other in page {
+      if i < place.page or (i == place.page and at < place.at) {
+        precedes(other, id)
+      } else {
+        precedes(id, other)
+      }
+    }
+  }
+
+  spec page = @pages[place.page]
   @pages[place.page].insert(place.at, id)
+  prove is_in_order(@pages[place.page])
+  prove every other in @pages[place.page] { other == id or page.has(other) }
 }
 
 fn Waiting.split(edit self, page: Size) {
@@ -74,41 +117,38 @@ fn Waiting.split(edit self, page: Size) {
   @pages.insert(page + 1, @pages[page].split_off(page_size / 2))
 }
 
-// No id before the place has a later position, and none from there on has an earlier one.
-spec fn Waiting.divides(self, place: Place, position: Size) -> Bool {
+// The ids before the place are just those that come before this position and serial number.
+spec fn Waiting.divides(self, place: Place, position: Size, serial: Size) -> Bool {
   every i, page in @pages {
     every at, id in page {
-      if i < place.page or (i == place.page and at < place.at) {
-        id.position <= position
-      } else {
-        id.position >= position
-      }
+      is_before(id, position, serial) == (i < place.page or (i == place.page and at < place.at))
     }
   }
 }
 
 pub fn Waiting.remove(edit self, id: TokenId) {
-  claim every other: TokenId { other == id or @has(other) == (old self).has(other) }
+  claim every other: TokenId { @has(other) == (other != id and (old self).has(other)) }
 
   place = @find(id.position, id.serial)
   if @id_at(place) == id { _ = @remove_at(place) }
 }
 
 fn Waiting.remove_at(edit self, place: Place) -> TokenId {
+  claim (old self).id_at(place) == result
+  claim every other: TokenId { @has(other) == (other != result and (old self).has(other)) }
+
   id = @pages[place.page].remove(place.at)
   if @pages[place.page].is_empty() { _ = @pages.remove(place.page) }
   id
 }
 
-// Of two positions that are equally near, the later wins, since code is mostly read forward.
-// Tokens at one position go in the order that they were submitted.
+// Removes the token that's to be started next.
 pub fn Waiting.take_nearest(edit self, cursor: Size) -> TokenId? {
+  claim (result is none) == (old self).is_empty()
   claim if result is some(id) { (old self).has(id) }
-  claim every other: TokenId { result == other or @has(other) == (old self).has(other) }
-  claim every page in old @pages {
-    every other in page {
-      result is some(id) and (id.position - cursor).abs() <= (other.position - cursor).abs()
-    }
+  claim every other: TokenId { @has(other) == (result != other and (old self).has(other)) }
+  claim every other: TokenId {
+    if @has(other) { result is some(id) and goes_first(id, other, cursor) }
   }
 
   if @is_empty() { return none }
@@ -123,7 +163,8 @@ pub fn Waiting.take_nearest(edit self, cursor: Size) -> TokenId? {
 
 // The place of the first id that isn't before this position and serial number.
 fn Waiting.find(self, position: Size, serial: Size) -> Place {
-  claim @divides(result, position)
+  claim @divides(result, position, serial)
+  claim @id_at(result) is not none or result == Place { page: @pages.size, at: 0 }
 
   page = @pages.partition_point(ids => is_before(ids[ids.size - 1], position, serial))
   at = @pages.get(page)?.partition_point(id => is_before(id, position, serial)) else 0
