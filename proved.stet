@@ -1,5 +1,6 @@
 // Rules that span several calls. This file is only here for its proofs, and can't be imported.
 import ./patter { Batch, Speech, Ticket, Token }
+import ./src/kernel { Frame, Kernel, lane_count }
 
 // Everything that a caller can do to a batch.
 pub type Call =
@@ -45,4 +46,12 @@ pub fn collect_after(edit batch: Batch, ticket: Ticket, calls: [Call]) -> Speech
   }
 
   batch.collect(ticket)
+}
+
+// Making a frame never allocates. Storing it is left out, since the check counts any growth of a
+// list, even into the room that `Job.new` has reserved.
+pub fn render_unrecorded(edit kernel: Kernel, edit frames: [Frame; lane_count]) {
+  claim never allocates
+
+  kernel.render(edit frames, (_, _) => {})
 }

@@ -6,7 +6,11 @@ import ./timing { frame_size }
 // Mono samples at the voice's rate, and the span of each of the token's words.
 pub data Speech { samples: List<i16>, words: List<Span> }
 
-pub type Job { score: Score, samples: List<i16>, notes_begun: Size = 0 }
+pub type Job {
+  pub readonly score: Score,
+  pub readonly samples: List<i16>,
+  pub readonly notes_begun: Size = 0,
+}
 
 const prefetch_distance = 4 * frame_size
 

@@ -1,7 +1,11 @@
 // The vector code. Every quantity is a row with an item for each lane, and no arithmetic mixes
 // one lane with another.
+
+part proofs/kernel
+
 import ./pitch { Pitch }
-import ./sounds { Tuning, resonance_count }
+import ./sounds { Filter, Tuning, resonance_count }
+import ./throat { Throat, blended, ringing_kept }
 import ./timing { SampleRate, frame_size }
 
 // One vector of AVX-512, or two of AVX2.
@@ -35,7 +39,35 @@ data Tunings {
   reach: Stages = [zeros; resonance_count],
 }
 
+spec fn Tunings.get(self, lane: Lane) -> Tuning {
+  filters = [
+    @filter(0, lane),
+    @filter(1, lane),
+    @filter(2, lane),
+    @filter(3, lane),
+    @filter(4, lane),
+  ]
+  Tuning { buzz: @buzz[lane], hiss: @hiss[lane], filters }
+}
+
+spec fn Tunings.filter(self, stage: Stage, lane: Lane) -> Filter {
+  Filter {
+    pole_real: @pole_real[stage][lane],
+    pole_imaginary: @pole_imaginary[stage][lane],
+    gain_root: @gain_root[stage][lane],
+    reach: @reach[stage][lane],
+  }
+}
+
+spec fn column(stages: Stages, lane: Lane) -> [F32; resonance_count] {
+  [stages[0][lane], stages[1][lane], stages[2][lane], stages[3][lane], stages[4][lane]]
+}
+
 inline fn Tunings.set(edit self, lane: Lane, tuning: Tuning) {
+  claim every at: Lane {
+    identical(@get(at), if at == lane { tuning } else { (old self).get(at) })
+  }
+
   put(edit @buzz, lane, tuning.buzz)
   put(edit @hiss, lane, tuning.hiss)
   for stage in 0..resonance_count {
@@ -48,12 +80,18 @@ inline fn Tunings.set(edit self, lane: Lane, tuning: Tuning) {
 
 // Rewrites the whole row, since a store of just one item would stall the row's next load.
 inline fn put(edit row: Row, lane: Lane, value: F32) {
+  claim every at: Lane {
+    identical(row[at], if at == lane { value } else { (old row)[at] })
+  }
+
   for at in 0..lane_count {
     row[at] = if u32(at) == u32(lane) { value } else { row[at] }
   }
 }
 
 inline fn Tunings.gain(self) -> Stages {
+  claim @has_gain(result)
+
   var gain = [zeros; resonance_count]
   for stage in 0..resonance_count {
     for lane in 0..lane_count {
@@ -87,11 +125,49 @@ pub type Kernel {
   // would no longer fit in the instruction cache.
   turns: Turns = pair_count,
 }
+  claim @turns == pair_count
+
+// One lane's share of the state.
+pub spec fn Kernel.throat(self, lane: Lane) -> Throat {
+  opaque
+
+  @throat_with(lane, @sources, @real, @imaginary)
+}
+
+spec fn Kernel.throat_with(
+  self,
+  lane: Lane,
+  sources: Sources,
+  real: Stages,
+  imaginary: Stages,
+) -> Throat {
+  Throat {
+    now: @now.get(lane),
+    target: @target.get(lane),
+    glide_frames: @glide_frames[lane],
+    phase_step: @phase_step[lane],
+    half_period: @half_period[lane],
+    wave: sources.wave[lane],
+    noise: sources.noise[lane],
+    phase: sources.phase[lane],
+    real: column(real, lane),
+    imaginary: column(imaginary, lane),
+  }
+}
+
+pub spec fn Kernel.differs_only_in(self, lane: Lane, before: Kernel) -> Bool {
+  every other: Lane {
+    other == lane or identical(@throat(other), before.throat(other))
+  }
+}
 
 pub fn Kernel.new() -> Kernel { Kernel {} }
 
 // Leaves no trace of what the lane was saying.
 pub simd fn Kernel.silence(edit self, lane: Lane) {
+  claim identical(@throat(lane), Throat {})
+  claim @differs_only_in(lane, old self)
+
   @now.set(lane, Tuning {})
   @target.set(lane, Tuning {})
   @glide_frames[lane] = 0.0
@@ -109,6 +185,9 @@ pub simd fn Kernel.silence(edit self, lane: Lane) {
 // Every token starts from the same state, and that includes the noise, which runs in idle lanes
 // too.
 pub fn Kernel.restart(edit self, lane: Lane, pitch: Pitch, rate: SampleRate) {
+  claim identical(@throat(lane), Throat.new(pitch, rate))
+  claim @differs_only_in(lane, old self)
+
   @silence(lane)
   (step, half_period) = (F32(2 * pitch) / F32(rate), F32(rate) / F32(2 * pitch))
   @phase_step[lane] = step
@@ -120,13 +199,22 @@ pub fn Kernel.restart(edit self, lane: Lane, pitch: Pitch, rate: SampleRate) {
 
 // Moves a lane to a new tuning in even steps, with this many frames in between.
 pub simd fn Kernel.glide_to(edit self, lane: Lane, tuning: Tuning, frames: Size) {
+  claim identical(@throat(lane), (old self).throat(lane).aimed_at(tuning, frames))
+  claim @differs_only_in(lane, old self)
+
   @target.set(lane, tuning)
   put(edit @glide_frames, lane, F32(frames))
 }
 
 // Replaces each lane's frame with its next. It first passes the old one to `record`, a lane at a
 // time in between samples, where that work overlaps the arithmetic and its stores are spread out.
-pub inline fn Kernel.render(edit self, edit frames: [Frame; lane_count], record: fn(Lane, Frame)) {
+pub inline fn Kernel.render(edit self, edit frames: [Frame; lane_count], record: fn(Int, Frame)) {
+  // What a lane says, and what it remembers, depend on nothing outside that lane.
+  claim every lane: Lane { frames[lane] == (old self).throat(lane).frame() }
+  claim every lane: Lane {
+    identical(@throat(lane), (old self).throat(lane).after_frame())
+  }
+
   kept = @glide()
   gain = @now.gain()
 
@@ -134,16 +222,51 @@ pub inline fn Kernel.render(edit self, edit frames: [Frame; lane_count], record:
   var real = scaled(@real, kept), imaginary = scaled(@imaginary, kept), sources = @sources
   var pairs: Pairs = [[0; lane_count]; pair_count]
   for at in 0..@turns {
+    invariant every lane: Lane {
+      identical(
+        @throat_with(lane, sources, real, imaginary),
+        (old self).throat(lane).glided().after_samples(2 * at),
+      )
+    }
+
+    invariant every lane: Lane {
+      every done in 0..at {
+        holds_pair(pairs[done][lane], (old self).throat(lane).glided(), done)
+      }
+    }
+
     // There happen to be as many pairs as lanes.
     record(at, frames[at])
     (first, second) = @next_pair(gain, edit sources, edit real, edit imaginary)
-    for lane in 0..lane_count { pairs[at][lane] = pack(first[lane], second[lane]) }
+    spec before = pairs
+    for lane in 0..lane_count {
+      invariant every done in 0..at { pairs[done] == before[done] }
+      invariant every done in 0..lane { pairs[at][done] == pack(first[done], second[done]) }
+
+      pairs[at][lane] = pack(first[lane], second[lane])
+    }
+
+    prove every lane: Lane {
+      holds_pair(pairs[at][lane], (old self).throat(lane).glided(), at)
+    }
   }
 
   @real = real
   @imaginary = imaginary
   @sources = sources
   unpack(pairs, edit frames)
+  prove every lane: Lane {
+    every at in 0..frame_size {
+      is_split(pairs[at / 2][lane], frames[lane], at / 2)
+        and holds_pair(pairs[at / 2][lane], (old self).throat(lane).glided(), at / 2)
+    }
+  }
+
+  prove every lane: Lane {
+    every at in 0..frame_size {
+      frames[lane][at] == (old self).throat(lane).glided().after_samples(at + 1).sample()
+    }
+  }
 }
 
 // The next two samples. AVX2 has too few registers for all five filters, so there each filter takes
@@ -155,7 +278,12 @@ inline fn Kernel.next_pair(
   edit real: Stages,
   edit imaginary: Stages,
 ) -> (Row, Row) {
+  proved require @now.has_gain(gain)
   claim same as Kernel.next_pair_in_turn
+  claim every lane: Lane {
+    before = @throat_with(lane, old sources, old real, old imaginary)
+    is_pair_after(before, lane, sources, real, imaginary, result)
+  }
 
   if has_avx512() {
     return @next_pair_in_turn(gain, edit sources, edit real, edit imaginary)
@@ -163,6 +291,19 @@ inline fn Kernel.next_pair(
 
   var first = @excite(edit sources), second = @excite(edit sources)
   for stage in 0..resonance_count {
+    invariant every lane: Lane {
+      before = @throat_with(lane, old sources, old real, old imaginary)
+      between = before.after_sample()
+      identical(first[lane], before.signal_into(stage))
+        and identical(second[lane], between.signal_into(stage))
+        and every at: Stage {
+          identical(
+            (real[at][lane], imaginary[at][lane]),
+            if at < stage { between.ringing(at) } else { (before.real[at], before.imaginary[at]) },
+          )
+        }
+    }
+
     @now.resonate(stage, gain[stage], edit first, edit real[stage], edit imaginary[stage])
     @now.resonate(stage, gain[stage], edit second, edit real[stage], edit imaginary[stage])
   }
@@ -177,6 +318,12 @@ inline fn Kernel.next_pair_in_turn(
   edit real: Stages,
   edit imaginary: Stages,
 ) -> (Row, Row) {
+  proved require @now.has_gain(gain)
+  claim every lane: Lane {
+    before = @throat_with(lane, old sources, old real, old imaginary)
+    is_pair_after(before, lane, sources, real, imaginary, result)
+  }
+
   first = @next_sample(gain, edit sources, edit real, edit imaginary)
   (first, @next_sample(gain, edit sources, edit real, edit imaginary))
 }
@@ -188,8 +335,30 @@ inline fn Kernel.next_sample(
   edit real: Stages,
   edit imaginary: Stages,
 ) -> Row {
+  proved require @now.has_gain(gain)
+  claim every lane: Lane {
+    identical(
+      @throat_with(lane, sources, real, imaginary),
+      @throat_with(lane, old sources, old real, old imaginary).after_sample(),
+    )
+  }
+
+  claim every lane: Lane {
+    identical(result[lane], imaginary[resonance_count - 1][lane])
+  }
+
   var row = @excite(edit sources)
   for stage in 0..resonance_count {
+    invariant every lane: Lane {
+      before = @throat_with(lane, old sources, old real, old imaginary)
+      identical(row[lane], before.signal_into(stage)) and every at: Stage {
+        identical(
+          (real[at][lane], imaginary[at][lane]),
+          if at < stage { before.ringing(at) } else { (before.real[at], before.imaginary[at]) },
+        )
+      }
+    }
+
     @now.resonate(stage, gain[stage], edit row, edit real[stage], edit imaginary[stage])
   }
 
@@ -198,6 +367,8 @@ inline fn Kernel.next_sample(
 
 // The next sample of buzz and hiss.
 inline fn Kernel.excite(self, edit sources: Sources) -> Row {
+  claim every lane: Lane { @has_excited(lane, old sources, sources, result) }
+
   var row = zeros
   for lane in 0..lane_count {
     hiss = F32(i32.wrap(sources.noise[lane])).mul_add(@now.hiss[lane] / 2_147_483_648.0, bias)
@@ -235,6 +406,14 @@ inline fn Tunings.resonate(
   edit real: Row,
   edit imaginary: Row,
 ) {
+  claim every lane: Lane {
+    (a, b) = (@pole_real[stage][lane], @pole_imaginary[stage][lane])
+    (x, y) = ((old real)[lane], (old imaginary)[lane])
+    identical(real[lane], a.mul_add(x, (-b).mul_add(y, gain[lane] * (old row)[lane])))
+      and identical(imaginary[lane], b.mul_add(x, a * y))
+      and identical(row[lane], imaginary[lane])
+  }
+
   for lane in 0..lane_count {
     (a, b) = (@pole_real[stage][lane], @pole_imaginary[stage][lane])
     (x, y) = (real[lane], imaginary[lane])
@@ -246,19 +425,38 @@ inline fn Tunings.resonate(
 
 // A table that's too loud clips, as it would in any audio output.
 inline fn pack(first: F32, second: F32) -> u32 {
+  claim i16.wrap(result) == first.to_int_clamped(-32_767, 32_767)
+  claim i16.wrap(result >> 16) == second.to_int_clamped(-32_767, 32_767)
+
   low = u32.wrap(first.to_int_clamped(-32_767, 32_767))
   high = u32.wrap(second.to_int_clamped(-32_767, 32_767))
   (low & 0xffff) | (high <<% 16)
 }
 
 inline fn unpack(pairs: Pairs, edit frames: [Frame; lane_count]) {
+  claim every lane: Lane {
+    every at in 0..pair_count { is_split(pairs[at][lane], frames[lane], at) }
+  }
+
   var by_lane = [[u32(0); pair_count]; lane_count]
   for lane in 0..lane_count {
+    invariant every done in 0..lane {
+      every at in 0..pair_count { by_lane[done][at] == pairs[at][done] }
+    }
+
     for at in 0..pair_count { by_lane[lane][at] = pairs[at][lane] }
   }
 
   for lane in 0..lane_count {
+    invariant every done in 0..lane {
+      every at in 0..pair_count { is_split(pairs[at][done], frames[done], at) }
+    }
+
+    spec before = frames
     for at in 0..pair_count {
+      invariant every done in 0..lane { frames[done] == before[done] }
+      invariant every done in 0..at { is_split(pairs[done][lane], frames[lane], done) }
+
       frames[lane][2 * at] = i16.wrap(by_lane[lane][at])
       frames[lane][2 * at + 1] = i16.wrap(by_lane[lane][at] >> 16)
     }
@@ -267,8 +465,26 @@ inline fn unpack(pairs: Pairs, edit frames: [Frame; lane_count]) {
 
 // Moves the tunings on by a frame, and returns how much of each filter's ringing to keep.
 inline fn Kernel.glide(edit self) -> Stages {
+  claim every lane: Lane {
+    identical(
+      @throat_with(lane, @sources, scaled(@real, result), scaled(@imaginary, result)),
+      (old self).throat(lane).glided(),
+    )
+  }
+
   var remaining = zeros, kept = [zeros; resonance_count]
   for lane in 0..lane_count {
+    invariant identical(self, Kernel { ..old self, glide_frames: @glide_frames })
+    invariant every at: Lane {
+      frames = (old @glide_frames)[at]
+      if at < lane {
+        identical(remaining[at], frames / (frames + 1.0))
+          and identical(@glide_frames[at], if frames > 0.0 { frames - 1.0 } else { 0.0 })
+      } else {
+        identical(@glide_frames[at], frames)
+      }
+    }
+
     frames = @glide_frames[lane]
     remaining[lane] = frames / (frames + 1.0)
     @glide_frames[lane] = if frames > 0.0 { frames - 1.0 } else { 0.0 }
@@ -276,7 +492,23 @@ inline fn Kernel.glide(edit self) -> Stages {
 
   approach(edit @now.buzz, @target.buzz, remaining)
   approach(edit @now.hiss, @target.hiss, remaining)
+  spec before = self
   for stage in 0..resonance_count {
+    invariant identical(self, Kernel { ..before, now: @now })
+    invariant identical(@now.buzz, before.now.buzz) and identical(@now.hiss, before.now.hiss)
+    invariant every lane: Lane {
+      every at: Stage {
+        from = (old @now).filter(at, lane)
+        next = blended(from, @target.filter(at, lane), remaining[lane])
+        if at < stage {
+          identical(@now.filter(at, lane), next)
+            and identical(kept[at][lane], ringing_kept(from, next))
+        } else {
+          identical(@now.filter(at, lane), from)
+        }
+      }
+    }
+
     approach(edit @now.pole_real[stage], @target.pole_real[stage], remaining)
     approach(edit @now.pole_imaginary[stage], @target.pole_imaginary[stage], remaining)
     approach(edit @now.gain_root[stage], @target.gain_root[stage], remaining)
@@ -285,12 +517,26 @@ inline fn Kernel.glide(edit self) -> Stages {
     kept[stage] = damping(reach_before, @now.reach[stage])
   }
 
+  prove every lane: Lane {
+    throat = (old self).throat(lane)
+    every at: Stage {
+      identical(@now.filter(at, lane), throat.glided().now.filters[at])
+        and identical(scaled(@real, kept)[at][lane], throat.glided().real[at])
+        and identical(scaled(@imaginary, kept)[at][lane], throat.glided().imaginary[at])
+    }
+  }
+
   kept
 }
 
 // A filter still rings with what it was given before. Where the new tuning would make that ringing
 // louder, this turns it down by as much.
 inline fn damping(reach_before: Row, reach_after: Row) -> Row {
+  claim every lane: Lane {
+    (before, after) = (reach_before[lane], reach_after[lane])
+    identical(result[lane], if after > before { before / after } else { 1.0 })
+  }
+
   var kept = zeros
   for lane in 0..lane_count {
     (before, after) = (reach_before[lane], reach_after[lane])
@@ -301,6 +547,12 @@ inline fn damping(reach_before: Row, reach_after: Row) -> Row {
 }
 
 inline fn scaled(stages: Stages, factors: Stages) -> Stages {
+  claim every stage: Stage {
+    every lane: Lane {
+      identical(result[stage][lane], stages[stage][lane] * factors[stage][lane])
+    }
+  }
+
   var products = stages
   for stage in 0..resonance_count {
     for lane in 0..lane_count {
@@ -313,6 +565,10 @@ inline fn scaled(stages: Stages, factors: Stages) -> Stages {
 
 // Leaves the `remaining` share of the distance to the target.
 inline fn approach(edit row: Row, target: Row, remaining: Row) {
+  claim every lane: Lane {
+    identical(row[lane], ((old row)[lane] - target[lane]).mul_add(remaining[lane], target[lane]))
+  }
+
   for lane in 0..lane_count {
     row[lane] = (row[lane] - target[lane]).mul_add(remaining[lane], target[lane])
   }

@@ -66,9 +66,34 @@ pub fn Lanes.run(edit self, limit: Size, voice: Voice) -> Size {
 
 // Makes the next frames, and records the ones before them if there are any.
 simd fn Lanes.render(edit self, has_frames: Bool) {
+  claim every lane: Lane {
+    before = (old @kernel).throat(lane)
+    identical(@kernel.throat(lane), before.after_frame()) and @frames[lane] == before.frame()
+  }
+
+  claim every lane: Lane {
+    has_grown(@tenants[lane], (old @tenants)[lane], has_frames, (old @frames)[lane])
+  }
+
+  claim @frames_left == old @frames_left
+
   @kernel.render(edit @frames, (lane, frame) => {
+    invariant every at: Lane {
+      has_grown(@tenants[at], (old @tenants)[at], has_frames and at < lane, (old @frames)[at])
+    }
+
     if has_frames { record(edit @tenants[lane], frame) }
   })
+}
+
+// The slot is as it was, except that its token has the frame too if `is_added`.
+spec fn has_grown(slot: Tenant?, before: Tenant?, is_added: Bool, frame: Frame) -> Bool {
+  was = before else return slot is none
+  slot is some(now)
+    and now.id == was.id
+    and identical(now.job.score, was.job.score)
+    and now.job.notes_begun == was.job.notes_begun
+    and now.job.samples == if is_added { was.job.samples + frame } else { was.job.samples }
 }
 
 inline fn record(edit slot: Tenant?, frame: Frame) {

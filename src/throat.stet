@@ -1,0 +1,153 @@
+// What one lane of the kernel does, told a sample at a time and with no other lane in sight. It's
+// only for proofs, and shares no code with the kernel.
+import ./sounds { Filter, Tuning, resonance_count }
+import ./timing { frame_size }
+
+// All that a lane remembers. With the defaults, it's silent.
+pub spec data Throat {
+  now: Tuning = Tuning {},
+  target: Tuning = Tuning {},
+  glide_frames: F32 = 0.0,
+  phase_step: F32 = 0.0,
+  half_period: F32 = 0.0,
+  wave: F32 = 0.0,
+  noise: u32 = 0,
+  phase: F32 = 0.0,
+  real: [F32; resonance_count] = [0.0; resonance_count],
+  imaginary: [F32; resonance_count] = [0.0; resonance_count],
+}
+
+// Where every token at this pitch starts from.
+pub spec fn Throat.new(pitch: Int, rate: Int) -> Throat {
+  (phase_step, half_period) = (F32(2 * pitch) / F32(rate), F32(rate) / F32(2 * pitch))
+  Throat { phase_step, half_period, phase: phase_step }.with_next_sources()
+}
+
+pub spec fn Throat.aimed_at(self, target: Tuning, frames: Int) -> Throat {
+  Throat { ..self, target, glide_frames: F32(frames) }
+}
+
+// The samples of its next frame.
+pub spec fn Throat.frame(self) -> [i16] {
+  opaque
+
+  claim result.size == frame_size
+
+  range_list(0, frame_size).map(at => @glided().after_samples(at + 1).sample())
+}
+
+pub spec fn Throat.after_frame(self) -> Throat {
+  opaque
+
+  @glided().after_samples(frame_size)
+}
+
+// A frame begins with a step toward the target, which damps any ringing that it would make louder.
+pub spec fn Throat.glided(self) -> Throat {
+  opaque
+
+  claim every stage in 0..resonance_count {
+    filter =
+      blended(@now.filters[stage], @target.filters[stage], @glide_frames / (@glide_frames + 1.0))
+    kept = ringing_kept(@now.filters[stage], filter)
+    identical(result.now.filters[stage], filter)
+      and identical(result.real[stage], @real[stage] * kept)
+      and identical(result.imaginary[stage], @imaginary[stage] * kept)
+  }
+
+  share = @glide_frames / (@glide_frames + 1.0)
+  var next = self
+  next.glide_frames = if @glide_frames > 0.0 { @glide_frames - 1.0 } else { 0.0 }
+  next.now.buzz = blend(@now.buzz, @target.buzz, share)
+  next.now.hiss = blend(@now.hiss, @target.hiss, share)
+  for stage in 0..resonance_count {
+    filter = blended(@now.filters[stage], @target.filters[stage], share)
+    kept = ringing_kept(@now.filters[stage], filter)
+    next.now.filters[stage] = filter
+    next.real[stage] = @real[stage] * kept
+    next.imaginary[stage] = @imaginary[stage] * kept
+  }
+
+  next
+}
+
+pub spec fn blended(from: Filter, to: Filter, share: F32) -> Filter {
+  Filter {
+    pole_real: blend(from.pole_real, to.pole_real, share),
+    pole_imaginary: blend(from.pole_imaginary, to.pole_imaginary, share),
+    gain_root: blend(from.gain_root, to.gain_root, share),
+    reach: blend(from.reach, to.reach, share),
+  }
+}
+
+pub spec fn ringing_kept(from: Filter, to: Filter) -> F32 {
+  if to.reach > from.reach { from.reach / to.reach } else { 1.0 }
+}
+
+spec fn blend(value: F32, target: F32, share: F32) -> F32 {
+  (value - target).mul_add(share, target)
+}
+
+pub spec fn Throat.after_samples(self, count: Int) -> Throat {
+  if count <= 0 { self } else { @after_samples(count - 1).after_sample() }
+}
+
+pub spec fn Throat.after_sample(self) -> Throat {
+  opaque
+
+  claim identical(result, Throat {
+    ..@with_next_sources(),
+    real: result.real,
+    imaginary: result.imaginary,
+  })
+
+  claim every stage in 0..resonance_count {
+    identical((result.real[stage], result.imaginary[stage]), @ringing(stage))
+  }
+
+  var next = @with_next_sources()
+  for stage in 0..resonance_count {
+    (real, imaginary) = @ringing(stage)
+    next.real[stage] = real
+    next.imaginary[stage] = imaginary
+  }
+
+  next
+}
+
+// What goes into a filter at the coming sample, or comes out of the last.
+pub spec fn Throat.signal_into(self, stage: Int) -> F32 {
+  require 0 <= stage <= resonance_count
+  decreases 2 * stage
+
+  if stage > 0 { return @ringing(stage - 1).1 }
+  @wave.mul_add(@now.buzz, F32(i32.wrap(@noise)).mul_add(@now.hiss / 2_147_483_648.0, 1e-6))
+}
+
+// A filter's state after the coming sample.
+pub spec fn Throat.ringing(self, stage: Int) -> (F32, F32) {
+  require 0 <= stage < resonance_count
+  decreases 2 * stage + 1
+
+  Filter { pole_real: a, pole_imaginary: b, gain_root: root, .. } = @now.filters[stage]
+  (x, y) = (@real[stage], @imaginary[stage])
+  input = (root * root) * (root * root) * @signal_into(stage)
+  (a.mul_add(x, (-b).mul_add(y, input)), b.mul_add(x, a * y))
+}
+
+pub spec fn Throat.with_next_sources(self) -> Throat {
+  nearness = @phase.abs().mul_add(@half_period, 1.0 - @half_period)
+  edge = if nearness > 0.0 { nearness } else { 0.0 }
+  climbed = @phase + @phase_step
+  Throat {
+    ..self,
+    wave: @phase * (-edge).mul_add(edge, 1.0),
+    noise: @noise *% 1_664_525 +% 1_013_904_223,
+    phase: if climbed >= 1.0 { climbed - 2.0 } else { climbed },
+  }
+}
+
+// The sample that has just left the last filter.
+pub spec fn Throat.sample(self) -> i16 {
+  i16(@imaginary[resonance_count - 1].to_int_clamped(-32_767, 32_767))
+}
