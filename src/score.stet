@@ -18,6 +18,7 @@ pub type Score {
   pub readonly words: List<Span>,
   pub readonly sample_count: Size,
   pub readonly pitch: Pitch,
+  pub readonly token: ProofOnly<Token>,
 }
   claim @sample_count == samples_in(@notes)
 
@@ -26,6 +27,41 @@ pub spec fn Token.fits(self, voice: Voice) -> Bool {
   every word in @words {
     every row in word { 0 <= row < voice.sounds.size }
   }
+}
+
+// The rows of all its sounds, in order.
+pub spec fn Token.rows(self) -> [Int] { @words.flat_map(word => word) }
+
+// How long the sound in this row lasts in the token.
+pub spec fn Token.frames_of(self, row: Int, voice: Voice) -> Int {
+  voice.sounds.get(row)?.length.exact_frames(@speed, voice.sample_rate) else 0
+}
+
+// How many samples these sounds take in the token.
+pub spec fn Token.samples_of(self, rows: [Int], voice: Voice) -> Int {
+  rows.sum(row => @frames_of(row, voice)) * frame_size
+}
+
+// Each word's span starts after the sounds of the words before it, and is as long as its own.
+pub spec fn Token.has_spans(self, spans: [Span], voice: Voice) -> Bool {
+  spans.size == @words.size and every at, span in spans {
+    span.start == @samples_of(@words[..at].flat_map(word => word), voice)
+      and span.end == span.start + @samples_of(@words[at], voice)
+  }
+}
+
+// It has a note of the right length for each of its token's sounds, and the right spans and pitch.
+pub spec fn Score.is_for(self, voice: Voice) -> Bool {
+  opaque
+
+  @token.fits(voice)
+    and @pitch == voice.pitch.at_depth(@token.depth)
+    and @token.has_spans(@words, voice)
+    and @sample_count == @token.samples_of(@token.rows(), voice)
+    and @notes.map(note => note.row) == @token.rows()
+    and every note in @notes {
+      note.row < voice.sounds.size and note.frames == @token.frames_of(note.row, voice)
+    }
 }
 
 pub spec fn samples_in(notes: [Note]) -> Int { notes.sum(note => note.frames) * frame_size }
@@ -44,6 +80,7 @@ pub spec fn covers(spans: [Span], sample_count: Int) -> Bool {
 
 pub fn Score.new(voice: Voice, token: Token) -> Score fails UnknownSound {
   claim succeeds == token.fits(voice)
+  claim if succeeds { result.token == token and result.is_for(voice) }
   claim if succeeds { result.pitch == voice.pitch.at_depth(token.depth) }
   claim if succeeds {
     result.notes.map(note => note.row) == token.words.flat_map(word => word)
@@ -61,11 +98,24 @@ pub fn Score.new(voice: Voice, token: Token) -> Score fails UnknownSound {
   for at, word in token.words {
     // The notes so far are the sounds of the words so far.
     invariant notes.map(note => note.row) == token.words[..at].flat_map(rows => rows)
+    invariant end == token.samples_of(token.words[..at].flat_map(rows => rows), voice)
+    invariant every note in notes {
+      note.row < voice.sounds.size and note.frames == token.frames_of(note.row, voice)
+    }
+
+    invariant words.size == at and every done, span in words {
+      span.start == token.samples_of(token.words[..done].flat_map(rows => rows), voice)
+        and span.end == span.start + token.samples_of(token.words[done], voice)
+    }
 
     spec earlier = notes.map(note => note.row)
     start = end
     for done, row in word {
       invariant notes.map(note => note.row) == earlier + word[..done]
+      invariant end == start + token.samples_of(word[..done], voice)
+      invariant every note in notes {
+        note.row < voice.sounds.size and note.frames == token.frames_of(note.row, voice)
+      }
 
       note = Note.new(voice, row, token.speed)
       notes.push(note)
@@ -75,7 +125,13 @@ pub fn Score.new(voice: Voice, token: Token) -> Score fails UnknownSound {
     words.push(Span { start, end })
   }
 
-  Score { notes, words, sample_count: end, pitch: voice.pitch.at_depth(token.depth) }
+  Score {
+    notes,
+    words,
+    sample_count: end,
+    pitch: voice.pitch.at_depth(token.depth),
+    token: proof_only(token),
+  }
 }
 
 fn Note.new(voice: Voice, row: Int, speed: Speed) -> Note fails UnknownSound {

@@ -19,6 +19,7 @@ const micros_per_second = 1_000_000
 // The fewest frames that cover both the usual length at this speed, and the minimum.
 pub fn Length.frames(self, speed: Speed, rate: SampleRate) -> Size {
   claim @is_covered_by(result, speed, rate) and not @is_covered_by(result - 1, speed, rate)
+  claim result == @exact_frames(speed, rate)
 
   // However fast the speech is, no sound is cut below its minimum or left out.
   claim lasts_at_least(result * frame_size, rate, @minimum) and result >= 1
@@ -26,6 +27,16 @@ pub fn Length.frames(self, speed: Speed, rate: SampleRate) -> Size {
   divisor = micros_per_second * frame_size
   scaled = (@usual.micros() * rate * 100).ceil_div(divisor).ceil_div(speed)
   max(scaled, (@minimum.micros() * rate).ceil_div(divisor))
+}
+
+// The same count, for claims that add up many of them.
+pub spec fn Length.exact_frames(self, speed: Speed, rate: SampleRate) -> Int {
+  opaque
+
+  claim lasts_at_least(result * frame_size, rate, @minimum) and 1 <= result < 1 << 32
+
+  usual = (@usual.micros() * rate * 100).ceil_div(1_000_000 * frame_size).ceil_div(speed)
+  max(usual, (@minimum.micros() * rate).ceil_div(1_000_000 * frame_size))
 }
 
 pub spec fn lasts_at_least(samples: Int, rate: Int, duration: Duration) -> Bool {
