@@ -67,6 +67,7 @@ pub unique type Batch {
 }
   // The queue has just the tokens that are owed and haven't been started.
   claim every id: TokenId { @waiting.has(id) == @orders.is_waiting(id) }
+  claim @lanes.are_on_track(@voice)
 
 pub fn Batch.new(take voice: Voice) -> Batch {
   claim every id: TokenId { not result.holds(id) }
@@ -228,6 +229,8 @@ fn Batch.fill_lanes(edit self) -> Bool {
 
 // Starts a token that has just left the queue, given its recording.
 fn start(recording: RecordingId, edit recordings: Recordings, edit lanes: Lanes, voice: Voice) {
+  claim if (old lanes).are_on_track(voice) { lanes.are_on_track(voice) }
+
   if not recordings.start(recording) { return }
   score = Score.new(voice, recordings.token(recording)) catch _ { panic("submit checked its rows") }
 

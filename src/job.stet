@@ -1,10 +1,19 @@
 // A token that's being spoken, and how far it has got.
 import ./kernel { Frame }
-import ./score { Note, Score, Span, samples_in }
+import ./score { Note, Score, Span, Token, samples_in }
+import ./solo { faded, samples_alone }
 import ./timing { frame_size }
+import ./voice { Voice }
 
 // Mono samples at the voice's rate, and the span of each of the token's words.
 pub data Speech { samples: List<i16>, words: List<Span> }
+
+// It's the token as it sounds alone, with each word's span around that word's sounds.
+pub spec fn Speech.says(self, token: Token, voice: Voice) -> Bool {
+  opaque
+
+  @samples == samples_alone(token, voice) and token.has_spans(@words, voice)
+}
 
 pub type Job {
   pub readonly score: Score,
@@ -15,6 +24,9 @@ pub type Job {
 const prefetch_distance = 4 * frame_size
 
 pub fn Job.new(take score: Score) -> Job {
+  claim identical(result.score, score) and result.samples.is_empty() and result.notes_begun == 0
+
+  // All the room is reserved now, so that `add` never has to allocate.
   var samples = List<i16>()
   samples.reserve_exact(score.sample_count)
   Job { score, samples }
@@ -39,13 +51,21 @@ pub fn Job.is_done(self) -> Bool { @samples.size == @score.sample_count }
 pub fn Job.finish(take self) -> Speech {
   require @is_done()
   claim result.samples.size == samples_in(old @score.notes) and result.words == old @score.words
-
-  Job { score, samples, .. } = take self
-  var faded = samples
-  for from_end in 0..min(frame_size, faded.size) {
-    at = faded.size - 1 - from_end
-    faded[at] = i16(Int(faded[at]) * from_end / frame_size)
+  claim every at, sample in old @samples {
+    result.samples[at] == faded(sample, old @samples.size - 1 - at)
   }
 
-  Speech { samples: faded, words: score.words }
+  Job { score, samples, .. } = take self
+  var heard = samples
+  for from_end in 0..min(frame_size, heard.size) {
+    invariant heard.size == old @samples.size and every at, sample in old @samples {
+      heard[at]
+        == if at < heard.size - from_end { sample } else { faded(sample, heard.size - 1 - at) }
+    }
+
+    at = heard.size - 1 - from_end
+    heard[at] = i16(Int(heard[at]) * from_end / frame_size)
+  }
+
+  Speech { samples: heard, words: score.words }
 }

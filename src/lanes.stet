@@ -1,10 +1,15 @@
 // Keeps track of which token each lane is speaking, and steers the kernel through its notes. A
 // token is known here by its recording, which its repeats share.
+
+part proofs/lanes
+
 import masks
 import ./job { Job, Speech }
 import ./kernel { Frame, Kernel, Lane, lane_count }
 import ./recordings { RecordingId }
-import ./score { Score }
+import ./score { Note, Score, Token, samples_in }
+import ./solo { after_sounds, faded, samples_alone }
+import ./throat { Throat }
 import ./timing { frame_size }
 import ./voice { Voice }
 
@@ -17,8 +22,60 @@ pub type Lanes {
 
 data Tenant { id: RecordingId, job: Job }
 
+// The recording that a lane is making, and the token that it was given for that.
+pub spec fn Lanes.task(self, lane: Lane) -> (RecordingId, Token)? {
+  tenant = try @tenants[lane]
+  (tenant.id, tenant.job.score.token)
+}
+
+// Each token is just where it would be by now if it were spoken alone.
+pub spec fn Lanes.are_on_track(self, voice: Voice) -> Bool {
+  opaque
+
+  every lane: Lane { @is_on_track(lane, [], voice) }
+}
+
+// The same of one lane, which has also made some samples that its job doesn't have yet.
+spec fn Lanes.is_on_track(self, lane: Lane, unrecorded: [i16], voice: Voice) -> Bool {
+  job = @tenants[lane]?.job else return true
+  follows(
+    job.score,
+    job.notes_begun,
+    @frames_left[lane],
+    @kernel.throat(lane),
+    job.samples + unrecorded,
+    voice,
+  )
+}
+
+// The throat and the samples are the solo's, this many frames before the last note begun ends.
+spec fn follows(
+  score: Score,
+  notes_begun: Int,
+  frames_left: Int,
+  throat: Throat,
+  samples: [i16],
+  voice: Voice,
+) -> Bool {
+  opaque
+
+  if not score.is_for(voice) { return false }
+  if score.notes.is_empty() { return samples.is_empty() }
+  at = notes_begun - 1
+  note = score.notes.get(at) else return false
+  solo = after_sounds(score.token, voice, at)
+    .turned_to(score.token, voice, at)
+    .after_frames(note.frames - frames_left)
+  0 <= frames_left <= note.frames
+    and (frames_left > 0 or notes_begun == score.notes.size)
+    and samples.size + frames_left * frame_size == samples_in(score.notes[..notes_begun])
+    and identical(throat, solo.throat)
+    and samples == solo.samples
+}
+
 pub fn Lanes.new() -> Lanes {
   claim every id: RecordingId { not result.has(id) }
+  claim every voice: Voice { result.are_on_track(voice) }
 
   Lanes {}
 }
@@ -34,6 +91,11 @@ pub fn Lanes.is_empty(self) -> Bool { @tenants.all(tenant => tenant is none) }
 pub fn Lanes.start(edit self, lane: Lane, id: RecordingId, take score: Score, voice: Voice) {
   require @token_in(lane) is none
   claim every other: RecordingId { @has(other) == (other == id or (old self).has(other)) }
+  claim every at: Lane {
+    @task(at) == if at == lane { (id, score.token) } else { (old self).task(at) }
+  }
+
+  claim if (old self).are_on_track(voice) and score.is_for(voice) { @are_on_track(voice) }
 
   @kernel.restart(lane, score.pitch, voice.sample_rate)
   var job = Job.new(score)
@@ -44,24 +106,77 @@ pub fn Lanes.start(edit self, lane: Lane, id: RecordingId, take score: Score, vo
     @frames_left[lane] = u32(note.frames)
   }
 
+  proof first_note_follows(job.score, voice)
   @tenants[lane] = Tenant { id, job }
+  prove every other: Lane {
+    if other != lane and (old self).is_on_track(other, [], voice) { @is_on_track(other, [], voice) }
+  }
+
+  prove if (old score).is_for(voice) { @is_on_track(lane, [], voice) }
 }
 
 // Runs all lanes until a token is done, or for `limit` frames. Returns how many frames it ran.
 pub fn Lanes.run(edit self, limit: Size, voice: Voice) -> Size {
+  proved require @are_on_track(voice)
+  claim @are_on_track(voice)
   claim every id: RecordingId { @has(id) == (old self).has(id) }
+  claim every lane: Lane { @task(lane) == (old self).task(lane) }
 
   if limit == 0 or @tenants.any(slot => slot is some(tenant) and tenant.job.is_done()) { return 0 }
+  prove every lane: Lane { @has_frames_left(lane) } by { done_at_last_frame(self, lane, [], voice) }
   var count: Size = 0
   loop {
-    @render(has_frames: count > 0)
+    invariant every lane: Lane { @task(lane) == (old self).task(lane) }
+    invariant every lane: Lane { @has_frames_left(lane) }
+    invariant every lane: Lane { @is_on_track(lane, @unrecorded(lane, count > 0), voice) }
+
+    is_any_over = @step(voice, has_frames: count > 0)
     count += 1
-    is_any_over = @steer(voice)
     if is_any_over or count == limit { break }
   }
 
-  for lane in 0..lane_count { record(edit @tenants[lane], @frames[lane]) }
+  spec before = self
+  for lane in 0..lane_count {
+    invariant identical(self, Lanes { ..before, tenants: @tenants })
+    invariant every at: Lane {
+      has_grown(@tenants[at], before.tenants[at], at < lane, @frames[at])
+    }
+
+    record(edit @tenants[lane], @frames[lane])
+  }
+
+  prove every lane: Lane { @is_on_track(lane, [], voice) }
   count
+}
+
+// Runs all lanes for a frame. Returns whether any token is then over.
+inline fn Lanes.step(edit self, voice: Voice, has_frames: Bool) -> Bool {
+  proved require every lane: Lane { @has_frames_left(lane) }
+  proved require every lane: Lane { @is_on_track(lane, @unrecorded(lane, has_frames), voice) }
+  claim every lane: Lane { @task(lane) == (old self).task(lane) }
+  claim every lane: Lane { @is_on_track(lane, @frames[lane], voice) }
+  claim result or every lane: Lane { @has_frames_left(lane) }
+
+  @render(has_frames)
+  spec rendered = self
+  is_any_over = @steer(voice)
+  prove every lane: Lane {
+    @is_on_track(lane, @frames[lane], voice) and (is_any_over or @has_frames_left(lane))
+  } by {
+    if (old @tenants)[lane] is some(Tenant { job, .. }) {
+      next_frame_follows(
+        job.score,
+        job.notes_begun,
+        (old @frames_left)[lane],
+        (old @kernel).throat(lane),
+        job.samples + (old self).unrecorded(lane, has_frames),
+        voice,
+      )
+      prove @is_steered(lane, rendered, voice)
+    }
+  }
+
+  is_any_over
 }
 
 // Makes the next frames, and records the ones before them if there are any.
@@ -86,16 +201,6 @@ simd fn Lanes.render(edit self, has_frames: Bool) {
   })
 }
 
-// The slot is as it was, except that its token has the frame too if `is_added`.
-spec fn has_grown(slot: Tenant?, before: Tenant?, is_added: Bool, frame: Frame) -> Bool {
-  was = before else return slot is none
-  slot is some(now)
-    and now.id == was.id
-    and identical(now.job.score, was.job.score)
-    and now.job.notes_begun == was.job.notes_begun
-    and now.job.samples == if is_added { was.job.samples + frame } else { was.job.samples }
-}
-
 inline fn record(edit slot: Tenant?, frame: Frame) {
   if edit slot is some(tenant) { tenant.job.add(frame) }
 }
@@ -103,9 +208,27 @@ inline fn record(edit slot: Tenant?, frame: Frame) {
 // Counts off a frame, and moves each lane whose note has ended to its next. Returns whether any had
 // no more.
 inline fn Lanes.steer(edit self, voice: Voice) -> Bool {
+  claim @frames == old @frames
+  claim every lane: Lane { @is_steered(lane, old self, voice) }
+  claim result or every lane: Lane { not (old self).is_at_last_frame(lane) }
+
   var ended = u64(masks.bitmask_x16(lane => @frames_left[lane] == 1)), is_any_over = false
   for lane in 0..lane_count { @frames_left[lane] = max(@frames_left[lane], 1) - 1 }
   while ended != 0 {
+    invariant @frames == old @frames
+    invariant every k in 0..64 {
+      if has_bit(ended, k) { k < lane_count and (old @frames_left)[k] == 1 }
+    }
+
+    invariant every lane: Lane {
+      if has_bit(ended, lane) {
+        @is_counted_off(lane, old self)
+      } else {
+        @is_steered(lane, old self, voice)
+          and (is_any_over or not (old self).is_at_last_frame(lane))
+      }
+    }
+
     lane = masks.first_set_bit(ended)
     ended = masks.clear_first_set_bit(ended)
     edit tenant = @tenants[lane] else continue
@@ -125,18 +248,62 @@ inline fn Lanes.steer(edit self, voice: Voice) -> Bool {
 pub fn Lanes.take_finished(edit self, lane: Lane) -> (RecordingId, Speech)? {
   claim if result is some((id, _)) { (old self).has(id) }
   claim every id: RecordingId { result?.0 == id or @has(id) == (old self).has(id) }
+  claim every at: Lane {
+    @task(at) == if at == lane and result is not none { none } else { (old self).task(at) }
+  }
+
+  claim if result is some((id, _)) { (old self).task(lane)?.0 == id }
+  claim every voice: Voice {
+    if (old self).are_on_track(voice) { @are_on_track(voice) }
+  }
+
+  claim every voice: Voice {
+    if (old self).are_on_track(voice) and result is some((_, speech)) {
+      (old self).task(lane) is some((_, token)) and speech.says(token, voice)
+    }
+  }
 
   if not (try @tenants[lane]).job.is_done() { return none }
   Tenant { id, job } = try @tenants[lane].take()
   @kernel.silence(lane)
-  (id, job.finish())
+  spec done = job
+  speech = job.finish()
+  prove every voice: Voice {
+    if (old self).is_on_track(lane, [], voice) { speech.says(done.score.token, voice) }
+  } by {
+    finished_job_says(done, (old @frames_left)[lane], (old @kernel).throat(lane), speech, voice)
+  }
+
+  (id, speech)
 }
 
 // Drops the token, along with what it has said so far, if it has a lane.
 pub fn Lanes.evict(edit self, id: RecordingId) {
   claim every other: RecordingId { @has(other) == (other != id and (old self).has(other)) }
+  claim every lane: Lane {
+    @task(lane) == if (old self).token_in(lane) == id { none } else { (old self).task(lane) }
+  }
+
+  claim every voice: Voice {
+    if (old self).are_on_track(voice) { @are_on_track(voice) }
+  }
+
+  // It leaves nothing ringing in its lane.
+  claim every lane: Lane {
+    if (old self).token_in(lane) == id { identical(@kernel.throat(lane), Throat {}) }
+  }
 
   for lane in 0..lane_count {
+    invariant @frames_left == old @frames_left
+    invariant every at: Lane {
+      if at < lane and (old self).token_in(at) == id {
+        @tenants[at] is none and identical(@kernel.throat(at), Throat {})
+      } else {
+        identical(@tenants[at], (old @tenants)[at])
+          and identical(@kernel.throat(at), (old @kernel).throat(at))
+      }
+    }
+
     if @token_in(lane) == id {
       @tenants[lane] = none
       @kernel.silence(lane)

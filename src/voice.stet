@@ -64,4 +64,8 @@ pub fn Voice.row_of(self, name: Str) -> Int fails UnknownSound {
   @rows.get(name) else fail :named(name)
 }
 
-internal fn Voice.tuning(self, row: Size) -> read Tuning { @tunings[row] }
+internal fn Voice.tuning(self, row: Size) -> read Tuning {
+  require row < @sounds.size
+
+  @tunings[row]
+}
