@@ -161,11 +161,15 @@ pub spec fn Kernel.differs_only_in(self, lane: Lane, before: Kernel) -> Bool {
   }
 }
 
-pub fn Kernel.new() -> Kernel { Kernel {} }
+pub fn Kernel.new() -> Kernel {
+  claim every lane: Lane { result.throat(lane).is_quiet() }
+
+  Kernel {}
+}
 
 // Leaves no trace of what the lane was saying.
 pub simd fn Kernel.silence(edit self, lane: Lane) {
-  claim identical(@throat(lane), Throat {})
+  claim identical(@throat(lane), Throat {}) and @throat(lane).is_quiet()
   claim @differs_only_in(lane, old self)
 
   @now.set(lane, Tuning {})

@@ -9,7 +9,7 @@ import ./kernel { Frame, Kernel, Lane, lane_count }
 import ./recordings { RecordingId }
 import ./score { Note, Score, Token, samples_in }
 import ./solo { after_sounds, faded, samples_alone }
-import ./throat { Throat }
+import ./throat { Throat, quiet_stays_quiet }
 import ./timing { frame_size }
 import ./voice { Voice }
 
@@ -28,7 +28,8 @@ pub spec fn Lanes.task(self, lane: Lane) -> (RecordingId, Token)? {
   (tenant.id, tenant.job.score.token)
 }
 
-// Each token is just where it would be by now if it were spoken alone.
+// Each token is just where it would be by now if it were spoken alone, and each free lane is
+// quiet.
 pub spec fn Lanes.are_on_track(self, voice: Voice) -> Bool {
   opaque
 
@@ -37,7 +38,7 @@ pub spec fn Lanes.are_on_track(self, voice: Voice) -> Bool {
 
 // The same of one lane, which has also made some samples that its job doesn't have yet.
 spec fn Lanes.is_on_track(self, lane: Lane, unrecorded: [i16], voice: Voice) -> Bool {
-  job = @tenants[lane]?.job else return true
+  job = @tenants[lane]?.job else return @kernel.throat(lane).is_quiet()
   follows(
     job.score,
     job.notes_begun,
@@ -173,6 +174,8 @@ inline fn Lanes.step(edit self, voice: Voice, has_frames: Bool) -> Bool {
         voice,
       )
       prove @is_steered(lane, rendered, voice)
+    } else {
+      quiet_stays_quiet((old @kernel).throat(lane))
     }
   }
 
@@ -297,7 +300,9 @@ pub fn Lanes.evict(edit self, id: RecordingId) {
     invariant @frames_left == old @frames_left
     invariant every at: Lane {
       if at < lane and (old self).token_in(at) == id {
-        @tenants[at] is none and identical(@kernel.throat(at), Throat {})
+        @tenants[at] is none
+          and identical(@kernel.throat(at), Throat {})
+          and @kernel.throat(at).is_quiet()
       } else {
         identical(@tenants[at], (old @tenants)[at])
           and identical(@kernel.throat(at), (old @kernel).throat(at))

@@ -1,5 +1,8 @@
 // What one lane of the kernel does, told a sample at a time and with no other lane in sight. It's
 // only for proofs, and shares no code with the kernel.
+
+part proofs/throat
+
 import ./sounds { Filter, Tuning, resonance_count }
 import ./timing { frame_size }
 
@@ -150,4 +153,33 @@ pub spec fn Throat.with_next_sources(self) -> Throat {
 // The sample that has just left the last filter.
 pub spec fn Throat.sample(self) -> i16 {
   i16(@imaginary[resonance_count - 1].to_int_clamped(-32_767, 32_767))
+}
+
+// It has no source, and nothing rings in it. Its noise may run on, unheard.
+pub spec fn Throat.is_quiet(self) -> Bool {
+  opaque
+
+  @glide_frames == 0.0
+    and @phase_step == 0.0
+    and @half_period == 0.0
+    and @wave == 0.0
+    and @phase == 0.0
+    and @now == Tuning {}
+    and @target == Tuning {}
+    and every stage in 0..resonance_count { @real[stage] == 0.0 and @imaginary[stage] == 0.0 }
+}
+
+pub proof fn quiet_stays_quiet(throat: Throat) {
+  require throat.is_quiet()
+  claim throat.after_frame().is_quiet()
+  claim every sample in throat.frame() { sample == 0 }
+
+  glide_is_quiet(throat)
+  prove every count in 0..=frame_size { throat.glided().after_samples(count).is_quiet() } by {
+    samples_are_quiet(throat.glided(), count)
+  }
+
+  prove every at in 0..frame_size { throat.frame()[at] == 0 } by {
+    silent_sample(throat.glided().after_samples(at + 1))
+  }
 }
