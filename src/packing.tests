@@ -4,7 +4,7 @@ import ./sounds { Sound }
 fn round_trip(token: Token, voice: Voice) -> Token {
   var packed = Packed.new()
   packed.pack(token, voice)
-  packed.unpack()
+  packed.unpack(proof_only(token))
 }
 
 test "a token is unpacked as it was" (sample: SampleToken) {

@@ -2,22 +2,34 @@
 // and kept for as long as any of them is owed.
 import idmap { Id, NamedIdMap }
 import ./job { Speech }
-import ./packing { Packed }
+import ./packing { Packed, packed_alike }
 import ./score { Token }
 import ./voice { UnknownSound, Voice }
 
 pub type RecordingId = Id<Recording>
 
 pub type Recording {
+  token: ProofOnly<Token>,
   speech: Speech? = none,
   owed: Size = 0,     // The tokens that share it.
   started: Size = 0,  // Those of them that are no longer waiting.
 }
 
+fn Recording.new(token: Token) -> Recording { Recording { token: proof_only(token) } }
+
 pub type Recordings {
   by_token: NamedIdMap<Packed, Recording>,
   packed: Packed,  // Scratch space, so that a repeated token allocates nothing.
 }
+  // Each recording is filed under its own token.
+  claim every id: RecordingId {
+    if @by_token.get(id) is some(recording) {
+      @by_token.name_of(id).holds(recording.token) and @by_token.find(@by_token.name_of(id)) == id
+    }
+  }
+
+// The token that a recording is of, if it's still kept.
+pub spec fn Recordings.token_of(self, id: RecordingId) -> Token? { @by_token.get(id)?.token }
 
 pub fn Recordings.new() -> Recordings {
   Recordings { by_token: NamedIdMap.new(), packed: Packed.new() }
@@ -28,14 +40,33 @@ pub fn Recordings.has(self, id: RecordingId) -> Bool { @by_token.has(id) }
 // Finds or adds the recording for a token that has just been submitted.
 pub fn Recordings.share(edit self, token: Token, voice: Voice) -> RecordingId fails UnknownSound {
   claim succeeds == token.fits(voice)
+  claim if succeeds { @token_of(result) == token }
+
+  // A token gets a new recording only if it has no twin.
+  claim every id: RecordingId {
+    if succeeds and (old self).token_of(id) == token { result == id }
+  }
 
   @packed.pack(token, voice)
-  id = @by_token.find_or_add_by(@packed, _ => Recording {})
+  prove every twin: RecordingId {
+    if @token_of(twin) is some(other) { (@by_token.name_of(twin) == @packed) == (other == token) }
+  } by {
+    if @token_of(twin) is some(other) {
+      packed_alike(@by_token.name_of(twin), other, @packed, token)
+    }
+  }
+
+  id = @by_token.find_or_add_by(@packed, _ => Recording.new(token))
   @by_token.at(id).owed += 1
   id
 }
 
-pub fn Recordings.token(self, id: RecordingId) -> Token { @by_token.name_of(id).unpack() }
+pub fn Recordings.token(self, id: RecordingId) -> Token {
+  require @has(id)
+  claim result == @token_of(id)
+
+  @by_token.name_of(id).unpack(@by_token.at(id).token)
+}
 
 pub fn Recordings.is_made(self, id: RecordingId) -> Bool { @by_token.at(id).speech is not none }
 
