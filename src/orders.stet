@@ -18,6 +18,9 @@ pub type Orders { slots: List<Slot> = [], first_vacant: Size = 0, pub readonly s
 
 pub fn Orders.new() -> Orders {
   claim every id: TokenId { not result.has(id) }
+  claim every recording: RecordingId {
+    result.owed(recording) == 0 and result.started(recording) == 0
+  }
 
   Orders {}
 }
@@ -33,11 +36,40 @@ pub spec fn Orders.is_waiting(self, id: TokenId) -> Bool {
   @get(id) is some(order) and order.is_waiting
 }
 
+// How many of the tokens share a recording.
+pub spec fn Orders.owed(self, recording: RecordingId) -> Int {
+  @slots.count(slot => slot is :taken(order) and order.recording == recording)
+}
+
+// How many of those are no longer waiting.
+pub spec fn Orders.started(self, recording: RecordingId) -> Int {
+  @slots.count(
+    slot => slot is :taken(order) and order.recording == recording and not order.is_waiting
+  )
+}
+
+// The counts are of tokens that can be found by their ids.
+pub proof fn counts_are_of_tokens(orders: Orders, recording: RecordingId) {
+  claim orders.started(recording) <= orders.owed(recording)
+  claim (orders.owed(recording) > 0) == any id: TokenId { orders.get(id)?.recording == recording }
+  claim (orders.started(recording) > 0) == any id: TokenId {
+    orders.get(id)?.recording == recording and not orders.is_waiting(id)
+  }
+
+  prove every slot in orders.slots {
+    if slot is :taken(order) { orders.get(order.id) == order }
+  }
+}
+
 pub fn Orders.add(edit self, position: Size, recording: RecordingId) -> TokenId {
   claim result.position == position and result.serial == old @submitted
   claim @submitted == old @submitted + 1
   claim @get(result) == Order { id: result, recording }
   claim every id: TokenId { id == result or @get(id) == (old self).get(id) }
+  claim every other: RecordingId {
+    @owed(other) == (old self).owed(other) + Int(other == recording)
+      and @started(other) == (old self).started(other)
+  }
 
   id = TokenId { position, serial: @submitted, slot: @first_vacant }
   if id.slot == @slots.size { @slots.push(:vacant(id.slot + 1)) }
@@ -54,6 +86,11 @@ pub fn Orders.start(edit self, id: TokenId) -> RecordingId {
     and result == order.recording
     and @get(id) == Order { ..order, is_waiting: false }
   claim every other: TokenId { other == id or @get(other) == (old self).get(other) }
+  claim every other: RecordingId {
+    @owed(other) == (old self).owed(other)
+      and @started(other)
+        == (old self).started(other) + Int(other == result and (old self).is_waiting(id))
+  }
 
   order = @get(id) else panic("only a token that's owed is started")
   @slots[id.slot] = :taken(Order { ..order, is_waiting: false })
@@ -63,6 +100,12 @@ pub fn Orders.start(edit self, id: TokenId) -> RecordingId {
 pub fn Orders.remove(edit self, id: TokenId) -> Order? {
   claim result == (old self).get(id) and not @has(id)
   claim every other: TokenId { other == id or @get(other) == (old self).get(other) }
+  claim every other: RecordingId {
+    is_its = result?.recording == other
+    @owed(other) == (old self).owed(other) - Int(is_its)
+      and @started(other)
+        == (old self).started(other) - Int(is_its and not (old self).is_waiting(id))
+  }
 
   order = try @get(id)
   @slots[id.slot] = :vacant(@first_vacant)
@@ -73,6 +116,7 @@ pub fn Orders.remove(edit self, id: TokenId) -> Order? {
 // Serial numbers carry on, so the old ids never match again.
 pub fn Orders.clear(edit self) {
   claim every id: TokenId { not @has(id) }
+  claim every recording: RecordingId { @owed(recording) == 0 and @started(recording) == 0 }
 
   @slots = []
   @first_vacant = 0

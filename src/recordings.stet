@@ -27,11 +27,46 @@ pub type Recordings {
       @by_token.name_of(id).holds(recording.token) and @by_token.find(@by_token.name_of(id)) == id
     }
   }
+  // None is kept for nobody.
+  claim every id: RecordingId { @by_token.get(id)?.owed != 0 }
 
 // The token that a recording is of, if it's still kept.
 pub spec fn Recordings.token_of(self, id: RecordingId) -> Token? { @by_token.get(id)?.token }
 
+pub spec fn Recordings.speech_of(self, id: RecordingId) -> Speech? { try @by_token.get(id)?.speech }
+
+pub spec fn Recordings.owed(self, id: RecordingId) -> Int { @by_token.get(id)?.owed else 0 }
+
+pub spec fn Recordings.started(self, id: RecordingId) -> Int { @by_token.get(id)?.started else 0 }
+
+// Only this one differs from `before`, in its counts and by this much, or by coming or going.
+pub spec fn Recordings.is_recounted(
+  self,
+  before: Recordings,
+  id: RecordingId,
+  owed: Int,
+  started: Int,
+) -> Bool {
+  @differs_only_in(id, before)
+    and @owed(id) == before.owed(id) + owed
+    and if @has(id) {
+      @started(id) == before.started(id) + started
+        and @speech_of(id) == before.speech_of(id)
+        and (not before.has(id) or @token_of(id) == before.token_of(id))
+    } else {
+      true
+    }
+}
+
+pub spec fn Recordings.differs_only_in(self, id: RecordingId, before: Recordings) -> Bool {
+  every other: RecordingId {
+    other == id or identical(@by_token.get(other), before.by_token.get(other))
+  }
+}
+
 pub fn Recordings.new() -> Recordings {
+  claim every id: RecordingId { not result.has(id) }
+
   Recordings { by_token: NamedIdMap.new(), packed: Packed.new() }
 }
 
@@ -40,7 +75,13 @@ pub fn Recordings.has(self, id: RecordingId) -> Bool { @by_token.has(id) }
 // Finds or adds the recording for a token that has just been submitted.
 pub fn Recordings.share(edit self, token: Token, voice: Voice) -> RecordingId fails UnknownSound {
   claim succeeds == token.fits(voice)
-  claim if succeeds { @token_of(result) == token }
+  claim if succeeds {
+    @token_of(result) == token and @is_recounted(old self, result, 1, 0)
+  }
+
+  claim if fails {
+    every id: RecordingId { @is_recounted(old self, id, 0, 0) }
+  }
 
   // A token gets a new recording only if it has no twin.
   claim every id: RecordingId {
@@ -77,6 +118,8 @@ pub fn Recordings.needs_lane(self, id: RecordingId) -> Bool {
 
 // Notes that one of its tokens has stopped waiting. Returns whether that needs a lane.
 pub fn Recordings.start(edit self, id: RecordingId) -> Bool {
+  claim @is_recounted(old self, id, 0, 1) and result == (old self).needs_lane(id)
+
   needs_lane = @needs_lane(id)
   @by_token.at(id).started += 1
   needs_lane
@@ -84,16 +127,24 @@ pub fn Recordings.start(edit self, id: RecordingId) -> Bool {
 
 // Undoes `start`. Returns whether that leaves a lane speaking for nobody.
 pub fn Recordings.stop(edit self, id: RecordingId) -> Bool {
+  claim @is_recounted(old self, id, 0, -1) and result == @needs_lane(id)
+
   @by_token.at(id).started -= 1
   @needs_lane(id)
 }
 
 pub fn Recordings.finish(edit self, id: RecordingId, take speech: Speech) {
+  claim @speech_of(id) == speech and @token_of(id) == (old self).token_of(id)
+  claim @owed(id) == (old self).owed(id) and @started(id) == (old self).started(id)
+  claim @differs_only_in(id, old self)
+
   @by_token.at(id).speech = speech
 }
 
 // Undoes `share`.
 pub fn Recordings.release(edit self, id: RecordingId) {
+  claim @is_recounted(old self, id, -1, 0)
+
   edit recording = @by_token.at(id)
   recording.owed -= 1
   if recording.owed == 0 { _ = @by_token.remove(id) }
@@ -101,6 +152,8 @@ pub fn Recordings.release(edit self, id: RecordingId) {
 
 // Undoes `start` and `share`, and returns the speech. The last token is given it with no copy.
 pub fn Recordings.deliver(edit self, id: RecordingId) -> Speech {
+  claim @is_recounted(old self, id, -1, -1) and result == (old self).speech_of(id)
+
   edit recording = @by_token.at(id)
   recording.started -= 1
   var speech = if recording.owed == 1 { recording.speech.take() } else { copy recording.speech }
