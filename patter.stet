@@ -6,9 +6,9 @@
 pub module
 
 import ./src/job
-import ./src/kernel
+import ./src/kernel { Lane }
 import ./src/lanes { Lanes }
-import ./src/orders { Order, Orders, TokenId }
+import ./src/orders { Order, Orders, TokenId, counts_are_of_tokens }
 import ./src/pitch
 import ./src/recordings { RecordingId, Recordings }
 import ./src/score { Score }
@@ -67,7 +67,44 @@ pub unique type Batch {
 }
   // The queue has just the tokens that are owed and haven't been started.
   claim every id: TokenId { @waiting.has(id) == @orders.is_waiting(id) }
-  claim @lanes.are_on_track(@voice)
+  // A recording is kept for just as long as a token is owed it.
+  claim every recording: RecordingId {
+    @recordings.owed(recording) == @orders.owed(recording)
+      and @recordings.started(recording) == @orders.started(recording)
+  }
+  claim every id: TokenId {
+    if @orders.get(id) is some(order) { @recordings.has(order.recording) }
+  }
+  claim are_in_step(@recordings, @lanes, @voice)
+
+spec fn are_in_step(recordings: Recordings, lanes: Lanes, voice: Voice) -> Bool {
+  lanes.are_on_track(voice)
+    // The lanes have just the recordings that a started token is waiting for.
+    and (every id: RecordingId {
+      lanes.has(id) == (recordings.started(id) > 0 and recordings.speech_of(id) is none)
+    })
+    and (every lane: Lane {
+      if lanes.task(lane) is some((id, token)) { recordings.token_of(id) == token }
+    })
+    and lanes.are_distinct()
+    and every id: RecordingId {
+      if recordings.token_of(id) is some(token) {
+        token.fits(voice)
+          and if recordings.speech_of(id) is some(speech) {
+            speech.says(token, voice)
+          } else {
+            true
+          }
+      }
+    }
+}
+
+// The token that was submitted for a ticket, if it's still to be delivered.
+pub spec fn Batch.token_for(self, ticket: Ticket) -> Token? { @owes(ticket.id) }
+
+spec fn Batch.owes(self, id: TokenId) -> Token? {
+  @recordings.token_of(try @orders.get(id)?.recording)
+}
 
 pub fn Batch.new(take voice: Voice) -> Batch {
   claim every id: TokenId { not result.holds(id) }
@@ -87,7 +124,7 @@ pub fn Batch.submit(edit self, token: Token, position: Size) -> Ticket fails Unk
   claim succeeds == token.fits(@voice)
   claim if succeeds { @has_issued(result) and not (old self).has_issued(result) }
   claim every id: TokenId {
-    @holds(id) == ((old self).holds(id) or (succeeds and id == result.id))
+    @owes(id) == if succeeds and id == result.id { token } else { (old self).owes(id) }
   }
 
   id = @orders.add(position, @recordings.share(token, @voice))
@@ -99,7 +136,11 @@ pub fn Batch.submit(edit self, token: Token, position: Size) -> Ticket fails Unk
 pub fn Batch.move_cursor(edit self, position: Size) { @cursor = position }
 
 // Whether the token is still to be delivered.
-pub fn Batch.has(self, ticket: Ticket) -> Bool { @holds(ticket.id) }
+pub fn Batch.has(self, ticket: Ticket) -> Bool {
+  claim result == (@token_for(ticket) is not none)
+
+  @holds(ticket.id)
+}
 
 // Whether the token has been made, so that `collect` would deliver it with no more work.
 pub fn Batch.is_ready(self, ticket: Ticket) -> Bool {
@@ -108,11 +149,33 @@ pub fn Batch.is_ready(self, ticket: Ticket) -> Bool {
 }
 
 // Whether `work` has nothing to do.
-pub fn Batch.is_idle(self) -> Bool { @waiting.is_empty() and @lanes.is_empty() }
+pub fn Batch.is_idle(self) -> Bool {
+  // No token is left behind.
+  claim if result {
+    every ticket: Ticket { @is_ready(ticket) == @has(ticket) }
+  }
+
+  prove every id: RecordingId {
+    @orders.started(id) > 0 or every other: TokenId {
+      @orders.get(other)?.recording != id or @orders.is_waiting(other)
+    }
+  } by {
+    counts_are_of_tokens(@orders, id)
+  }
+
+  @waiting.is_empty() and @lanes.is_empty()
+}
 
 pub spec fn Batch.has_issued(self, ticket: Ticket) -> Bool { ticket.id.serial < @orders.submitted }
 
 fn Batch.holds(self, id: TokenId) -> Bool { @orders.has(id) }
+
+// It owes the same tokens as `before`, from the same recordings.
+spec fn Batch.owes_as(self, before: Batch) -> Bool {
+  (every id: TokenId {
+    @orders.get(id)?.recording == before.orders.get(id)?.recording
+  }) and every id: RecordingId { @recordings.token_of(id) == before.recordings.token_of(id) }
+}
 
 // Each token that has left the queue since `before` was nearer than all that are still in it, apart
 // from one that was asked for.
@@ -131,7 +194,7 @@ spec fn Batch.started_nearest(self, before: Batch, asked_for: TokenId?) -> Bool 
 // Makes speech ahead of time, until all is made or the lanes have run for `max_frames`.
 pub fn Batch.work(edit self, max_frames: Size = no_limit) {
   claim @started_nearest(old self, none)
-  claim every id: TokenId { @holds(id) == (old self).holds(id) }
+  claim @owes_as(old self)
 
   var frames_left = max_frames
   while frames_left > 0 and not @is_idle() { frames_left -= @advance(frames_left) }
@@ -141,27 +204,50 @@ pub fn Batch.work(edit self, max_frames: Size = no_limit) {
 // ahead of all that are waiting. Other tokens may become ready along the way.
 pub fn Batch.collect(edit self, ticket: Ticket) -> Speech? {
   claim (result is not none) == (old self).has(ticket)
+  claim if result is some(speech) {
+    (old self).token_for(ticket) is some(token) and speech.says(token, @voice)
+  }
+
   claim @started_nearest(old self, ticket.id)
-  claim every id: TokenId { @holds(id) == (id != ticket.id and (old self).holds(id)) }
+  claim every id: TokenId {
+    @owes(id) == if id == ticket.id { none } else { (old self).owes(id) }
+  }
 
   Order { recording, is_waiting, .. } = try @orders.get(ticket.id)
   if is_waiting { @start_now(ticket.id, recording) }
   while not @recordings.is_made(recording) {
     invariant @started_nearest(old self, ticket.id) and not @waiting.has(ticket.id)
+    invariant @owes_as(old self)
 
     _ = @advance(no_limit)
   }
 
-  _ = @orders.remove(ticket.id)
+  @deliver(ticket.id, recording)
+}
+
+fn Batch.deliver(edit self, done: TokenId, recording: RecordingId) -> Speech {
+  proved require @orders.get(done)?.recording == recording and not @waiting.has(done)
+  claim (old self).owes(done) is some(token) and result.says(token, @voice)
+  claim every id: TokenId {
+    @owes(id) == if id == done { none } else { (old self).owes(id) }
+  }
+
+  _ = @orders.remove(done)
+  proof counts_are_of_tokens(@orders, recording)
   @recordings.deliver(recording)
 }
 
 // Starts a token ahead of its turn, after waiting for a lane if it needs one.
 fn Batch.start_now(edit self, wanted: TokenId, recording: RecordingId) {
+  proved require @orders.get(wanted)?.recording == recording and @waiting.has(wanted)
   claim @started_nearest(old self, wanted) and not @waiting.has(wanted)
-  claim every id: TokenId { @holds(id) == (old self).holds(id) }
+  claim @owes_as(old self)
 
-  while @recordings.needs_lane(recording) and @lanes.first_free() is none { _ = @advance(no_limit) }
+  while @recordings.needs_lane(recording) and @lanes.first_free() is none {
+    invariant @started_nearest(old self, none) and @owes_as(old self) and @waiting.has(wanted)
+
+    _ = @advance(no_limit)
+  }
 
   @waiting.remove(wanted)
   start(@orders.start(wanted), edit @recordings, edit @lanes, @voice)
@@ -169,9 +255,12 @@ fn Batch.start_now(edit self, wanted: TokenId, recording: RecordingId) {
 
 // Makes sure that a token is never delivered, whether it's waiting, half made or ready.
 pub fn Batch.cancel(edit self, ticket: Ticket) {
-  claim every id: TokenId { @holds(id) == (id != ticket.id and (old self).holds(id)) }
+  claim every id: TokenId {
+    @owes(id) == if id == ticket.id { none } else { (old self).owes(id) }
+  }
 
   Order { recording, is_waiting, .. } = @orders.remove(ticket.id) else return
+  proof counts_are_of_tokens(@orders, recording)
   if is_waiting {
     @waiting.remove(ticket.id)
   } else if @recordings.stop(recording) {
@@ -194,8 +283,9 @@ pub fn Batch.cancel_all(edit self) {
 // Fills the lanes, and runs them until one is done or for `limit` frames. Returns how many they
 // ran.
 fn Batch.advance(edit self, limit: Size) -> Size {
+  claim if (old @lanes).first_free() is none { identical(@waiting, old @waiting) }
   claim @started_nearest(old self, none)
-  claim every id: TokenId { @holds(id) == (old self).holds(id) }
+  claim @owes_as(old self)
 
   // A lane isn't left free while a token waits, except for a frame after a long run of repeats.
   claim before Lanes.run(_, at_most, _) { at_most == 1 or last Batch.fill_lanes returned true }
@@ -203,20 +293,25 @@ fn Batch.advance(edit self, limit: Size) -> Size {
   is_filled = @fill_lanes()
   if @is_idle() { return 0 }
   frames = @lanes.run(if is_filled { limit } else { 1 }, @voice)
-  for lane in 0..lane_count {
-    (recording, speech) = @lanes.take_finished(lane) else continue
-    @recordings.finish(recording, speech)
-  }
-
+  for lane in 0..lane_count { @gather(lane) }
   frames
+}
+
+// If the lane's token is done, frees the lane and keeps the speech.
+inline fn Batch.gather(edit self, lane: Lane) {
+  claim every id: RecordingId { @recordings.token_of(id) == (old @recordings).token_of(id) }
+
+  (recording, speech) = @lanes.take_finished(lane) else return
+  @recordings.finish(recording, speech)
 }
 
 // Starts the nearest tokens while there's a free lane. Returns false if it stopped short.
 fn Batch.fill_lanes(edit self) -> Bool {
+  claim if (old @lanes).first_free() is none { identical(@waiting, old @waiting) }
   claim @started_nearest(old self, none)
   claim if result { @lanes.first_free() is none or @waiting.is_empty() }
   claim result or start.calls.size == starts_per_frame
-  claim every id: TokenId { @holds(id) == (old self).holds(id) }
+  claim @owes_as(old self)
 
   for _ in 0..starts_per_frame {
     if @lanes.first_free() is none { return true }
@@ -229,7 +324,9 @@ fn Batch.fill_lanes(edit self) -> Bool {
 
 // Starts a token that has just left the queue, given its recording.
 fn start(recording: RecordingId, edit recordings: Recordings, edit lanes: Lanes, voice: Voice) {
-  claim if (old lanes).are_on_track(voice) { lanes.are_on_track(voice) }
+  proved require are_in_step(recordings, lanes, voice) and recordings.has(recording)
+  claim are_in_step(recordings, lanes, voice)
+  claim recordings.is_recounted(old recordings, recording, 0, 1)
 
   if not recordings.start(recording) { return }
   score = Score.new(voice, recordings.token(recording)) catch _ { panic("submit checked its rows") }

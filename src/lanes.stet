@@ -28,6 +28,13 @@ pub spec fn Lanes.task(self, lane: Lane) -> (RecordingId, Token)? {
   (tenant.id, tenant.job.score.token)
 }
 
+// No recording has two lanes.
+pub spec fn Lanes.are_distinct(self) -> Bool {
+  every a: Lane {
+    every b: Lane { a == b or @task(a) is none or @task(a)?.0 != @task(b)?.0 }
+  }
+}
+
 // Each token is just where it would be by now if it were spoken alone, and each free lane is
 // quiet.
 pub spec fn Lanes.are_on_track(self, voice: Voice) -> Bool {
