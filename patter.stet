@@ -6,7 +6,7 @@
 pub module
 
 import ./src/job
-import ./src/kernel { Lane }
+import ./src/kernel
 import ./src/lanes { Lanes }
 import ./src/orders { Order, Orders, TokenId, counts_are_of_tokens }
 import ./src/pitch
@@ -16,6 +16,10 @@ import ./src/sounds
 import ./src/timing
 import ./src/voice as voices
 import ./src/waiting { Waiting, goes_first }
+
+pub type Lane = kernel.Lane
+
+pub type Recording = recordings.Recording
 
 // The caller's table.
 pub type Sound = sounds.Sound
@@ -97,6 +101,23 @@ spec fn are_in_step(recordings: Recordings, lanes: Lanes, voice: Voice) -> Bool 
           }
       }
     }
+}
+
+// Once a token is collected or canceled, nothing is left of it but what a twin is still owed.
+pub proof fn nothing_is_left_over(batch: Batch, recording: RecordingId, lane: Lane) {
+  claim if batch.recordings.has(recording) {
+    any id: TokenId { batch.orders.get(id)?.recording == recording }
+  }
+
+  claim if batch.lanes.token_in(lane) == recording {
+    any id: TokenId {
+      batch.orders.get(id)?.recording == recording and not batch.waiting.has(id)
+    }
+  }
+
+  claim if batch.lanes.token_in(lane) is none { batch.lanes.is_quiet(lane) }
+
+  counts_are_of_tokens(batch.orders, recording)
 }
 
 // The token that was submitted for a ticket, if it's still to be delivered.

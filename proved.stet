@@ -1,6 +1,8 @@
 // Rules that span several calls. This file is only here for its proofs, and can't be imported.
-import ./patter { Batch, Speech, Ticket, Token }
+import ./patter { Batch, Speech, Ticket, Token, UnknownSound, Voice }
 import ./src/kernel { Frame, Kernel, lane_count }
+import ./src/score { covers }
+import ./tests/plain { Speaker }
 
 // Everything that a caller can do to a batch.
 pub type Call =
@@ -30,7 +32,14 @@ pub fn collect_after(edit batch: Batch, ticket: Ticket, calls: [Call]) -> Speech
   // No other token is lost.
   claim if (old batch).has(ticket) and not is_ended { result is not none }
 
+  // What's delivered is the ticket's own token, as it sounds alone.
+  claim if result is some(speech) {
+    (old batch).token_for(ticket) is some(token) and speech.says(token, old batch.voice)
+  }
+
   for at, call in calls {
+    invariant identical(batch.voice, old batch.voice)
+    invariant if batch.has(ticket) { batch.token_for(ticket) == (old batch).token_for(ticket) }
     invariant batch.has_issued(ticket)
     invariant batch.has(ticket)
       == ((old batch).has(ticket) and every made in calls[..at] { not made.ends(ticket) })
@@ -46,6 +55,68 @@ pub fn collect_after(edit batch: Batch, ticket: Ticket, calls: [Call]) -> Speech
   }
 
   batch.collect(ticket)
+}
+
+// Submits a token to a batch in any state, makes any calls at all, and then asks for it.
+pub fn hear(edit batch: Batch, token: Token, position: Size, calls: [Call]) -> (Ticket, Speech?)
+    fails UnknownSound {
+  claim succeeds == token.fits(old batch.voice)
+  claim if succeeds {
+    (result.1 is none) == any call in calls { call.ends(result.0) }
+  }
+
+  claim if succeeds and result.1 is some(speech) { speech.says(token, old batch.voice) }
+
+  ticket = batch.submit(token, position)
+  (ticket, collect_after(edit batch, ticket, calls))
+}
+
+// So a token sounds the same whichever tokens share its batch, or were canceled from it.
+pub proof fn always_sounds_the_same(token: Token, voice: Voice, once: Speech, again: Speech) {
+  require once.says(token, voice), again.says(token, voice)
+  claim once == again
+}
+
+// It has as many samples as the plain version gives it, and the same word boundaries.
+pub proof fn is_timed_as_plain(token: Token, speaker: Speaker, speech: Speech) {
+  require speech.says(token, speaker.voice)
+  claim if speaker.speak(token) returns plain {
+    speech.samples.size == plain.samples.size and speech.words == plain.words
+  }
+}
+
+// Its words fill it with no gap or overlap.
+pub proof fn words_fill_it(token: Token, voice: Voice, speech: Speech) {
+  require speech.says(token, voice)
+  claim speech.words.size == token.words.size and covers(speech.words, speech.samples.size)
+}
+
+// At any speed, each of its words lasts at least as long as its sounds' listed minimums together.
+pub proof fn no_word_is_too_short(token: Token, voice: Voice, speech: Speech, at: Size) {
+  require speech.says(token, voice), at < token.words.size
+
+  claim (speech.words[at].end - speech.words[at].start) * 1_000_000
+    >= least_micros(token.words[at], voice) * voice.sample_rate
+
+  rows_keep_their_minimums(token, voice, token.words[at])
+}
+
+spec fn least_micros(rows: [Int], voice: Voice) -> Int {
+  rows.sum(row => voice.sounds.get(row)?.length.minimum.micros() else 0)
+}
+
+proof fn rows_keep_their_minimums(token: Token, voice: Voice, rows: [Int]) {
+  claim token.samples_of(rows, voice) * 1_000_000 >= least_micros(rows, voice) * voice.sample_rate
+
+  if rows.last() is some(row) {
+    earlier = rows[..rows.size - 1]
+    rows_keep_their_minimums(token, voice, earlier)
+    prove least_micros(rows, voice) == least_micros(earlier, voice) + least_micros([row], voice)
+    prove token.samples_of(rows, voice)
+      == token.samples_of(earlier, voice) + token.samples_of([row], voice)
+    prove token.samples_of([row], voice) * 1_000_000
+      >= least_micros([row], voice) * voice.sample_rate
+  }
 }
 
 // Making a frame never allocates. Storing it is left out, since the check counts any growth of a

@@ -28,6 +28,8 @@ pub spec fn Lanes.task(self, lane: Lane) -> (RecordingId, Token)? {
   (tenant.id, tenant.job.score.token)
 }
 
+pub spec fn Lanes.is_quiet(self, lane: Lane) -> Bool { @kernel.throat(lane).is_quiet() }
+
 // No recording has two lanes.
 pub spec fn Lanes.are_distinct(self) -> Bool {
   every a: Lane {
@@ -45,7 +47,7 @@ pub spec fn Lanes.are_on_track(self, voice: Voice) -> Bool {
 
 // The same of one lane, which has also made some samples that its job doesn't have yet.
 spec fn Lanes.is_on_track(self, lane: Lane, unrecorded: [i16], voice: Voice) -> Bool {
-  job = @tenants[lane]?.job else return @kernel.throat(lane).is_quiet()
+  job = @tenants[lane]?.job else return @is_quiet(lane)
   follows(
     job.score,
     job.notes_begun,

@@ -12,6 +12,8 @@ pub spec data Solo { throat: Throat, samples: List<i16> }
 pub spec fn samples_alone(token: Token, voice: Voice) -> [i16] {
   opaque
 
+  claim result.size == token.samples_of(token.rows(), voice)
+
   said = after_sounds(token, voice, token.rows().size).samples
   range_list(0, said.size).map(at => faded(said[at], said.size - 1 - at))
 }
@@ -23,6 +25,10 @@ pub spec fn faded(sample: i16, from_end: Int) -> i16 {
 // The token's first few sounds, each held for its own length.
 pub spec fn after_sounds(token: Token, voice: Voice, count: Int) -> Solo {
   opaque
+
+  claim if 0 <= count <= token.rows().size {
+    result.samples.size == token.samples_of(token.rows()[..count], voice)
+  }
 
   row = token.rows().get(count - 1) else return Solo {
     throat: Throat.new(voice.pitch.at_depth(token.depth), voice.sample_rate),

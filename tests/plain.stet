@@ -4,9 +4,10 @@
 import ../src/job { Speech }
 import ../src/score { Span, Token }
 import ../src/sounds { Sound, Tuning, tune }
+import ../src/timing { SampleRate, Speed }
 import ../src/voice { Voice }
 
-pub type Speaker { voice: Voice, tunings: List<Tuning> }
+pub type Speaker { pub readonly voice: Voice, tunings: List<Tuning> }
 
 pub fn Speaker.new(take voice: Voice) -> Speaker {
   tunings = voice.sounds.map(sound => tune(sound, voice.sample_rate, voice.pitch.lowest))
@@ -14,16 +15,30 @@ pub fn Speaker.new(take voice: Voice) -> Speaker {
 }
 
 pub fn Speaker.speak(self, token: Token) -> Speech {
+  claim result.samples.size == token.samples_of(token.rows(), @voice)
+  claim token.has_spans(result.words, @voice)
+
   (scale, rate) = (@voice.pitch, @voice.sample_rate)
   var throat = Throat { rate, pitch: min(scale.lowest + token.depth * scale.step, scale.highest) }
   var samples = List<i16>(), words = List<Span>()
-  for word in token.words {
+  for at, word in token.words {
+    invariant samples.size == token.samples_of(token.words[..at].flat_map(rows => rows), @voice)
+    invariant words.size == at and every done, span in words {
+      span.start == token.samples_of(token.words[..done].flat_map(rows => rows), @voice)
+        and span.end == span.start + token.samples_of(token.words[done], @voice)
+    }
+
     start = samples.size
-    for row in word {
+    for done, row in word {
+      invariant samples.size == start + token.samples_of(word[..done], @voice)
+
       sound = @voice.sounds[row]
       frames = count_frames(sound, token.speed, rate)
       glide = if samples.is_empty() { 0 } else { (frames - 1) * sound.glide / 100 }
+      spec before = samples.size
       for frame in 0..frames {
+        invariant samples.size == before + 32 * frame
+
         throat.move_toward(@tunings[row], max(glide - frame, 0))
         throat.add_frame(edit samples)
       }
@@ -40,10 +55,14 @@ pub fn Speaker.speak(self, token: Token) -> Speech {
 }
 
 // Adds frames until the sound is long enough.
-fn count_frames(sound: Sound, speed: Int, rate: Int) -> Int {
+fn count_frames(sound: Sound, speed: Speed, rate: SampleRate) -> Int {
+  claim result == sound.length.exact_frames(speed, rate)
+
   var frames = 0
   while frames * 32 * 1_000_000 < sound.length.minimum.micros() * rate
       or frames * 32 * 1_000_000 * speed < sound.length.usual.micros() * rate * 100 {
+    invariant 0 <= frames <= sound.length.exact_frames(speed, rate)
+
     frames += 1
   }
 
@@ -83,6 +102,8 @@ fn Throat.move_toward(edit self, target: Tuning, frames_between: Int) {
 fn blend(value: F32, target: F32, share: F32) -> F32 { (value - target).mul_add(share, target) }
 
 fn Throat.add_frame(edit self, edit samples: List<i16>) {
+  claim samples.size == old samples.size + 32
+
   step = F32(2 * @pitch) / F32(@rate)
   half_period = F32(@rate) / F32(2 * @pitch)
   for _ in 0..32 {
