@@ -80,6 +80,7 @@ pub unique type Batch {
     if @orders.get(id) is some(order) { @recordings.has(order.recording) }
   }
   claim are_in_step(@recordings, @lanes, @voice)
+  claim every pub method except [move_cursor] { @cursor == old @cursor }
 
 spec fn are_in_step(recordings: Recordings, lanes: Lanes, voice: Voice) -> Bool {
   lanes.are_on_track(voice)
@@ -144,6 +145,7 @@ pub fn Batch.new(take voice: Voice) -> Batch {
 pub fn Batch.submit(edit self, token: Token, position: Size) -> Ticket fails UnknownSound {
   claim succeeds == token.fits(@voice)
   claim if succeeds { @has_issued(result) and not (old self).has_issued(result) }
+  claim if succeeds { result.id.position == position and @waiting.has(result.id) }
   claim every id: TokenId {
     @owes(id) == if succeeds and id == result.id { token } else { (old self).owes(id) }
   }
@@ -154,7 +156,11 @@ pub fn Batch.submit(edit self, token: Token, position: Size) -> Ticket fails Unk
 }
 
 // Says where the listener is, which is 0 at first. Tokens that already have a lane keep it.
-pub fn Batch.move_cursor(edit self, position: Size) { @cursor = position }
+pub fn Batch.move_cursor(edit self, position: Size) {
+  claim @cursor == position
+
+  @cursor = position
+}
 
 // Whether the token is still to be delivered.
 pub fn Batch.has(self, ticket: Ticket) -> Bool {
@@ -234,11 +240,20 @@ pub fn Batch.collect(edit self, ticket: Ticket) -> Speech? {
     @owes(id) == if id == ticket.id { none } else { (old self).owes(id) }
   }
 
+  // There's no wait for speech that's already made, even if the token's turn hasn't come.
+  claim if (old @orders).get(ticket.id) is some(order)
+      and (old @recordings).speech_of(order.recording) is not none {
+    identical(@lanes, old @lanes)
+  }
+
   Order { recording, is_waiting, .. } = try @orders.get(ticket.id)
   if is_waiting { @start_now(ticket.id, recording) }
   while not @recordings.is_made(recording) {
     invariant @started_nearest(old self, ticket.id) and not @waiting.has(ticket.id)
     invariant @owes_as(old self)
+    invariant if (old @recordings).is_made(recording) {
+      @recordings.is_made(recording) and identical(@lanes, old @lanes)
+    }
 
     _ = @advance(no_limit)
   }
@@ -263,9 +278,13 @@ fn Batch.start_now(edit self, wanted: TokenId, recording: RecordingId) {
   proved require @orders.get(wanted)?.recording == recording and @waiting.has(wanted)
   claim @started_nearest(old self, wanted) and not @waiting.has(wanted)
   claim @owes_as(old self)
+  claim if (old @recordings).is_made(recording) {
+    @recordings.is_made(recording) and identical(@lanes, old @lanes)
+  }
 
   while @recordings.needs_lane(recording) and @lanes.first_free() is none {
     invariant @started_nearest(old self, none) and @owes_as(old self) and @waiting.has(wanted)
+    invariant if (old @recordings).is_made(recording) { identical(self, old self) }
 
     _ = @advance(no_limit)
   }
@@ -348,6 +367,7 @@ fn start(recording: RecordingId, edit recordings: Recordings, edit lanes: Lanes,
   proved require are_in_step(recordings, lanes, voice) and recordings.has(recording)
   claim are_in_step(recordings, lanes, voice)
   claim recordings.is_recounted(old recordings, recording, 0, 1)
+  claim (old recordings).needs_lane(recording) or identical(lanes, old lanes)
 
   if not recordings.start(recording) { return }
   score = Score.new(voice, recordings.token(recording)) catch _ { panic("submit checked its rows") }
