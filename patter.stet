@@ -7,7 +7,7 @@ pub module
 
 import ./src/job
 import ./src/kernel
-import ./src/lanes { Lanes }
+import ./src/lanes { Lanes, less_in_total }
 import ./src/orders { Order, Orders, TokenId, counts_are_of_tokens }
 import ./src/pitch
 import ./src/recordings { RecordingId, Recordings }
@@ -218,18 +218,33 @@ spec fn Batch.started_nearest(self, before: Batch, asked_for: TokenId?) -> Bool 
   }
 }
 
+// It has started a token since `before`, or else its lanes have less to do.
+spec fn Batch.is_ahead_of(self, before: Batch) -> Bool {
+  @orders.waiting_count() < before.orders.waiting_count()
+    or (@orders.waiting_count() == before.orders.waiting_count()
+      and @lanes.total_load() < before.lanes.total_load())
+}
+
 // Makes speech ahead of time, until all is made or the lanes have run for `max_frames`.
 pub fn Batch.work(edit self, max_frames: Size = no_limit) {
+  claim terminates
+  claim max_frames == 0 or (old self).is_idle() or @is_ahead_of(old self)
   claim @started_nearest(old self, none)
   claim @owes_as(old self)
 
   var frames_left = max_frames
-  while frames_left > 0 and not @is_idle() { frames_left -= @advance(frames_left) }
+  while frames_left > 0 and not @is_idle() {
+    invariant (frames_left == max_frames and identical(self, old self)) or @is_ahead_of(old self)
+    decreases (@orders.waiting_count(), @lanes.total_load())
+
+    frames_left -= @advance(frames_left)
+  }
 }
 
 // Delivers a token, or returns none if it's gone. One that isn't ready is finished first, and goes
 // ahead of all that are waiting. Other tokens may become ready along the way.
 pub fn Batch.collect(edit self, ticket: Ticket) -> Speech? {
+  claim terminates
   claim (result is not none) == (old self).has(ticket)
   claim if result is some(speech) {
     (old self).token_for(ticket) is some(token) and speech.says(token, @voice)
@@ -254,6 +269,8 @@ pub fn Batch.collect(edit self, ticket: Ticket) -> Speech? {
     invariant if (old @recordings).is_made(recording) {
       @recordings.is_made(recording) and identical(@lanes, old @lanes)
     }
+
+    decreases (@orders.waiting_count(), @lanes.total_load())
 
     _ = @advance(no_limit)
   }
@@ -285,6 +302,7 @@ fn Batch.start_now(edit self, wanted: TokenId, recording: RecordingId) {
   while @recordings.needs_lane(recording) and @lanes.first_free() is none {
     invariant @started_nearest(old self, none) and @owes_as(old self) and @waiting.has(wanted)
     invariant if (old @recordings).is_made(recording) { identical(self, old self) }
+    decreases (@orders.waiting_count(), @lanes.total_load())
 
     _ = @advance(no_limit)
   }
@@ -323,6 +341,9 @@ pub fn Batch.cancel_all(edit self) {
 // Fills the lanes, and runs them until one is done or for `limit` frames. Returns how many they
 // ran.
 fn Batch.advance(edit self, limit: Size) -> Size {
+  proved require limit > 0
+  claim result <= limit
+  claim (old self).is_idle() or @is_ahead_of(old self)
   claim if (old @lanes).first_free() is none { identical(@waiting, old @waiting) }
   claim @started_nearest(old self, none)
   claim @owes_as(old self)
@@ -332,13 +353,28 @@ fn Batch.advance(edit self, limit: Size) -> Size {
 
   is_filled = @fill_lanes()
   if @is_idle() { return 0 }
+  spec filled = @lanes
   frames = @lanes.run(if is_filled { limit } else { 1 }, @voice)
-  for lane in 0..lane_count { @gather(lane) }
+  spec ran = @lanes
+  for lane in 0..lane_count {
+    invariant every at: Lane {
+      @lanes.load(at) == if at < lane and ran.load(at) == 1 { 0 } else { ran.load(at) }
+    }
+
+    @gather(lane)
+  }
+
+  proof if not filled.is_empty() { less_in_total(@lanes, filled) }
   frames
 }
 
 // If the lane's token is done, frees the lane and keeps the speech.
 inline fn Batch.gather(edit self, lane: Lane) {
+  claim every at: Lane {
+    @lanes.load(at)
+      == if at == lane and (old @lanes).load(at) == 1 { 0 } else { (old @lanes).load(at) }
+  }
+
   claim every id: RecordingId { @recordings.token_of(id) == (old @recordings).token_of(id) }
 
   (recording, speech) = @lanes.take_finished(lane) else return
@@ -347,6 +383,11 @@ inline fn Batch.gather(edit self, lane: Lane) {
 
 // Starts the nearest tokens while there's a free lane. Returns false if it stopped short.
 fn Batch.fill_lanes(edit self) -> Bool {
+  claim @orders.waiting_count() < (old @orders).waiting_count()
+    or (result
+      and @orders.waiting_count() == (old @orders).waiting_count()
+      and identical(@lanes, old @lanes)
+      and @waiting.is_empty() == (old @waiting).is_empty())
   claim if (old @lanes).first_free() is none { identical(@waiting, old @waiting) }
   claim @started_nearest(old self, none)
   claim if result { @lanes.first_free() is none or @waiting.is_empty() }

@@ -28,6 +28,26 @@ pub spec fn Lanes.task(self, lane: Lane) -> (RecordingId, Token)? {
   (tenant.id, tenant.job.score.token)
 }
 
+// The samples that a lane has still to make, and one more until it's freed.
+pub spec fn Lanes.load(self, lane: Lane) -> Int {
+  job = @tenants[lane]?.job else return 0
+  1 + max(job.score.sample_count - job.samples.size, 0)
+}
+
+pub spec fn Lanes.total_load(self) -> Int {
+  opaque
+
+  claim result >= 0
+
+  range_list(0, lane_count).sum(lane => @load(lane))
+}
+
+pub proof fn less_in_total(lanes: Lanes, before: Lanes) {
+  require every lane: Lane { lanes.load(lane) <= before.load(lane) }
+  require any lane: Lane { lanes.load(lane) < before.load(lane) }
+  claim lanes.total_load() < before.total_load()
+}
+
 pub spec fn Lanes.is_quiet(self, lane: Lane) -> Bool { @kernel.throat(lane).is_quiet() }
 
 // No recording has two lanes.
@@ -131,6 +151,12 @@ pub fn Lanes.run(edit self, limit: Size, voice: Voice) -> Size {
   claim @are_on_track(voice)
   claim every id: RecordingId { @has(id) == (old self).has(id) }
   claim every lane: Lane { @task(lane) == (old self).task(lane) }
+  claim result <= limit
+  claim every lane: Lane {
+    @load(lane) == (old self).load(lane) - if @task(lane) is none { 0 } else { result * frame_size }
+  }
+
+  claim result > 0 or limit == 0 or any lane: Lane { @load(lane) == 1 }
 
   if limit == 0 or @tenants.any(slot => slot is some(tenant) and tenant.job.is_done()) { return 0 }
   prove every lane: Lane { @has_frames_left(lane) } by { done_at_last_frame(self, lane, [], voice) }
@@ -139,6 +165,12 @@ pub fn Lanes.run(edit self, limit: Size, voice: Voice) -> Size {
     invariant every lane: Lane { @task(lane) == (old self).task(lane) }
     invariant every lane: Lane { @has_frames_left(lane) }
     invariant every lane: Lane { @is_on_track(lane, @unrecorded(lane, count > 0), voice) }
+    invariant count < limit
+    invariant every lane: Lane {
+      @has_made(lane, @unrecorded(lane, count > 0), old self, count)
+    }
+
+    decreases limit - count
 
     is_any_over = @step(voice, has_frames: count > 0)
     count += 1
@@ -156,6 +188,17 @@ pub fn Lanes.run(edit self, limit: Size, voice: Voice) -> Size {
   }
 
   prove every lane: Lane { @is_on_track(lane, [], voice) }
+  prove every lane: Lane {
+    @has_made(lane, [], old self, count)
+      and if @tenants[lane]?.job is some(job) {
+        job.samples.size <= job.score.sample_count
+      } else {
+        true
+      }
+  } by {
+    done_at_last_frame(self, lane, [], voice)
+  }
+
   count
 }
 
@@ -166,6 +209,7 @@ inline fn Lanes.step(edit self, voice: Voice, has_frames: Bool) -> Bool {
   claim every lane: Lane { @task(lane) == (old self).task(lane) }
   claim every lane: Lane { @is_on_track(lane, @frames[lane], voice) }
   claim result or every lane: Lane { @has_frames_left(lane) }
+  claim every lane: Lane { @has_made(lane, [], old self, Int(has_frames)) }
 
   @render(has_frames)
   spec rendered = self
@@ -241,6 +285,8 @@ inline fn Lanes.steer(edit self, voice: Voice) -> Bool {
       }
     }
 
+    decreases ended
+
     lane = masks.first_set_bit(ended)
     ended = masks.clear_first_set_bit(ended)
     edit tenant = @tenants[lane] else continue
@@ -265,6 +311,14 @@ pub fn Lanes.take_finished(edit self, lane: Lane) -> (RecordingId, Speech)? {
   }
 
   claim if result is some((id, _)) { (old self).task(lane)?.0 == id }
+  claim every at: Lane {
+    @load(at) == if at == lane and result is not none { 0 } else { (old self).load(at) }
+  }
+
+  claim every voice: Voice {
+    if (old self).are_on_track(voice) { (result is not none) == ((old self).load(lane) == 1) }
+  }
+
   claim every voice: Voice {
     if (old self).are_on_track(voice) { @are_on_track(voice) }
   }
@@ -273,6 +327,14 @@ pub fn Lanes.take_finished(edit self, lane: Lane) -> (RecordingId, Speech)? {
     if (old self).are_on_track(voice) and result is some((_, speech)) {
       (old self).task(lane) is some((_, token)) and speech.says(token, voice)
     }
+  }
+
+  prove every voice: Voice {
+    if @is_on_track(lane, [], voice) and @tenants[lane]?.job is some(job) {
+      job.samples.size <= job.score.sample_count
+    }
+  } by {
+    done_at_last_frame(self, lane, [], voice)
   }
 
   if not (try @tenants[lane]).job.is_done() { return none }

@@ -36,6 +36,10 @@ pub spec fn Orders.is_waiting(self, id: TokenId) -> Bool {
   @get(id) is some(order) and order.is_waiting
 }
 
+pub spec fn Orders.waiting_count(self) -> Int {
+  @slots.count(slot => slot is :taken(order) and order.is_waiting)
+}
+
 // How many of the tokens share a recording.
 pub spec fn Orders.owed(self, recording: RecordingId) -> Int {
   @slots.count(slot => slot is :taken(order) and order.recording == recording)
@@ -82,6 +86,7 @@ pub fn Orders.add(edit self, position: Size, recording: RecordingId) -> TokenId 
 
 // Notes that a token has stopped waiting, and returns its recording.
 pub fn Orders.start(edit self, id: TokenId) -> RecordingId {
+  claim @waiting_count() == (old self).waiting_count() - Int((old self).is_waiting(id))
   claim (old self).get(id) is some(order)
     and result == order.recording
     and @get(id) == Order { ..order, is_waiting: false }

@@ -6,6 +6,14 @@ spec fn Lanes.unrecorded(self, lane: Lane, has_frames: Bool) -> [i16] {
   if has_frames { @frames[lane] } else { [] }
 }
 
+// Its token has this many more frames than it had `before`, counting the samples given.
+spec fn Lanes.has_made(self, lane: Lane, unrecorded: [i16], before: Lanes, frames: Int) -> Bool {
+  was = before.tenants[lane]?.job else return @tenants[lane] is none
+  @tenants[lane]?.job is some(job)
+    and job.score.sample_count == was.score.sample_count
+    and job.samples.size + unrecorded.size == was.samples.size + frames * frame_size
+}
+
 // The lane is free, or is in the middle of a note.
 spec fn Lanes.has_frames_left(self, lane: Lane) -> Bool {
   job = @tenants[lane]?.job else return true
