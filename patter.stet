@@ -143,6 +143,7 @@ pub fn Batch.new(take voice: Voice) -> Batch {
 
 // Queues a token. Its position can be in any unit that the cursor is, such as lines.
 pub fn Batch.submit(edit self, token: Token, position: Size) -> Ticket fails UnknownSound {
+  claim never panics except [orders.run_out_of_serials]
   claim succeeds == token.fits(@voice)
   claim if succeeds { @has_issued(result) and not (old self).has_issued(result) }
   claim if succeeds { result.id.position == position and @waiting.has(result.id) }
@@ -228,6 +229,7 @@ spec fn Batch.is_ahead_of(self, before: Batch) -> Bool {
 // Makes speech ahead of time, until all is made or the lanes have run for `max_frames`.
 pub fn Batch.work(edit self, max_frames: Size = no_limit) {
   claim terminates
+  claim never panics except [Score.new]
   claim max_frames == 0 or (old self).is_idle() or @is_ahead_of(old self)
   claim @started_nearest(old self, none)
   claim @owes_as(old self)
@@ -245,6 +247,7 @@ pub fn Batch.work(edit self, max_frames: Size = no_limit) {
 // ahead of all that are waiting. Other tokens may become ready along the way.
 pub fn Batch.collect(edit self, ticket: Ticket) -> Speech? {
   claim terminates
+  claim never panics except [Score.new]
   claim (result is not none) == (old self).has(ticket)
   claim if result is some(speech) {
     (old self).token_for(ticket) is some(token) and speech.says(token, @voice)
@@ -280,6 +283,7 @@ pub fn Batch.collect(edit self, ticket: Ticket) -> Speech? {
 
 fn Batch.deliver(edit self, done: TokenId, recording: RecordingId) -> Speech {
   proved require @orders.get(done)?.recording == recording and not @waiting.has(done)
+  proved require @recordings.is_made(recording)
   claim (old self).owes(done) is some(token) and result.says(token, @voice)
   claim every id: TokenId {
     @owes(id) == if id == done { none } else { (old self).owes(id) }
@@ -313,6 +317,7 @@ fn Batch.start_now(edit self, wanted: TokenId, recording: RecordingId) {
 
 // Makes sure that a token is never delivered, whether it's waiting, half made or ready.
 pub fn Batch.cancel(edit self, ticket: Ticket) {
+  claim never panics
   claim every id: TokenId {
     @owes(id) == if id == ticket.id { none } else { (old self).owes(id) }
   }
@@ -330,6 +335,7 @@ pub fn Batch.cancel(edit self, ticket: Ticket) {
 
 // Cancels every token, as when the listener opens another file or changes speed.
 pub fn Batch.cancel_all(edit self) {
+  claim never panics
   claim every id: TokenId { not @holds(id) }
 
   @orders.clear()
@@ -406,6 +412,8 @@ fn Batch.fill_lanes(edit self) -> Bool {
 // Starts a token that has just left the queue, given its recording.
 fn start(recording: RecordingId, edit recordings: Recordings, edit lanes: Lanes, voice: Voice) {
   proved require are_in_step(recordings, lanes, voice) and recordings.has(recording)
+  proved require recordings.started(recording) <= 1 << 48
+  proved require not recordings.needs_lane(recording) or lanes.first_free() is not none
   claim are_in_step(recordings, lanes, voice)
   claim recordings.is_recounted(old recordings, recording, 0, 1)
   claim (old recordings).needs_lane(recording) or identical(lanes, old lanes)

@@ -177,6 +177,10 @@ pub fn Lanes.run(edit self, limit: Size, voice: Voice) -> Size {
     if is_any_over or count == limit { break }
   }
 
+  prove every lane: Lane { @has_room(lane) } by {
+    done_at_last_frame(self, lane, @frames[lane], voice)
+  }
+
   spec before = self
   for lane in 0..lane_count {
     invariant identical(self, Lanes { ..before, tenants: @tenants })
@@ -211,6 +215,10 @@ inline fn Lanes.step(edit self, voice: Voice, has_frames: Bool) -> Bool {
   claim result or every lane: Lane { @has_frames_left(lane) }
   claim every lane: Lane { @has_made(lane, [], old self, Int(has_frames)) }
 
+  prove every lane: Lane { @has_room(lane) } by {
+    done_at_last_frame(self, lane, @unrecorded(lane, has_frames), voice)
+  }
+
   @render(has_frames)
   spec rendered = self
   is_any_over = @steer(voice)
@@ -237,6 +245,10 @@ inline fn Lanes.step(edit self, voice: Voice, has_frames: Bool) -> Bool {
 
 // Makes the next frames, and records the ones before them if there are any.
 simd fn Lanes.render(edit self, has_frames: Bool) {
+  proved require if has_frames {
+    every lane: Lane { @has_room(lane) }
+  }
+
   claim every lane: Lane {
     before = (old @kernel).throat(lane)
     identical(@kernel.throat(lane), before.after_frame()) and @frames[lane] == before.frame()
@@ -264,6 +276,10 @@ inline fn record(edit slot: Tenant?, frame: Frame) {
 // Counts off a frame, and moves each lane whose note has ended to its next. Returns whether any had
 // no more.
 inline fn Lanes.steer(edit self, voice: Voice) -> Bool {
+  proved require every lane: Lane {
+    if @tenants[lane] is some(tenant) { tenant.job.score.is_for(voice) }
+  }
+
   claim @frames == old @frames
   claim every lane: Lane { @is_steered(lane, old self, voice) }
   claim result or every lane: Lane { not (old self).is_at_last_frame(lane) }

@@ -11,9 +11,23 @@ pub data Order { id: TokenId, recording: RecordingId, is_waiting: Bool = true }
 // The vacant slots form a chain, which ends just past the last slot.
 type Slot = taken(Order) | vacant(Size)
 
-pub type Orders { slots: List<Slot> = [], first_vacant: Size = 0, pub readonly submitted: Size = 0 }
+pub type Orders {
+  slots: List<Slot> = [],
+  first_vacant: Size = 0,
+  pub readonly submitted: Size = 0,
+  chain: ProofOnly<List<Size>> = proof_only([]),
+}
   claim every at, slot in @slots {
     if slot is :taken(order) { order.id.slot == at and order.id.serial < @submitted }
+  }
+  // `chain` lists the vacant slots that can be reached, with the first one last.
+  claim @first_vacant == (@chain.last() else @slots.size)
+  claim every at, slot in @chain {
+    @slots.get(slot) is some(:vacant(next))
+      and next == if at == 0 { @slots.size } else { @chain[at - 1] }
+  }
+  claim every later in 0..@chain.size {
+    every earlier in 0..later { @chain[earlier] != @chain[later] }
   }
 
 pub fn Orders.new() -> Orders {
@@ -54,7 +68,7 @@ pub spec fn Orders.started(self, recording: RecordingId) -> Int {
 
 // The counts are of tokens that can be found by their ids.
 pub proof fn counts_are_of_tokens(orders: Orders, recording: RecordingId) {
-  claim orders.started(recording) <= orders.owed(recording)
+  claim orders.started(recording) <= orders.owed(recording) <= 1 << 48
   claim (orders.owed(recording) > 0) == any id: TokenId { orders.get(id)?.recording == recording }
   claim (orders.started(recording) > 0) == any id: TokenId {
     orders.get(id)?.recording == recording and not orders.is_waiting(id)
@@ -80,12 +94,16 @@ pub fn Orders.add(edit self, position: Size, recording: RecordingId) -> TokenId 
   :vacant(next) = @slots[id.slot] else panic("the chain has only vacant slots")
   @slots[id.slot] = :taken(Order { id, recording })
   @first_vacant = next
-  @submitted += 1
+  @chain = proof_only(@chain[..max(@chain.size - 1, 0)])
+  @submitted = Size.of(@submitted + 1) else run_out_of_serials()
   id
 }
 
+fn run_out_of_serials() -> never { panic("a batch has had 2^56 tokens") }
+
 // Notes that a token has stopped waiting, and returns its recording.
 pub fn Orders.start(edit self, id: TokenId) -> RecordingId {
+  proved require @has(id)
   claim @waiting_count() == (old self).waiting_count() - Int((old self).is_waiting(id))
   claim (old self).get(id) is some(order)
     and result == order.recording
@@ -115,6 +133,7 @@ pub fn Orders.remove(edit self, id: TokenId) -> Order? {
   order = try @get(id)
   @slots[id.slot] = :vacant(@first_vacant)
   @first_vacant = id.slot
+  @chain = proof_only(@chain + [id.slot])
   order
 }
 
@@ -125,4 +144,5 @@ pub fn Orders.clear(edit self) {
 
   @slots = []
   @first_vacant = 0
+  @chain = proof_only([])
 }

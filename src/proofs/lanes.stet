@@ -14,6 +14,8 @@ spec fn Lanes.has_made(self, lane: Lane, unrecorded: [i16], before: Lanes, frame
     and job.samples.size + unrecorded.size == was.samples.size + frames * frame_size
 }
 
+spec fn Lanes.has_room(self, lane: Lane) -> Bool { @tenants[lane]?.job.is_done() != true }
+
 // The lane is free, or is in the middle of a note.
 spec fn Lanes.has_frames_left(self, lane: Lane) -> Bool {
   job = @tenants[lane]?.job else return true
