@@ -117,8 +117,6 @@ pub proof fn nothing_is_left_over(batch: Batch, recording: RecordingId, lane: La
   }
 
   claim if batch.lanes.token_in(lane) is none { batch.lanes.is_quiet(lane) }
-
-  counts_are_of_tokens(batch.orders, recording)
 }
 
 // The token that was submitted for a ticket, if it's still to be delivered.
@@ -181,14 +179,6 @@ pub fn Batch.is_idle(self) -> Bool {
   // No token is left behind.
   claim if result {
     every ticket: Ticket { @is_ready(ticket) == @has(ticket) }
-  }
-
-  prove every id: RecordingId {
-    @orders.started(id) > 0 or every other: TokenId {
-      @orders.get(other)?.recording != id or @orders.is_waiting(other)
-    }
-  } by {
-    counts_are_of_tokens(@orders, id)
   }
 
   @waiting.is_empty() and @lanes.is_empty()

@@ -111,11 +111,6 @@ proof fn rows_keep_their_minimums(token: Token, voice: Voice, rows: [Int]) {
   if rows.last() is some(row) {
     earlier = rows[..rows.size - 1]
     rows_keep_their_minimums(token, voice, earlier)
-    prove least_micros(rows, voice) == least_micros(earlier, voice) + least_micros([row], voice)
-    prove token.samples_of(rows, voice)
-      == token.samples_of(earlier, voice) + token.samples_of([row], voice)
-    prove token.samples_of([row], voice) * 1_000_000
-      >= least_micros([row], voice) * voice.sample_rate
   }
 }
 

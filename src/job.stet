@@ -58,11 +58,6 @@ pub fn Job.finish(take self) -> Speech {
   Job { score, samples, .. } = take self
   var heard = samples
   for from_end in 0..min(frame_size, heard.size) {
-    invariant heard.size == old @samples.size and every at, sample in old @samples {
-      heard[at]
-        == if at < heard.size - from_end { sample } else { faded(sample, heard.size - 1 - at) }
-    }
-
     at = heard.size - 1 - from_end
     heard[at] = i16(Int(heard[at]) * from_end / frame_size)
   }

@@ -456,9 +456,7 @@ inline fn unpack(pairs: Pairs, edit frames: [Frame; lane_count]) {
       every at in 0..pair_count { is_split(pairs[at][done], frames[done], at) }
     }
 
-    spec before = frames
     for at in 0..pair_count {
-      invariant every done in 0..lane { frames[done] == before[done] }
       invariant every done in 0..at { is_split(pairs[done][lane], frames[lane], done) }
 
       frames[lane][2 * at] = i16.wrap(by_lane[lane][at])

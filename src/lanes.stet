@@ -159,13 +159,12 @@ pub fn Lanes.run(edit self, limit: Size, voice: Voice) -> Size {
   claim result > 0 or limit == 0 or any lane: Lane { @load(lane) == 1 }
 
   if limit == 0 or @tenants.any(slot => slot is some(tenant) and tenant.job.is_done()) { return 0 }
-  prove every lane: Lane { @has_frames_left(lane) } by { done_at_last_frame(self, lane, [], voice) }
+  prove every lane: Lane { @has_frames_left(lane) }
   var count: Size = 0
   loop {
-    invariant every lane: Lane { @task(lane) == (old self).task(lane) }
-    invariant every lane: Lane { @has_frames_left(lane) }
+    // Recording lags a frame behind, so a lane's latest frame counts toward its token's samples.
     invariant every lane: Lane { @is_on_track(lane, @unrecorded(lane, count > 0), voice) }
-    invariant count < limit
+    invariant every lane: Lane { @task(lane) == (old self).task(lane) }
     invariant every lane: Lane {
       @has_made(lane, @unrecorded(lane, count > 0), old self, count)
     }
@@ -177,13 +176,10 @@ pub fn Lanes.run(edit self, limit: Size, voice: Voice) -> Size {
     if is_any_over or count == limit { break }
   }
 
-  prove every lane: Lane { @has_room(lane) } by {
-    done_at_last_frame(self, lane, @frames[lane], voice)
-  }
+  prove every lane: Lane { @has_room(lane) }
 
   spec before = self
   for lane in 0..lane_count {
-    invariant identical(self, Lanes { ..before, tenants: @tenants })
     invariant every at: Lane {
       has_grown(@tenants[at], before.tenants[at], at < lane, @frames[at])
     }
@@ -191,7 +187,6 @@ pub fn Lanes.run(edit self, limit: Size, voice: Voice) -> Size {
     record(edit @tenants[lane], @frames[lane])
   }
 
-  prove every lane: Lane { @is_on_track(lane, [], voice) }
   prove every lane: Lane {
     @has_made(lane, [], old self, count)
       and if @tenants[lane]?.job is some(job) {
@@ -215,12 +210,7 @@ inline fn Lanes.step(edit self, voice: Voice, has_frames: Bool) -> Bool {
   claim result or every lane: Lane { @has_frames_left(lane) }
   claim every lane: Lane { @has_made(lane, [], old self, Int(has_frames)) }
 
-  prove every lane: Lane { @has_room(lane) } by {
-    done_at_last_frame(self, lane, @unrecorded(lane, has_frames), voice)
-  }
-
   @render(has_frames)
-  spec rendered = self
   is_any_over = @steer(voice)
   prove every lane: Lane {
     @is_on_track(lane, @frames[lane], voice) and (is_any_over or @has_frames_left(lane))
@@ -234,7 +224,6 @@ inline fn Lanes.step(edit self, voice: Voice, has_frames: Bool) -> Bool {
         job.samples + (old self).unrecorded(lane, has_frames),
         voice,
       )
-      prove @is_steered(lane, rendered, voice)
     } else {
       quiet_stays_quiet((old @kernel).throat(lane))
     }
@@ -349,8 +338,6 @@ pub fn Lanes.take_finished(edit self, lane: Lane) -> (RecordingId, Speech)? {
     if @is_on_track(lane, [], voice) and @tenants[lane]?.job is some(job) {
       job.samples.size <= job.score.sample_count
     }
-  } by {
-    done_at_last_frame(self, lane, [], voice)
   }
 
   if not (try @tenants[lane]).job.is_done() { return none }
@@ -384,18 +371,6 @@ pub fn Lanes.evict(edit self, id: RecordingId) {
   }
 
   for lane in 0..lane_count {
-    invariant @frames_left == old @frames_left
-    invariant every at: Lane {
-      if at < lane and (old self).token_in(at) == id {
-        @tenants[at] is none
-          and identical(@kernel.throat(at), Throat {})
-          and @kernel.throat(at).is_quiet()
-      } else {
-        identical(@tenants[at], (old @tenants)[at])
-          and identical(@kernel.throat(at), (old @kernel).throat(at))
-      }
-    }
-
     if @token_in(lane) == id {
       @tenants[lane] = none
       @kernel.silence(lane)

@@ -25,8 +25,6 @@ pub proof fn packed_alike(a: Packed, a_token: Token, b: Packed, b_token: Token) 
     encoded_differ(all_numbers(a_token), all_numbers(b_token))
     words_read_back(a_token.words)
     words_read_back(b_token.words)
-    prove all_numbers(a_token)[2..] == numbers_of(a_token.words)
-    prove all_numbers(b_token)[2..] == numbers_of(b_token.words)
   }
 }
 

@@ -113,9 +113,6 @@ pub fn Score.new(voice: Voice, token: Token) -> Score fails UnknownSound {
     for done, row in word {
       invariant notes.map(note => note.row) == earlier + word[..done]
       invariant end == start + token.samples_of(word[..done], voice)
-      invariant every note in notes {
-        note.row < voice.sounds.size and note.frames == token.frames_of(note.row, voice)
-      }
 
       note = Note.new(voice, row, token.speed)
       notes.push(note)

@@ -104,10 +104,7 @@ fn Waiting.insert_at(edit self, place: Place, id: TokenId) {
     }
   }
 
-  spec page = @pages[place.page]
   @pages[place.page].insert(place.at, id)
-  prove is_in_order(@pages[place.page])
-  prove every other in @pages[place.page] { other == id or page.has(other) }
 }
 
 fn Waiting.split(edit self, page: Size) {

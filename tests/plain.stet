@@ -61,8 +61,6 @@ fn count_frames(sound: Sound, speed: Speed, rate: SampleRate) -> Int {
   var frames = 0
   while frames * 32 * 1_000_000 < sound.length.minimum.micros() * rate
       or frames * 32 * 1_000_000 * speed < sound.length.usual.micros() * rate * 100 {
-    invariant 0 <= frames <= sound.length.exact_frames(speed, rate)
-
     frames += 1
   }
 

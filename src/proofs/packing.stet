@@ -50,7 +50,6 @@ proof fn words_read_back(words: [List<Int>]) {
     earlier = words[..words.size - 1]
     words_read_back(earlier)
     rows_read_back(numbers_of(earlier), word)
-    prove numbers_of(words) == numbers_of(earlier) + word.map(row => row + 1) + [0]
   }
 }
 
@@ -70,6 +69,8 @@ proof fn first_reads_back(numbers: [Int]) {
   claim bytes[leb128.end(bytes, 0)..] == encoded(numbers[1..])
 
   prove encoded(numbers) == leb128.encoding(numbers[0]) + encoded(numbers[1..])
+
+  // A number reads back whatever bytes follow it.
   leb128.reads_back(encoded(numbers), u64(numbers[0]))
 }
 
