@@ -5,6 +5,8 @@
 
 pub module
 
+part src/proofs/batch
+
 import ./src/job
 import ./src/kernel
 import ./src/lanes { Lanes, less_in_total }
@@ -79,52 +81,12 @@ pub unique type Batch {
   claim every id: TokenId {
     if @orders.get(id) is some(order) { @recordings.has(order.recording) }
   }
+  // A started token's recording is made or in a lane, and either way is of that token.
   claim are_in_step(@recordings, @lanes, @voice)
   claim every pub method except [move_cursor] { @cursor == old @cursor }
 
-spec fn are_in_step(recordings: Recordings, lanes: Lanes, voice: Voice) -> Bool {
-  lanes.are_on_track(voice)
-    // The lanes have just the recordings that a started token is waiting for.
-    and (every id: RecordingId {
-      lanes.has(id) == (recordings.started(id) > 0 and recordings.speech_of(id) is none)
-    })
-    and (every lane: Lane {
-      if lanes.task(lane) is some((id, token)) { recordings.token_of(id) == token }
-    })
-    and lanes.are_distinct()
-    and every id: RecordingId {
-      if recordings.token_of(id) is some(token) {
-        token.fits(voice)
-          and if recordings.speech_of(id) is some(speech) {
-            speech.says(token, voice)
-          } else {
-            true
-          }
-      }
-    }
-}
-
-// Once a token is collected or canceled, nothing is left of it but what a twin is still owed.
-pub proof fn nothing_is_left_over(batch: Batch, recording: RecordingId, lane: Lane) {
-  claim if batch.recordings.has(recording) {
-    any id: TokenId { batch.orders.get(id)?.recording == recording }
-  }
-
-  claim if batch.lanes.token_in(lane) == recording {
-    any id: TokenId {
-      batch.orders.get(id)?.recording == recording and not batch.waiting.has(id)
-    }
-  }
-
-  claim if batch.lanes.token_in(lane) is none { batch.lanes.is_quiet(lane) }
-}
-
 // The token that was submitted for a ticket, if it's still to be delivered.
 pub spec fn Batch.token_for(self, ticket: Ticket) -> Token? { @owes(ticket.id) }
-
-spec fn Batch.owes(self, id: TokenId) -> Token? {
-  @recordings.token_of(try @orders.get(id)?.recording)
-}
 
 pub fn Batch.new(take voice: Voice) -> Batch {
   claim every id: TokenId { not result.holds(id) }
@@ -187,34 +149,6 @@ pub fn Batch.is_idle(self) -> Bool {
 pub spec fn Batch.has_issued(self, ticket: Ticket) -> Bool { ticket.id.serial < @orders.submitted }
 
 fn Batch.holds(self, id: TokenId) -> Bool { @orders.has(id) }
-
-// It owes the same tokens as `before`, from the same recordings.
-spec fn Batch.owes_as(self, before: Batch) -> Bool {
-  (every id: TokenId {
-    @orders.get(id)?.recording == before.orders.get(id)?.recording
-  }) and every id: RecordingId { @recordings.token_of(id) == before.recordings.token_of(id) }
-}
-
-// Each token that has left the queue since `before` was nearer than all that are still in it, apart
-// from one that was asked for.
-spec fn Batch.started_nearest(self, before: Batch, asked_for: TokenId?) -> Bool {
-  @cursor == before.cursor and every behind: TokenId {
-    if @waiting.has(behind) {
-      before.waiting.has(behind) and every id: TokenId {
-        if before.waiting.has(id) and not @waiting.has(id) and id != asked_for {
-          goes_first(id, behind, @cursor)
-        }
-      }
-    }
-  }
-}
-
-// It has started a token since `before`, or else its lanes have less to do.
-spec fn Batch.is_ahead_of(self, before: Batch) -> Bool {
-  @orders.waiting_count() < before.orders.waiting_count()
-    or (@orders.waiting_count() == before.orders.waiting_count()
-      and @lanes.total_load() < before.lanes.total_load())
-}
 
 // Makes speech ahead of time, until all is made or the lanes have run for `max_frames`.
 pub fn Batch.work(edit self, max_frames: Size = no_limit) {

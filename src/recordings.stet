@@ -39,7 +39,8 @@ pub spec fn Recordings.owed(self, id: RecordingId) -> Int { @by_token.get(id)?.o
 
 pub spec fn Recordings.started(self, id: RecordingId) -> Int { @by_token.get(id)?.started else 0 }
 
-// Only this one differs from `before`, in its counts and by this much, or by coming or going.
+// Since `before`, this recording's counts have changed by these amounts, which may have added or
+// dropped it. Nothing else has changed.
 pub spec fn Recordings.is_recounted(
   self,
   before: Recordings,
@@ -49,13 +50,9 @@ pub spec fn Recordings.is_recounted(
 ) -> Bool {
   @differs_only_in(id, before)
     and @owed(id) == before.owed(id) + owed
-    and if @has(id) {
-      @started(id) == before.started(id) + started
-        and @speech_of(id) == before.speech_of(id)
-        and (not before.has(id) or @token_of(id) == before.token_of(id))
-    } else {
-      true
-    }
+    and (not @has(id) or @started(id) == before.started(id) + started)
+    and (not @has(id) or @speech_of(id) == before.speech_of(id))
+    and (not @has(id) or not before.has(id) or @token_of(id) == before.token_of(id))
 }
 
 pub spec fn Recordings.differs_only_in(self, id: RecordingId, before: Recordings) -> Bool {
