@@ -70,20 +70,25 @@ bench/day.stet reads 50 made-up files of 12,000 tokens as an editor would, with 
 bench/main.stet times the package against the plain version in tests/plain.stet, which is six to ten times slower. With a million tokens queued, the first one after a jump is ready in about 0.1 ms.
 
 ## What's proved
-- When a token is laid out, it keeps all its sounds in order, and each gets at least its listed minimum at any speed. A higher speed never makes a sound longer.
-- The layout has a span for each word, and they cover it with no gap or overlap. A finished buffer has exactly as many samples as its layout.
-- Whatever calls are made, a canceled token is never delivered, and no token is delivered twice. `collect` never answers that any other token is gone (proved.stet).
-- The queue's search finds a waiting token that's as near the cursor as any. Adding or removing a token loses no other.
-- The filters give the same samples in AVX2's order of work as in AVX-512's.
-- Deeper code is given a higher pitch, until the voice's highest is reached.
+These hold whatever calls are made, in any order. proved.stet states most of them, and the claims on `Batch` have the rest.
 
-These are about calls that return.
+- **A token sounds the same whichever tokens share its batch.** `collect` returns the token that was submitted for that ticket, sample for sample as src/solo.stet says that it sounds alone. That covers packing it, sharing it and every lane, in both AVX2's order of work and AVX-512's.
+- **It has exactly as many samples as the plain version gives it,** and the same word boundaries. Each word's span is around that word's own sounds, and the spans leave no gap or overlap.
+- **Each sound that's delivered lasts at least its listed minimum,** at any speed. A higher speed never makes a sound longer.
+- **A canceled token is never delivered, and leaves nothing ringing.** A lane only speaks for a token that's owed and has been started, and every other lane is silent.
+- **Every other token is delivered when it's asked for, and only once.** Until then it's in the queue, in a lane or made, so when `is_idle` is true, all are ready. `collect` and `work` always come to an end, and `work` makes progress unless it's idle or is given no frames.
+- **`work` and `collect` start the nearest tokens first,** apart from the one that's asked for, with ties as NOTES.md says. The lanes don't start to run with one free while a token waits, except for a frame after 64 have been started.
+- Equal tokens share a recording, and no others do. It's kept only while one of them is owed, and once it's made, collecting any of them doesn't run the lanes.
+- Deeper code is given a higher pitch, until the voice's highest is reached.
+- `submit`, `work`, `collect`, `cancel` and `cancel_all` don't panic, short of 2^56 tokens in a batch or samples in a token. They can still run out of memory.
+- Making a frame never allocates. Storing it isn't covered, though a token's room is reserved when it gets its lane.
+
+The proofs take the voice's tuning of each row as it is. They show that a token always gets the same samples, and not that those sound right.
 
 ## What's only tested
-- A token sounds the same whichever tokens share its batch. Its samples, their count and its word boundaries equal the plain version's exactly, under generated sequences of calls and in optimized builds. That's also what shows that a ticket gets its own token's speech, and that `collect` finishes.
-- A token is packed into bytes while it waits, and is laid out just as it was submitted. Only equal tokens share their speech, and canceling one doesn't disturb the others.
-- A canceled token leaves nothing ringing in its lane.
-- The token that the search found leaves the queue, and is the next to start. Ties go as NOTES.md says.
+- The values of a token's samples equal the plain version's, under generated sequences of calls. The plain version writes a few formulas differently from src/solo.stet and src/throat.stet. test/vectors.sh compares the optimized builds too, since the proofs are of the source and not of the vector instructions.
+- Each token becomes ready at just the frame that NOTES.md's rules give, `work` keeps to its limit, and with no limit it makes everything (tests/schedule.tests).
+- `spell` finds the right rows.
 - What's heard has the listed loudness, resonances and pitch.
 - With the English table and the default pitches, no pair of sounds clips, or peaks above twice the loudest sound spoken alone, and a burst is heard after any sound. test/pairs.sh tries every pair at 575 mixes of rate, depth and speed, with rates from 16,000 to 192,000. A table of your own has no such bound, so try its pairs as tests/pairs.stet does.
 
