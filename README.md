@@ -76,7 +76,7 @@ These hold whatever calls are made, in any order. proved.stet states most of the
 - **It has exactly as many samples as the plain version gives it,** and the same word boundaries. Each word's span is around that word's own sounds, and the spans leave no gap or overlap.
 - **Each sound that's delivered lasts at least its listed minimum,** at any speed. A higher speed never makes a sound longer.
 - **A canceled token is never delivered, and leaves nothing ringing.** A lane only speaks for a token that's owed and has been started, and every other lane is silent.
-- **Every other token is delivered when it's asked for, and only once.** Until then it's in the queue, in a lane or made, so when `is_idle` is true, all are ready. `collect` and `work` always come to an end, and `work` makes progress unless it's idle or is given no frames.
+- **Every other token is delivered when it's asked for, and only once.** Until then it's in the queue, in a lane or made, and `is_idle` is true just when all are ready. `collect` and `work` always come to an end, and `work` makes progress unless it's idle or is given no frames.
 - **`work` and `collect` start the nearest tokens first,** apart from the one that's asked for, with ties as NOTES.md says. The lanes don't start to run with one free while a token waits, except for a frame after 64 have been started.
 - Equal tokens share a recording, and no others do. It's kept only while one of them is owed, and once it's made, collecting any of them doesn't run the lanes.
 - Deeper code is given a higher pitch, until the voice's highest is reached.

@@ -132,15 +132,25 @@ pub fn Batch.has(self, ticket: Ticket) -> Bool {
 
 // Whether the token has been made, so that `collect` would deliver it with no more work.
 pub fn Batch.is_ready(self, ticket: Ticket) -> Bool {
+  claim result == (@has(ticket) and not @is_unfinished(ticket.id))
+
   order = @orders.get(ticket.id) else return false
   not order.is_waiting and @recordings.is_made(order.recording)
 }
 
 // Whether `work` has nothing to do.
 pub fn Batch.is_idle(self) -> Bool {
-  // No token is left behind.
-  claim if result {
-    every ticket: Ticket { @is_ready(ticket) == @has(ticket) }
+  // No token is left behind, and there's no work for one that's gone.
+  claim result == every ticket: Ticket { @is_ready(ticket) == @has(ticket) }
+
+  prove every id: TokenId {
+    @is_ready(Ticket { id }) == (@holds(id) and not @is_unfinished(id))
+  }
+
+  prove every lane: Lane {
+    @lanes.token_in(lane) is none or any id: TokenId { @is_unfinished(id) }
+  } by {
+    if @lanes.token_in(lane) is some(recording) { counts_are_of_tokens(@orders, recording) }
   }
 
   @waiting.is_empty() and @lanes.is_empty()

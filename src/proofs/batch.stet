@@ -31,6 +31,11 @@ spec fn Batch.owes(self, id: TokenId) -> Token? {
   @recordings.token_of(try @orders.get(id)?.recording)
 }
 
+// The token is in the queue, or its recording is in a lane.
+spec fn Batch.is_unfinished(self, id: TokenId) -> Bool {
+  @waiting.has(id) or (@orders.get(id) is some(order) and @lanes.has(order.recording))
+}
+
 // It owes the same tokens as `before`, from the same recordings.
 spec fn Batch.owes_as(self, before: Batch) -> Bool {
   (every id: TokenId {
