@@ -143,10 +143,6 @@ pub fn Batch.is_idle(self) -> Bool {
   // No token is left behind, and there's no work for one that's gone.
   claim result == every ticket: Ticket { @is_ready(ticket) == @has(ticket) }
 
-  prove every id: TokenId {
-    @is_ready(Ticket { id }) == (@holds(id) and not @is_unfinished(id))
-  }
-
   prove every lane: Lane {
     @lanes.token_in(lane) is none or any id: TokenId { @is_unfinished(id) }
   } by {

@@ -38,7 +38,6 @@ pub fn collect_after(edit batch: Batch, ticket: Ticket, calls: [Call]) -> Speech
   }
 
   for at, call in calls {
-    invariant identical(batch.voice, old batch.voice)
     invariant if batch.has(ticket) { batch.token_for(ticket) == (old batch).token_for(ticket) }
     invariant batch.has_issued(ticket)
     invariant batch.has(ticket)

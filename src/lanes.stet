@@ -159,7 +159,6 @@ pub fn Lanes.run(edit self, limit: Size, voice: Voice) -> Size {
   claim result > 0 or limit == 0 or any lane: Lane { @load(lane) == 1 }
 
   if limit == 0 or @tenants.any(slot => slot is some(tenant) and tenant.job.is_done()) { return 0 }
-  prove every lane: Lane { @has_frames_left(lane) }
   var count: Size = 0
   loop {
     // Recording lags a frame behind, so a lane's latest frame counts toward its token's samples.
