@@ -56,6 +56,15 @@ test "a lane that's silenced in the middle of a glide is as good as new" {
   expect level(kernel.listen(lane, 4)) == 0.0
 }
 
+test "a glide moves on with every frame, however long it is" {
+  frames = each(8, 1 << 24, 1 << 25, 2_160_000_000 - 1)  // The last is the longest sound's.
+  var gliding = Kernel.new(), shorter = Kernel.new()
+  gliding.glide_to(0, Tuning {}, frames)
+  _ = gliding.listen(0, 8)
+  shorter.glide_to(0, Tuning {}, frames - 8)
+  expect gliding.glide_frames == shorter.glide_frames
+}
+
 test "a long pause is silent, and doesn't decay into subnormal floats" {
   var kernel = Kernel.new()
   kernel.play(0, samples.vowel())
