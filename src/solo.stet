@@ -55,3 +55,11 @@ pub spec fn Solo.after_frames(self, count: Int) -> Solo {
   Solo { throat, samples } = @after_frames(count - 1)
   Solo { throat: throat.after_frame(), samples: samples + throat.frame() }
 }
+
+// Every sound is reached, however long it lasts. When its last frame begins, its glide is over.
+pub proof fn glide_ends_in_time(solo: Solo, token: Token, voice: Voice, at: Size) {
+  require at < token.rows().size, 0 <= token.rows()[at] < voice.sounds.size
+
+  spec frames = token.frames_of(token.rows()[at], voice)
+  claim not solo.turned_to(token, voice, at).after_frames(frames - 1).throat.is_gliding()
+}

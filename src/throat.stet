@@ -30,6 +30,9 @@ pub spec fn Throat.aimed_at(self, target: Tuning, frames: Int) -> Throat {
   Throat { ..self, target, glide_frames: F32(frames) }
 }
 
+// Whether its next frame stops short of the target.
+pub spec fn Throat.is_gliding(self) -> Bool { @glide_frames > 0.0 }
+
 // The samples of its next frame.
 pub spec fn Throat.frame(self) -> [i16] {
   opaque
