@@ -22,6 +22,9 @@ type Stages = [Row; resonance_count]
 type Pairs = [[u32; lane_count]; pair_count]
 type Turns = Int where 0 <= it <= pair_count
 
+// A count of frames. The longest sounds have more than an F32 can count by ones.
+pub type Countdown = u32 where it < u32.max_value()
+
 const pair_count = frame_size / 2
 const zeros: Row = [0.0; lane_count]
 
@@ -79,7 +82,7 @@ inline fn Tunings.set(edit self, lane: Lane, tuning: Tuning) {
 }
 
 // Rewrites the whole row, since a store of just one item would stall the row's next load.
-inline fn put(edit row: Row, lane: Lane, value: F32) {
+inline fn put<T: Plain>(edit row: [T; lane_count], lane: Lane, value: T) {
   claim every at: Lane {
     identical(row[at], if at == lane { value } else { (old row)[at] })
   }
@@ -115,7 +118,8 @@ data Sources {
 pub type Kernel {
   now: Tunings = Tunings {},
   target: Tunings = Tunings {},
-  glide_frames: Row = zeros,  // The frames that are still to come between `now` and `target`.
+  // The frames that are still to come between `now` and `target`.
+  glide_frames: [Countdown; lane_count] = [0; lane_count],
   phase_step: Row = zeros,
   half_period: Row = zeros,  // In samples, so it's 1 / phase_step.
   sources: Sources = Sources {},
@@ -174,7 +178,7 @@ pub simd fn Kernel.silence(edit self, lane: Lane) {
 
   @now.set(lane, Tuning {})
   @target.set(lane, Tuning {})
-  @glide_frames[lane] = 0.0
+  @glide_frames[lane] = 0
   @phase_step[lane] = 0.0
   @half_period[lane] = 0.0
   @sources.wave[lane] = 0.0
@@ -202,12 +206,12 @@ pub fn Kernel.restart(edit self, lane: Lane, pitch: Pitch, rate: SampleRate) {
 }
 
 // Moves a lane to a new tuning in even steps, with this many frames in between.
-pub simd fn Kernel.glide_to(edit self, lane: Lane, tuning: Tuning, frames: Size) {
+pub simd fn Kernel.glide_to(edit self, lane: Lane, tuning: Tuning, frames: Countdown) {
   claim identical(@throat(lane), (old self).throat(lane).aimed_at(tuning, frames))
   claim @differs_only_in(lane, old self)
 
   @target.set(lane, tuning)
-  put(edit @glide_frames, lane, F32(frames))
+  put(edit @glide_frames, lane, frames)
 }
 
 // Replaces each lane's frame with its next. It first passes the old one to `record`, a lane at a
@@ -480,16 +484,16 @@ inline fn Kernel.glide(edit self) -> Stages {
     invariant every at: Lane {
       frames = (old @glide_frames)[at]
       if at < lane {
-        identical(remaining[at], frames / (frames + 1.0))
-          and identical(@glide_frames[at], if frames > 0.0 { frames - 1.0 } else { 0.0 })
+        identical(remaining[at], F32(frames) / F32(frames + 1))
+          and @glide_frames[at] == max(frames, 1) - 1
       } else {
-        identical(@glide_frames[at], frames)
+        @glide_frames[at] == frames
       }
     }
 
     frames = @glide_frames[lane]
-    remaining[lane] = frames / (frames + 1.0)
-    @glide_frames[lane] = if frames > 0.0 { frames - 1.0 } else { 0.0 }
+    remaining[lane] = F32(frames) / F32(frames + 1)
+    @glide_frames[lane] = max(frames, 1) - 1
   }
 
   approach(edit @now.buzz, @target.buzz, remaining)

@@ -57,7 +57,8 @@ test "a lane that's silenced in the middle of a glide is as good as new" {
 }
 
 test "a glide moves on with every frame, however long it is" {
-  frames = each(8, 1 << 24, 1 << 25, 2_160_000_000 - 1)  // The last is the longest sound's.
+  // The last is the longest sound's.
+  frames: Countdown = each(8, 1 << 24, 1 << 25, 2_160_000_000 - 1)
   var gliding = Kernel.new(), shorter = Kernel.new()
   gliding.glide_to(0, Tuning {}, frames)
   _ = gliding.listen(0, 8)

@@ -5,7 +5,7 @@ part proofs/lanes
 
 import masks
 import ./job { Job, Speech }
-import ./kernel { Frame, Kernel, Lane, lane_count }
+import ./kernel { Countdown, Frame, Kernel, Lane, lane_count }
 import ./recordings { RecordingId }
 import ./score { Note, Score, Token, samples_in }
 import ./solo { after_sounds, faded, samples_alone }
@@ -295,7 +295,7 @@ inline fn Lanes.steer(edit self, voice: Voice) -> Bool {
     ended = masks.clear_first_set_bit(ended)
     edit tenant = @tenants[lane] else continue
     if tenant.job.next_note() is some(note) {
-      glide_frames = (note.frames - 1) * voice.sounds[note.row].glide / 100
+      glide_frames = Countdown((note.frames - 1) * voice.sounds[note.row].glide / 100)
       @kernel.glide_to(lane, voice.tuning(note.row), glide_frames)
       @frames_left[lane] = u32(note.frames)
     } else {

@@ -11,7 +11,7 @@ pub data Token { words: List<List<Int>>, depth: Size = 0, speed: Speed = 100 }
 pub data Span { start: Size, end: Size }
 
 // One sound of a token.
-pub data Note { row: Size, frames: Size } where frames >= 1
+pub data Note { row: Size, frames: Size } where 1 <= frames < 1 << 32
 
 pub type Score {
   pub readonly notes: List<Note>,

@@ -50,6 +50,7 @@ pub spec fn Solo.turned_to(self, token: Token, voice: Voice, at: Int) -> Solo {
 
 pub spec fn Solo.after_frames(self, count: Int) -> Solo {
   claim result.samples.size == @samples.size + max(count, 0) * frame_size
+  claim result.throat.glide_frames == max(@throat.glide_frames - max(count, 0), 0)
 
   if count <= 0 { return self }
   Solo { throat, samples } = @after_frames(count - 1)

@@ -10,7 +10,7 @@ import ./timing { frame_size }
 pub spec data Throat {
   now: Tuning = Tuning {},
   target: Tuning = Tuning {},
-  glide_frames: F32 = 0.0,
+  glide_frames: Size = 0,
   phase_step: F32 = 0.0,
   half_period: F32 = 0.0,
   wave: F32 = 0.0,
@@ -26,12 +26,15 @@ pub spec fn Throat.new(pitch: Int, rate: Int) -> Throat {
   Throat { phase_step, half_period, phase: phase_step }.with_next_sources()
 }
 
-pub spec fn Throat.aimed_at(self, target: Tuning, frames: Int) -> Throat {
-  Throat { ..self, target, glide_frames: F32(frames) }
+pub spec fn Throat.aimed_at(self, target: Tuning, frames: Size) -> Throat {
+  Throat { ..self, target, glide_frames: frames }
 }
 
 // Whether its next frame stops short of the target.
-pub spec fn Throat.is_gliding(self) -> Bool { @glide_frames > 0.0 }
+pub spec fn Throat.is_gliding(self) -> Bool { @glide_frames > 0 }
+
+// How much of the way to the target its next frame leaves.
+pub spec fn Throat.share_left(self) -> F32 { F32(@glide_frames) / F32(@glide_frames + 1) }
 
 // The samples of its next frame.
 pub spec fn Throat.frame(self) -> [i16] {
@@ -45,6 +48,8 @@ pub spec fn Throat.frame(self) -> [i16] {
 pub spec fn Throat.after_frame(self) -> Throat {
   opaque
 
+  claim result.glide_frames == max(@glide_frames - 1, 0)
+
   @glided().after_samples(frame_size)
 }
 
@@ -52,18 +57,18 @@ pub spec fn Throat.after_frame(self) -> Throat {
 pub spec fn Throat.glided(self) -> Throat {
   opaque
 
+  claim result.glide_frames == max(@glide_frames - 1, 0)
   claim every stage in 0..resonance_count {
-    filter =
-      blended(@now.filters[stage], @target.filters[stage], @glide_frames / (@glide_frames + 1.0))
+    filter = blended(@now.filters[stage], @target.filters[stage], @share_left())
     kept = ringing_kept(@now.filters[stage], filter)
     identical(result.now.filters[stage], filter)
       and identical(result.real[stage], @real[stage] * kept)
       and identical(result.imaginary[stage], @imaginary[stage] * kept)
   }
 
-  share = @glide_frames / (@glide_frames + 1.0)
+  share = @share_left()
   var next = self
-  next.glide_frames = if @glide_frames > 0.0 { @glide_frames - 1.0 } else { 0.0 }
+  next.glide_frames = max(@glide_frames - 1, 0)
   next.now.buzz = blend(@now.buzz, @target.buzz, share)
   next.now.hiss = blend(@now.hiss, @target.hiss, share)
   for stage in 0..resonance_count {
@@ -95,6 +100,8 @@ spec fn blend(value: F32, target: F32, share: F32) -> F32 {
 }
 
 pub spec fn Throat.after_samples(self, count: Int) -> Throat {
+  claim result.glide_frames == @glide_frames
+
   if count <= 0 { self } else { @after_samples(count - 1).after_sample() }
 }
 
@@ -162,7 +169,7 @@ pub spec fn Throat.sample(self) -> i16 {
 pub spec fn Throat.is_quiet(self) -> Bool {
   opaque
 
-  @glide_frames == 0.0
+  @glide_frames == 0
     and @phase_step == 0.0
     and @half_period == 0.0
     and @wave == 0.0

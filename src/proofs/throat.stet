@@ -11,7 +11,7 @@ proof fn glide_is_quiet(throat: Throat) {
   require throat.is_quiet()
   claim throat.glided().is_quiet()
 
-  share = throat.glide_frames / (throat.glide_frames + 1.0)
+  share = throat.share_left()
   zeros_stay_zero(throat.now.buzz, throat.target.buzz, share, 1.0)
   zeros_stay_zero(throat.now.hiss, throat.target.hiss, share, 1.0)
   prove every stage in 0..resonance_count {
