@@ -149,6 +149,21 @@ test "a long run of repeats is spread over many frames" {
   expect batch.is_idle()
 }
 
+test "tokens with no sounds don't let a frame start more than its share" {
+  var batch = Batch.new(small_voice())
+  _ = batch.submit(vowel, 0)
+  batch.work()
+
+  // The rest are repeats of that vowel, so every token is ready as soon as it's started.
+  spacing = each(40, 1)
+  tickets = List.filled_by(10 * starts_per_frame, at => {
+    batch.submit(if at % spacing == 0 { Token { words: [], depth: at } } else { vowel }, at)
+  })
+
+  batch.work(1)
+  expect tickets.count(ticket => batch.is_ready(ticket)) == starts_per_frame
+}
+
 test "canceling a token at any stage leaves its twin whole" {
   voice = small_voice()
   var batch = Batch.new(voice)
