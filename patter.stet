@@ -164,6 +164,9 @@ pub fn Batch.work(edit self, max_frames: Size = no_limit) {
   claim @started_nearest(old self, none)
   claim @owes_as(old self)
 
+  // Whatever is waiting, a few frames of work only start a few tokens.
+  claim (old @orders).waiting_count() - @orders.waiting_count() <= max_frames * starts_per_frame
+
   var frames_left = max_frames
   while frames_left > 0 and not @is_idle() {
     invariant (frames_left == max_frames and identical(self, old self)) or @is_ahead_of(old self)
