@@ -21,7 +21,7 @@
 - No silence is added between words or tokens. A pause is a row with no buzz or hiss.
 - A word with no sounds has an empty span, and a token with none is delivered with no samples.
 - A repeat of another token waits for its turn like any other. It's then ready as soon as its twin is, or at once if that's already made. Collecting it doesn't wait for a free lane if its twin is made or has one. If one of them is canceled, the lane carries on only for a twin whose turn has come.
-- At most 64 tokens are started for each frame of work, apart from ones with no sounds, so a long run of repeats doesn't hold up the caller.
+- At most 64 tokens are started for each frame of work, so a long run of repeats doesn't hold up the caller.
 - A token that has a lane keeps it when the cursor moves, and a short token can finish before a nearer, longer one.
 - Of two positions that are equally near, the later goes first. Tokens at one position go in the order that they were submitted.
 - A sound may list its resonances in any order. Its lowest glides to the next sound's lowest, and so on up.

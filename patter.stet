@@ -83,6 +83,8 @@ pub unique type Batch {
   }
   // A started token's recording is made or in a lane, and either way is of that token.
   claim are_in_step(@recordings, @lanes, @voice)
+  // Speech leaves its lane as soon as it's done, so the lanes can always run.
+  claim @lanes.can_run()
   claim every pub method except [move_cursor] { @cursor == old @cursor }
 
 // The token that was submitted for a ticket, if it's still to be delivered.
@@ -169,6 +171,8 @@ pub fn Batch.work(edit self, max_frames: Size = no_limit) {
 
   var frames_left = max_frames
   while frames_left > 0 and not @is_idle() {
+    invariant (old @orders).waiting_count() - @orders.waiting_count()
+      <= (max_frames - frames_left + Int(frames_left > 0 and @is_idle())) * starts_per_frame
     invariant (frames_left == max_frames and identical(self, old self)) or @is_ahead_of(old self)
     decreases (@orders.waiting_count(), @lanes.total_load())
 
@@ -208,6 +212,7 @@ pub fn Batch.collect(edit self, ticket: Ticket) -> Speech? {
 
     decreases (@orders.waiting_count(), @lanes.total_load())
 
+    prove @lanes.has(recording) by { counts_are_of_tokens(@orders, recording) }
     _ = @advance(no_limit)
   }
 
@@ -281,7 +286,8 @@ pub fn Batch.cancel_all(edit self) {
 // ran.
 fn Batch.advance(edit self, limit: Size) -> Size {
   proved require limit > 0
-  claim result <= limit
+  claim result <= limit and (result > 0 or @is_idle())
+  claim (old @orders).waiting_count() - @orders.waiting_count() <= starts_per_frame
   claim (old self).is_idle() or @is_ahead_of(old self)
   claim if (old @lanes).first_free() is none { identical(@waiting, old @waiting) }
   claim @started_nearest(old self, none)
@@ -296,28 +302,16 @@ fn Batch.advance(edit self, limit: Size) -> Size {
   frames = @lanes.run(if is_filled { limit } else { 1 }, @voice)
   spec ran = @lanes
   for lane in 0..lane_count {
+    invariant are_in_step(@recordings, @lanes, @voice) and @owes_as(old self)
     invariant every at: Lane {
       @lanes.load(at) == if at < lane and ran.load(at) == 1 { 0 } else { ran.load(at) }
     }
 
-    @gather(lane)
+    gather(lane, edit @recordings, edit @lanes)
   }
 
   proof if not filled.is_empty() { less_in_total(@lanes, filled) }
   frames
-}
-
-// If the lane's token is done, frees the lane and keeps the speech.
-inline fn Batch.gather(edit self, lane: Lane) {
-  claim every at: Lane {
-    @lanes.load(at)
-      == if at == lane and (old @lanes).load(at) == 1 { 0 } else { (old @lanes).load(at) }
-  }
-
-  claim every id: RecordingId { @recordings.token_of(id) == (old @recordings).token_of(id) }
-
-  (recording, speech) = @lanes.take_finished(lane) else return
-  @recordings.finish(recording, speech)
 }
 
 // Starts the nearest tokens while there's a free lane. Returns false if it stopped short.
@@ -331,6 +325,7 @@ fn Batch.fill_lanes(edit self) -> Bool {
   claim @started_nearest(old self, none)
   claim if result { @lanes.first_free() is none or @waiting.is_empty() }
   claim result or start.calls.size == starts_per_frame
+  claim (old @orders).waiting_count() - @orders.waiting_count() <= starts_per_frame
   claim @owes_as(old self)
 
   for _ in 0..starts_per_frame {
@@ -347,8 +342,14 @@ fn start(recording: RecordingId, edit recordings: Recordings, edit lanes: Lanes,
   proved require are_in_step(recordings, lanes, voice) and recordings.has(recording)
   proved require recordings.started(recording) <= 1 << 48
   proved require not recordings.needs_lane(recording) or lanes.first_free() is not none
-  claim are_in_step(recordings, lanes, voice)
-  claim recordings.is_recounted(old recordings, recording, 0, 1)
+  proved require lanes.can_run()
+  claim are_in_step(recordings, lanes, voice) and lanes.can_run()
+  claim recordings.differs_only_in(recording, old recordings)
+  claim recordings.token_of(recording) == (old recordings).token_of(recording)
+  claim recordings.owed(recording) == (old recordings).owed(recording)
+  claim recordings.started(recording) == (old recordings).started(recording) + 1
+  claim (old recordings).needs_lane(recording)
+    or recordings.speech_of(recording) == (old recordings).speech_of(recording)
   claim (old recordings).needs_lane(recording) or identical(lanes, old lanes)
 
   if not recordings.start(recording) { return }
@@ -356,4 +357,15 @@ fn start(recording: RecordingId, edit recordings: Recordings, edit lanes: Lanes,
 
   lane = lanes.first_free() else panic("a token that needs a lane waits until one is free")
   lanes.start(lane, recording, score, voice)
+
+  // A token with no sounds is done already, and the lanes can't run while one of them is done.
+  gather(lane, edit recordings, edit lanes)
+}
+
+// If the lane's token is done, frees the lane and keeps the speech.
+inline fn gather(lane: Lane, edit recordings: Recordings, edit lanes: Lanes) {
+  proved require have_whats_needed(lanes, recordings)
+
+  (recording, speech) = lanes.take_finished(lane) else return
+  recordings.finish(recording, speech)
 }

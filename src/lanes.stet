@@ -34,6 +34,11 @@ pub spec fn Lanes.load(self, lane: Lane) -> Int {
   1 + max(job.score.sample_count - job.samples.size, 0)
 }
 
+// No lane has a token that's done, which would stop `run` before its first frame.
+pub spec fn Lanes.can_run(self) -> Bool {
+  every lane: Lane { @load(lane) != 1 }
+}
+
 pub spec fn Lanes.total_load(self) -> Int {
   opaque
 
@@ -125,6 +130,7 @@ pub fn Lanes.start(edit self, lane: Lane, id: RecordingId, take score: Score, vo
     @task(at) == if at == lane { (id, score.token) } else { (old self).task(at) }
   }
 
+  claim every at: Lane { at == lane or @load(at) == (old self).load(at) }
   claim if (old self).are_on_track(voice) and score.is_for(voice) { @are_on_track(voice) }
 
   @kernel.restart(lane, score.pitch, voice.sample_rate)
@@ -363,6 +369,8 @@ pub fn Lanes.evict(edit self, id: RecordingId) {
   claim every voice: Voice {
     if (old self).are_on_track(voice) { @are_on_track(voice) }
   }
+
+  claim if (old self).can_run() { @can_run() }
 
   // It leaves nothing ringing in its lane.
   claim every lane: Lane {

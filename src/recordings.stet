@@ -131,6 +131,7 @@ pub fn Recordings.stop(edit self, id: RecordingId) -> Bool {
 }
 
 pub fn Recordings.finish(edit self, id: RecordingId, take speech: Speech) {
+  proved require @has(id)
   claim @speech_of(id) == speech and @token_of(id) == (old self).token_of(id)
   claim @owed(id) == (old self).owed(id) and @started(id) == (old self).started(id)
   claim @differs_only_in(id, old self)

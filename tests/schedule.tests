@@ -26,6 +26,7 @@ fn Schedule.needs_lane(self, token: Token) -> Bool {
 fn Schedule.start(edit self, at: Size) {
   @owed[at].is_waiting = false
   token = @owed[at].token
+  if token.words.is_empty() { @made.add(token) }
   if @needs_lane(token) { @speaking[token] = token.words.size * frames_per_word }
 }
 
@@ -37,32 +38,29 @@ fn Schedule.nearest(self) -> Size? {
   if @owed[at].is_waiting { at } else { none }
 }
 
-// Returns how many frames it took, which is none if a token with no sounds was started.
-fn Schedule.tick(edit self) -> Int {
+// One frame of work.
+fn Schedule.tick(edit self) {
   for _ in 0..64 {
     if @speaking.size < 16 and @nearest() is some(at) { @start(at) } else { break }
   }
 
-  frames = if @speaking.any((_, left) => left == 0) { 0 } else { 1 }
   for token in @speaking.keys() {
-    @speaking[token] -= frames
+    @speaking[token] -= 1
     if @speaking[token] == 0 { @made.add(token) }
   }
 
   @speaking.retain((_, left) => left > 0)
-  frames
 }
 
 fn Schedule.work(edit self, frames: Int) {
-  var left = frames
-  while left > 0 and not @is_idle() { left -= @tick() }
+  for _ in 0..frames { @tick() }
 }
 
 fn Schedule.collect(edit self, at: Size) {
   token = @owed[at].token
-  while @needs_lane(token) and @speaking.size == 16 { _ = @tick() }
+  while @needs_lane(token) and @speaking.size == 16 { @tick() }
   @start(at)
-  while not @made.has(token) { _ = @tick() }
+  while not @made.has(token) { @tick() }
   @forget(at)
 }
 
