@@ -14,3 +14,9 @@ test "a table has to suit its sample rate" {
   expect Voice.new([samples.vowel(), samples.hiss()], 13_600) fails :resonance_too_high("s")
   expect Voice.new([samples.vowel(), samples.hiss()], 13_602) succeeds
 }
+
+test "at an odd rate, the last whole frequency below half of it is allowed" {
+  highest = Sound { ..samples.vowel(), resonances: samples.resonances([5512; 5], 5512) }
+  expect Voice.new([highest], 11_025) succeeds
+  expect Voice.new([highest], 11_024) fails :resonance_too_high("a")
+}
