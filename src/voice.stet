@@ -34,6 +34,16 @@ UnknownSound is Shown {
   }
 }
 
+// No two sounds have one name, and every resonance is below half the rate.
+spec fn is_good_table(sounds: [Sound], rate: Int) -> Bool {
+  every row, sound in sounds {
+    (every earlier in 0..row { sounds[earlier].name != sound.name })
+      and every resonance in sound.resonances {
+        2 * resonance.frequency < rate and 2 * resonance.bandwidth < rate
+      }
+  }
+}
+
 pub fn Voice.new(
   take sounds: List<Sound>,
   sample_rate: SampleRate = 22_050,
@@ -43,8 +53,15 @@ pub fn Voice.new(
     result.sounds == old sounds and result.sample_rate == sample_rate and result.pitch == pitch
   }
 
+  claim succeeds == is_good_table(old sounds, sample_rate)
+
   var rows = Map<Text, Size>()
   for row, sound in sounds {
+    invariant is_good_table(sounds[..row], sample_rate)
+    invariant every name: Text {
+      rows.has(name) == any earlier in 0..row { sounds[earlier].name == name }
+    }
+
     if rows.put(sound.name, row) is not none { fail :duplicate_name(sound.name) }
     if not sound.resonances.all(resonance => resonance.fits(sample_rate)) {
       fail :resonance_too_high(sound.name)
