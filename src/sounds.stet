@@ -24,7 +24,9 @@ pub data Sound {
 }
 
 // A resonance has to fit below half the sample rate, or it would be heard at another frequency.
-pub fn Resonance.fits(self, rate: SampleRate) -> Bool { max(@frequency, @bandwidth) < rate / 2 }
+pub fn Resonance.fits(self, rate: SampleRate) -> Bool {
+  max(@frequency, @bandwidth) < rate.ceil_div(2)
+}
 
 // A resonator whose state is a complex number. Each sample multiplies the state by the pole and
 // adds the scaled input, and the imaginary part is the output. Unlike the usual direct form, it

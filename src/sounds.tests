@@ -18,8 +18,9 @@ test "it doesn't matter in what order a sound lists its resonances" {
 }
 
 test "the most extreme resonances give stable filters and finite levels" {
-  rate = each(8000, 192_000)
-  resonances = samples.resonances([each(1, rate / 2 - 1); 5], each(1, rate / 2 - 1))
+  rate = each(8000, 191_999, 192_000)
+  highest = (rate - 1) / 2
+  resonances = samples.resonances([each(1, highest); 5], each(1, highest))
   tuning = tune(Sound { ..samples.vowel(), hiss: each(1, 100), resonances }, rate, each(1, 1000))
   expect tuning.buzz.is_finite() and tuning.hiss.is_finite()
   for filter in tuning.filters {
