@@ -161,7 +161,7 @@ fn Batch.holds(self, id: TokenId) -> Bool { @orders.has(id) }
 // Makes speech ahead of time, until all is made or the lanes have run for `max_frames`.
 pub fn Batch.work(edit self, max_frames: Size = no_limit) {
   claim terminates
-  claim never panics except [Score.new]
+  claim never panics except [score.run_out_of_samples]
   claim max_frames == 0 or (old self).is_idle() or @is_ahead_of(old self)
   claim @started_nearest(old self, none)
   claim @owes_as(old self)
@@ -184,7 +184,7 @@ pub fn Batch.work(edit self, max_frames: Size = no_limit) {
 // ahead of all that are waiting. Other tokens may become ready along the way.
 pub fn Batch.collect(edit self, ticket: Ticket) -> Speech? {
   claim terminates
-  claim never panics except [Score.new]
+  claim never panics except [score.run_out_of_samples]
   claim (result is not none) == (old self).has(ticket)
   claim if result is some(speech) {
     (old self).token_for(ticket) is some(token) and speech.says(token, @voice)

@@ -116,7 +116,7 @@ pub fn Score.new(voice: Voice, token: Token) -> Score fails UnknownSound {
 
       note = Note.new(voice, row, token.speed)
       notes.push(note)
-      end += note.frames * frame_size
+      end = Size.of(end + note.frames * frame_size) else run_out_of_samples()
     }
 
     words.push(Span { start, end })
@@ -130,6 +130,8 @@ pub fn Score.new(voice: Voice, token: Token) -> Score fails UnknownSound {
     token: proof_only(token),
   }
 }
+
+fn run_out_of_samples() -> never { panic("a token has 2^56 samples") }
 
 fn Note.new(voice: Voice, row: Int, speed: Speed) -> Note fails UnknownSound {
   sound = voice.sounds.get(row) else fail :at_row(row)
