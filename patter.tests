@@ -1,3 +1,4 @@
+import sim
 import ./tests/listening { strength }
 import ./tests/plain { Speaker }
 import ./tests/samples { small_voice }
@@ -69,6 +70,18 @@ test "a token that's asked for takes the first free lane" {
   batch.work(1)
   expect batch.collect(tickets[99]) is not none
   expect ready_positions(batch, tickets) == List.filled_by(31, at => at)
+}
+
+test "work allocates nothing while each lane is in the middle of a token" {
+  var batch = Batch.new(small_voice())
+  for depth in 0..lane_count { _ = batch.submit(Token { words: [[0, 1], [0]], depth }, 0) }
+  batch.work(1)
+
+  // Each token takes 27 frames.
+  allocated = sim.bytes_allocated(() => batch.work(25))
+  expect allocated == 0 and not batch.is_idle()
+  batch.work(1)
+  expect batch.is_idle()
 }
 
 test "a token sounds the same in a crowd as it does alone" {
