@@ -3,6 +3,11 @@
 ## Open questions
 1. May a repeated token be ready early? It shares the speech of its twin and takes no lane, so `is_ready` and `is_idle` can turn true after fewer frames of `work` than if each were made afresh. For now it may.
 2. May the package use threads? Most of the time is arithmetic that other cores could share. For now it uses none, as the README promises.
+3. Should a voiced sound keep its listed loudness at every pitch? For now it has one gain, which is set for a smooth spectrum, so it's louder when a harmonic lands on a resonance. With the English table, sounds are -2 to +1 dB from their rows at depth 0, -1 to +3 dB at depth 8, and -14 to +8 dB at depth 25. With a lowest pitch of 220 Hz they're -3 to +7 dB even at depth 0, and at 1,000 Hz some clip. A gain for each pitch would even that out, but would change every voiced sample, and could make glides swell.
+4. Should a batch refuse another batch's ticket? For now it can't tell, and takes it for its own if the two were submitted at the same position and in the same turn. So after a change of voice, an old ticket can collect or cancel a new token. Telling them apart needs a name for each batch from the caller, or a grant of random numbers.
+5. Should rule 8, against cracks, cover a caller's own table? For now it doesn't. In random speech-like tables, 4 of 37,500 pairs peaked above both 15,000 and twice the loudest sound alone, and none clipped. With bandwidths of a few hertz, or resonances below the pitch, even a quiet table can clip. The alternatives are a limiter on the output, or refusing such tables.
+6. Should a token that's asked for take a busy lane? For now it waits for a free one. That's about 1.5 ms behind sixteen tokens of 25 words, and 80 ms behind sixteen of 1,000. Taking a lane would throw away what it had made.
+7. Should a token's fade be added after its last sound's minimum? For now it's inside it, so up to 4 ms of that sound is fading. Adding it would change the sample counts.
 
 ## Rules that must always hold
 1. A token sounds the same whichever tokens share its batch.
@@ -25,4 +30,5 @@
 - A token that has a lane keeps it when the cursor moves, and a short token can finish before a nearer, longer one.
 - Of two positions that are equally near, the later goes first. Tokens at one position go in the order that they were submitted.
 - A sound may list its resonances in any order. Its lowest glides to the next sound's lowest, and so on up.
-- Loudness is set for the voice's lowest pitch, where a vowel can be about 2 dB short of its row, and varies somewhat at higher ones. It can dip during a glide. A table that's too loud clips.
+- Loudness is set once for each row, at the voice's lowest pitch. It's within about 2 dB for the English table at 100 Hz, and further off at higher pitches or with narrower resonances (question 3). It can dip by about 3 dB during a glide. A table that's too loud clips.
+- `spell` splits a word at its spaces, so a sound whose name is empty or has a space can only be found by `row_of`.

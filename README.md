@@ -53,7 +53,7 @@ fn main() {
 | `cancel(ticket)`, `cancel_all()` | Drops tokens, whether they're waiting, half made or ready. |
 | `has(ticket)`, `is_ready(ticket)`, `is_idle()` | Say whether a token is still owed, whether it's made, and whether all work is done. |
 
-Finished speech takes 2.6 MB for each minute. Equal tokens share one copy, which stays in memory until the last of them is collected or canceled. So submit a whole file at once, and not a line at a time. To change speed, cancel the tokens and submit them again. src/sounds.stet explains each column of the table.
+Finished speech takes 2.6 MB for each minute. Equal tokens share one copy, which stays in memory until the last of them is collected or canceled. So submit a whole file at once, and not a line at a time. To change speed, cancel the tokens and submit them again. To change voice, make a new batch and drop the old tickets, since another batch may mistake them for its own. src/sounds.stet explains each column of the table.
 
 ## The demo
 demo/ reads five lines of Python into a WAV file. Its english.stet is a full table to start from. That was checked on spectrograms and not by ear, so expect to adjust it.
@@ -70,7 +70,7 @@ bench/day.stet reads 50 made-up files of 12,000 tokens as an editor would, with 
 bench/main.stet times the package against the plain version in tests/plain.stet, which is six to ten times slower. With a million tokens queued, the first one after a jump is ready in about 0.1 ms.
 
 ## What's proved
-These hold whatever calls are made, in any order. proved.stet states most of them, and the claims on `Batch` have the rest.
+These hold whatever calls are made, in any order, with the batch's own tickets. proved.stet states most of them, and the claims on `Batch` have the rest.
 
 - **A token sounds the same whichever tokens share its batch.** `collect` returns the token that was submitted for that ticket, sample for sample as src/solo.stet says that it sounds alone. That covers packing it, sharing it and every lane, in both AVX2's order of work and AVX-512's.
 - **It has exactly as many samples as the plain version gives it,** and the same word boundaries. Each word's span is around that word's own sounds, and the spans leave no gap or overlap.
@@ -78,19 +78,22 @@ These hold whatever calls are made, in any order. proved.stet states most of the
 - **A canceled token is never delivered, and leaves nothing ringing.** A lane only speaks for a token that's owed and has been started, and every other lane is silent.
 - **Every other token is delivered when it's asked for, and only once.** Until then it's in the queue, in a lane or made, and `is_idle` is true just when all are ready. `collect` and `work` always come to an end, and `work` makes progress unless it's idle or is given no frames.
 - **`work` and `collect` start the nearest tokens first,** apart from the one that's asked for, with ties as NOTES.md says. The lanes don't start to run with one free while a token waits, except for a frame after 64 have been started.
+- `work` starts at most 64 tokens for each frame that it's given.
+- A glide takes no more frames than its sound has, however long that is.
 - Equal tokens share a recording, and no others do. It's kept only while one of them is owed, and once it's made, collecting any of them doesn't run the lanes.
 - Deeper code is given a higher pitch, until the voice's highest is reached.
 - `submit`, `work`, `collect`, `cancel` and `cancel_all` don't panic, short of 2^56 tokens in a batch or samples in a token. They can still run out of memory.
-- Making a frame never allocates. Storing it isn't covered, though a token's room is reserved when it gets its lane.
+- `Voice.new` fails just when a name is repeated, or a resonance's frequency or bandwidth isn't below half the sample rate.
+- Making a frame never allocates. That storing it doesn't either is only tested. Starting a token does allocate.
 
 The proofs take the voice's tuning of each row as it is. They show that a token always gets the same samples, and not that those sound right.
 
 ## What's only tested
-- The values of a token's samples equal the plain version's, under generated sequences of calls. The plain version writes a few formulas differently from src/solo.stet and src/throat.stet. test/vectors.sh compares the optimized builds too, since the proofs are of the source and not of the vector instructions.
+- The values of a token's samples equal the plain version's, under generated sequences of calls. The plain version writes a few formulas differently from src/solo.stet and src/throat.stet. test/vectors.sh compares the optimized builds too, since the proofs are of the source and not of the vector instructions, and test/long_glide.sh compares a glide of 47 minutes.
 - Each token becomes ready at just the frame that NOTES.md's rules give, `work` keeps to its limit, and with no limit it makes everything (tests/schedule.tests).
 - `spell` finds the right rows.
-- What's heard has the listed loudness, resonances and pitch.
+- What's heard has the listed resonances and pitch, and at 100 Hz about the listed loudness. At higher pitches, voiced sounds can be several dB louder or softer than their rows, as NOTES.md's third question says.
 - With the English table and the default pitches, no pair of sounds clips, or peaks above twice the loudest sound spoken alone, and a burst is heard after any sound. test/pairs.sh tries every pair at 575 mixes of rate, depth and speed, with rates from 16,000 to 192,000. A table of your own has no such bound, so try its pairs as tests/pairs.stet does.
 
 ## What's checked at run time
-`Voice.new` fails if a name is repeated, or a resonance's frequency or bandwidth isn't below half the sample rate. A number outside its type's range is the caller's mistake, and panics. Sample rates go from 8,000 to 192,000, pitches up to 1,000 Hz, and a sound's usual length up to an hour, with a minimum that's no longer.
+A number outside its type's range is the caller's mistake, and panics. Sample rates go from 8,000 to 192,000, pitches up to 1,000 Hz, and a sound's usual length up to an hour, with a minimum that's no longer.

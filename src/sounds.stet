@@ -13,7 +13,7 @@ pub data Resonance { frequency: Hertz, bandwidth: Hertz }
 pub data Sound {
   name: Text,
   length: Length,
-  // How loud the buzz and the hiss are after the filters, as an RMS percentage of full scale.
+  // About how loud the buzz and the hiss are after the filters, as an RMS percentage of full scale.
   // A vowel's buzz is about 10, and a sound with neither is a pause.
   buzz: Percent = 0,
   hiss: Percent = 0,
