@@ -145,6 +145,7 @@ pub fn Batch.is_idle(self) -> Bool {
   // No token is left behind, and there's no work for one that's gone.
   claim result == every ticket: Ticket { @is_ready(ticket) == @has(ticket) }
 
+  // A busy lane is always speaking for some token that isn't ready.
   prove every lane: Lane {
     @lanes.token_in(lane) is none or any id: TokenId { @is_unfinished(id) }
   } by {

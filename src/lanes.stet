@@ -144,11 +144,6 @@ pub fn Lanes.start(edit self, lane: Lane, id: RecordingId, take score: Score, vo
 
   proof first_note_follows(job.score, voice)
   @tenants[lane] = Tenant { id, job }
-  prove every other: Lane {
-    if other != lane and (old self).is_on_track(other, [], voice) { @is_on_track(other, [], voice) }
-  }
-
-  prove if (old score).is_for(voice) { @is_on_track(lane, [], voice) }
 }
 
 // Runs all lanes until a token is done, or for `limit` frames. Returns how many frames it ran.
@@ -281,7 +276,6 @@ inline fn Lanes.steer(edit self, voice: Voice) -> Bool {
   var ended = u64(masks.bitmask_x16(lane => @frames_left[lane] == 1)), is_any_over = false
   for lane in 0..lane_count { @frames_left[lane] = max(@frames_left[lane], 1) - 1 }
   while ended != 0 {
-    invariant @frames == old @frames
     invariant every k in 0..64 {
       if has_bit(ended, k) { k < lane_count and (old @frames_left)[k] == 1 }
     }

@@ -77,4 +77,7 @@ pub proof fn nothing_is_left_over(batch: Batch, recording: RecordingId, lane: La
   }
 
   claim if batch.lanes.token_in(lane) is none { batch.lanes.is_quiet(lane) }
+
+  // A recording and its lane are kept by counts, and each count is of tokens that are owed.
+  counts_are_of_tokens(batch.orders, recording)
 }
