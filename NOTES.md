@@ -1,13 +1,7 @@
 # Notes
 
 ## Open questions
-1. May a repeated token be ready early? It shares the speech of its twin and takes no lane, so `is_ready` and `is_idle` can turn true after fewer frames of `work` than if each were made afresh. For now it may.
-2. May the package use threads? Most of the time is arithmetic that other cores could share. For now it uses none, as the README promises.
-3. Should a voiced sound keep its listed loudness at every pitch? For now it has one gain, which is set for a smooth spectrum, so it's louder when a harmonic lands on a resonance. With the English table, sounds are -2 to +1 dB from their rows at depth 0, -1 to +3 dB at depth 8, and -14 to +8 dB at depth 25. With a lowest pitch of 220 Hz they're -3 to +7 dB even at depth 0, and at 1,000 Hz some clip. A gain for each pitch would even that out, but would change every voiced sample, and could make glides swell.
-4. Should a batch refuse another batch's ticket? For now it can't tell, and takes it for its own if the two were submitted at the same position and in the same turn. So after a change of voice, an old ticket can collect or cancel a new token. Telling them apart needs a name for each batch from the caller, or a grant of random numbers.
-5. Should rule 8, against cracks, cover a caller's own table? For now it doesn't. In random speech-like tables, 4 of 37,500 pairs peaked above both 15,000 and twice the loudest sound alone, and none clipped. With bandwidths of a few hertz, or resonances below the pitch, even a quiet table can clip. The alternatives are a limiter on the output, or refusing such tables.
-6. Should a token that's asked for take a busy lane? For now it waits for a free one. That's about 1.5 ms behind sixteen tokens of 25 words, and 80 ms behind sixteen of 1,000. Taking a lane would throw away what it had made.
-7. Should a token's fade be added after its last sound's minimum? For now it's inside it, so up to 4 ms of that sound is fading. Adding it would change the sample counts.
+None. The owner has settled the earlier seven, and README.md lists them under Limits.
 
 ## Rules that must always hold
 1. A token sounds the same whichever tokens share its batch.
@@ -19,6 +13,9 @@
 7. Deeper code has a higher pitch, up to the voice's highest, which all deeper code shares.
 8. Going from one English sound to another never cracks in my ear. With the default pitches, at any rate from 16,000 up and any speed and depth, no pair clips, or peaks above twice the table's loudest sound spoken alone at those settings.
 9. A short burst is still heard, whichever English sound comes before it.
+10. Between my calls, a batch never holds more samples than its budget.
+11. A budget never changes what I hear. Every token that I haven't canceled is delivered once when I ask, with the same samples and word boundaries, however often it was dropped.
+12. Working with no limit always ends, with just the window ready, however large the file is and wherever the cursor has been.
 
 ## Other rules
 - A sound's length is rounded up to whole frames of 32 samples, so none is ever left out.
@@ -26,9 +23,20 @@
 - No silence is added between words or tokens. A pause is a row with no buzz or hiss.
 - A word with no sounds has an empty span, and a token with none is delivered with no samples.
 - A repeat of another token waits for its turn like any other. It's then ready as soon as its twin is, or at once if that's already made. Collecting it doesn't wait for a free lane if its twin is made or has one. If one of them is canceled, the lane carries on only for a twin whose turn has come.
-- At most 64 tokens are started for each frame of work, so a long run of repeats doesn't hold up the caller.
-- A token that has a lane keeps it when the cursor moves, and a short token can finish before a nearer, longer one.
+- At most 64 tokens are started or dropped for each frame of work, so a long run of repeats doesn't hold up the caller. Dropping speech that only waiting tokens share counts as one of those.
+- A token that has a lane keeps it when the cursor moves, until a budget drops it. A short token can finish before a nearer, longer one.
 - Of two positions that are equally near, the later goes first. Tokens at one position go in the order that they were submitted.
 - A sound may list its resonances in any order. Its lowest glides to the next sound's lowest, and so on up.
-- Loudness is set once for each row, at the voice's lowest pitch. It's within about 2 dB for the English table at 100 Hz, and further off at higher pitches or with narrower resonances (question 3). It can dip by about 3 dB during a glide. A table that's too loud clips.
+- Loudness is set once for each row, at the voice's lowest pitch. It's within about 2 dB for the English table at 100 Hz, and further off at higher pitches or with narrower resonances. It can dip by about 3 dB during a glide. A table that's too loud clips.
 - `spell` splits a word at its spaces, so a sound whose name is empty or has a space can only be found by `row_of`.
+
+## Other rules, with a budget
+- The window is the longest run of the owed tokens, nearest first, whose speech fits the budget. Equal tokens count once. It stops at the first token that doesn't fit, even if a later one would, or has no sounds.
+- Work starts only tokens in the window. It drops the others, farthest first, once the nearest waiting token doesn't fit. Until then, one that's outside the window keeps its lane and may become ready.
+- Speech that only waiting tokens share is kept until room is needed or the window is full. It then goes before any token does, in no set order.
+- A dropped token goes back to waiting, and keeps its ticket and its place in ties. Its speech is freed with the last started token that shares it.
+- A ready token stays ready while it's in the window.
+- A batch is idle just when the window's tokens are ready, no others are, and it holds no other samples.
+- Submitting, moving the cursor and raising the budget make and drop nothing. Lowering it drops speech at once, in work's order, until the rest fits.
+- Collecting a token drops no other. Along the way it starts the nearest tokens only while they fit beside all that's held.
+- If the token that's asked for doesn't fit beside all that's held, the batch goes over by at most its length, for that call. No other token is started, and its speech isn't kept for its twins.

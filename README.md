@@ -55,6 +55,15 @@ fn main() {
 
 Finished speech takes 2.6 MB for each minute. Equal tokens share one copy, which stays in memory until the last of them is collected or canceled. So submit a whole file at once, and not a line at a time. To change speed, cancel the tokens and submit them again. To change voice, make a new batch and drop the old tickets, since another batch may mistake them for its own. src/sounds.stet explains each column of the table.
 
+## Limits
+- **A repeat may be ready early.** It shares its twin's speech and takes no lane, so `is_ready` and `is_idle` can turn true after fewer frames than if each were made afresh.
+- **There are no threads.** All the work is done inside your calls.
+- **A sound has one gain at every pitch,** so it's louder when a harmonic lands on a resonance. With the English table, sounds are -2 to +1 dB from their rows at depth 0, -1 to +3 dB at depth 8, and -14 to +8 dB at depth 25. With a lowest pitch of 220 Hz they're -3 to +7 dB even at depth 0, and at 1,000 Hz some clip.
+- **A ticket is only for its own batch.** Another batch takes it for one of its own if the two were submitted at the same position and in the same turn, and then collects or cancels the wrong token.
+- **The rule against cracks covers the English table alone.** In random speech-like tables, 4 of 37,500 pairs peaked above both 15,000 and twice the loudest sound alone. With bandwidths of a few hertz, or resonances below the pitch, even a quiet table can clip.
+- **A token that's asked for waits for a free lane.** That's about 1.5 ms behind sixteen tokens of 25 words, and 80 ms behind sixteen of 1,000.
+- **The closing fade is inside the last sound's length,** so up to 4 ms of that sound's minimum is fading.
+
 ## The demo
 demo/ reads five lines of Python into a WAV file. Its english.stet is a full table to start from. That was checked on spectrograms and not by ear, so expect to adjust it.
 
@@ -92,7 +101,7 @@ The proofs take the voice's tuning of each row as it is. They show that a token 
 - The values of a token's samples equal the plain version's, under generated sequences of calls. The plain version writes a few formulas differently from src/solo.stet and src/throat.stet. test/vectors.sh compares the optimized builds too, since the proofs are of the source and not of the vector instructions, and test/long_glide.sh compares a glide of 47 minutes.
 - Each token becomes ready at just the frame that NOTES.md's rules give, `work` keeps to its limit, and with no limit it makes everything (tests/schedule.tests).
 - `spell` finds the right rows.
-- What's heard has the listed resonances and pitch, and at 100 Hz about the listed loudness. At higher pitches, voiced sounds can be several dB louder or softer than their rows, as NOTES.md's third question says.
+- What's heard has the listed resonances and pitch, and at 100 Hz about the listed loudness. At higher pitches, voiced sounds can be several dB louder or softer than their rows, as Limits says.
 - With the English table and the default pitches, no pair of sounds clips, or peaks above twice the loudest sound spoken alone, and a burst is heard after any sound. test/pairs.sh tries every pair at 575 mixes of rate, depth and speed, with rates from 16,000 to 192,000. A table of your own has no such bound, so try its pairs as tests/pairs.stet does.
 
 ## What's checked at run time
