@@ -155,6 +155,10 @@ pub fn Batch.is_idle(self) -> Bool {
   @waiting.is_empty() and @lanes.is_empty()
 }
 
+// The samples of all speech that's made or half made, at its full length. Speech that equal tokens
+// share counts once.
+pub fn Batch.held_samples(self) -> Size { Size(@recordings.held) }
+
 pub spec fn Batch.has_issued(self, ticket: Ticket) -> Bool { ticket.id.serial < @orders.submitted }
 
 fn Batch.holds(self, id: TokenId) -> Bool { @orders.has(id) }

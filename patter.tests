@@ -222,6 +222,17 @@ test "canceling everything keeps no speech" {
   expect not batch.recordings.has(recording)
 }
 
+test "speech is held at its full length from when it's started, and once for equal tokens" {
+  var batch = Batch.new(small_voice())
+  tickets = [batch.submit(vowel, 0), batch.submit(vowel, 1), batch.submit(nth_vowel(1), 2)]
+  expect batch.held_samples() == 0
+  batch.work(each(1, 10))
+  for (ticket, left) in [(tickets[0], 640), (tickets[1], 320), (tickets[2], 0)] {
+    if each(true, false) { batch.cancel(ticket) } else { _ = batch.collect(ticket) }
+    expect batch.held_samples() == left
+  }
+}
+
 test "a waiting repeat of a token that's made is collected at once, though every lane is busy" {
   var batch = Batch.new(small_voice())
   twin = batch.submit(nth_vowel(99), 0)

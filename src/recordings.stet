@@ -3,23 +3,34 @@
 import idmap { Id, NamedIdMap }
 import ./job { Speech }
 import ./packing { Packed, packed_alike }
-import ./score { Token }
+import ./score { Token, too_long }
 import ./voice { UnknownSound, Voice }
 
 pub type RecordingId = Id<Recording>
 
 pub type Recording {
   token: ProofOnly<Token>,
+  length: Int,  // In samples.
   speech: Speech? = none,
   owed: Size = 0,     // The tokens that share it.
   started: Size = 0,  // Those of them that are no longer waiting.
+} where 0 <= length <= too_long
+
+fn Recording.new(token: Token, voice: Voice) -> Recording {
+  proved require token.fits(voice)
+
+  Recording { token: proof_only(token), length: token.sample_count(voice) }
 }
 
-fn Recording.new(token: Token) -> Recording { Recording { token: proof_only(token) } }
+// Speech counts at its full length from when it's given a lane, since its room is reserved then.
+fn Recording.held(self) -> Int {
+  if @started > 0 or @speech is not none { @length } else { 0 }
+}
 
 pub type Recordings {
   by_token: NamedIdMap<Packed, Recording>,
-  packed: Packed,  // Scratch space, so that a repeated token allocates nothing.
+  packed: Packed,               // Scratch space, so that a repeated token allocates nothing.
+  pub readonly held: i128 = 0,  // The samples of all speech that's made or half made.
 }
   // Each recording is filed under its own token.
   claim every id: RecordingId {
@@ -94,7 +105,7 @@ pub fn Recordings.share(edit self, token: Token, voice: Voice) -> RecordingId fa
     }
   }
 
-  id = @by_token.find_or_add_by(@packed, _ => Recording.new(token))
+  id = @by_token.find_or_add_by(@packed, _ => Recording.new(token, voice))
   @by_token.at(id).owed += 1
   id
 }
@@ -118,7 +129,9 @@ pub fn Recordings.start(edit self, id: RecordingId) -> Bool {
   claim @is_recounted(old self, id, 0, 1) and result == (old self).needs_lane(id)
 
   needs_lane = @needs_lane(id)
-  @by_token.at(id).started += 1
+  edit recording = @by_token.at(id)
+  recording.started += 1
+  if needs_lane { @held += recording.length }
   needs_lane
 }
 
@@ -127,7 +140,9 @@ pub fn Recordings.stop(edit self, id: RecordingId) -> Bool {
   claim @is_recounted(old self, id, 0, -1) and result == @needs_lane(id)
 
   @by_token.at(id).started -= 1
-  @needs_lane(id)
+  needs_lane = @needs_lane(id)
+  if needs_lane { @held -= @by_token.at(id).length }
+  needs_lane
 }
 
 pub fn Recordings.finish(edit self, id: RecordingId, take speech: Speech) {
@@ -145,7 +160,10 @@ pub fn Recordings.release(edit self, id: RecordingId) {
 
   edit recording = @by_token.at(id)
   recording.owed -= 1
-  if recording.owed == 0 { _ = @by_token.remove(id) }
+  if recording.owed == 0 {
+    @held -= recording.held()
+    _ = @by_token.remove(id)
+  }
 }
 
 // Undoes `start` and `share`, and returns the speech. The last token is given it with no copy.
@@ -154,7 +172,14 @@ pub fn Recordings.deliver(edit self, id: RecordingId) -> Speech {
 
   edit recording = @by_token.at(id)
   recording.started -= 1
-  var speech = if recording.owed == 1 { recording.speech.take() } else { copy recording.speech }
+  var speech = if recording.owed == 1 { @drop(id) } else { copy recording.speech }
   @release(id)
   speech.take() else panic("only what's made is delivered")
+}
+
+// Gives up speech that no started token shares.
+fn Recordings.drop(edit self, id: RecordingId) -> Speech? {
+  edit recording = @by_token.at(id)
+  @held -= recording.held()
+  recording.speech.take()
 }

@@ -78,6 +78,26 @@ pub spec fn covers(spans: [Span], sample_count: Int) -> Bool {
   }
 }
 
+// Longer than any budget, and than any token that can be made. Such a token can still be submitted
+// and canceled, so measuring it mustn't overflow.
+pub const too_long = (1 << 56) + 1
+
+// How many samples the token's speech has, without laying it out.
+pub fn Token.sample_count(self, voice: Voice) -> Int {
+  proved require @fits(voice)
+  claim result == min(@samples_of(@rows(), voice), too_long)
+
+  var count = 0
+  for word in @words {
+    for row in word {
+      frames = voice.sounds[row].length.frames(@speed, voice.sample_rate)
+      count = min(count + frames * frame_size, too_long)
+    }
+  }
+
+  count
+}
+
 pub fn Score.new(voice: Voice, token: Token) -> Score fails UnknownSound {
   claim succeeds == token.fits(voice)
   claim if succeeds { result.token == token and result.is_for(voice) }

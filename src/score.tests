@@ -1,4 +1,6 @@
 import ../tests/samples
+import ./sounds { Sound }
+import ./timing { Length }
 
 test "each word starts where the one before ends" {
   voice = samples.small_voice()
@@ -17,4 +19,15 @@ test "each sound stops shrinking at its own minimum" {
 test "a row outside the table is refused" {
   row = each(-1, 3, Int.max_value())
   expect Score.new(samples.small_voice(), Token { words: [[0], [1, row]] }) fails :at_row(_)
+}
+
+test "a token is measured at the length that it's laid out to" (sample: samples.SampleToken) {
+  voice = samples.small_voice()
+  expect sample.token().sample_count(voice) == Score.new(voice, sample.token()).sample_count
+}
+
+test "measuring a token of over 2^56 samples doesn't overflow" {
+  hour = Sound { ..samples.vowel(), length: Length { usual: 1h, minimum: 0s } }
+  token = Token { words: [List.filled(1_050_000, 0)], speed: 1 }
+  expect token.sample_count(Voice.new([hour], 192_000)) == too_long
 }

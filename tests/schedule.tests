@@ -15,8 +15,14 @@ type Schedule {
 // Tokens are made of the small voice's pause, which lasts this long.
 const frames_per_word = 3
 
+fn length(token: Token) -> Int { token.words.size * frames_per_word * 32 }
+
 fn Schedule.is_idle(self) -> Bool {
   @speaking.is_empty() and @owed.all(owed => not owed.is_waiting)
+}
+
+fn Schedule.held(self) -> Int {
+  (@made.keys() + @speaking.keys()).sum(token => length(token))
 }
 
 fn Schedule.needs_lane(self, token: Token) -> Bool {
@@ -121,6 +127,7 @@ fn follow(steps: [Step], first_position: Size) {
     }
 
     expect batch.is_idle() == model.is_idle()
+    expect batch.held_samples() == model.held()
     for owed in model.owed {
       expect batch.is_ready(owed.ticket) == (not owed.is_waiting and model.made.has(owed.token))
     }
