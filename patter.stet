@@ -17,7 +17,7 @@ import ./src/score { Score }
 import ./src/sounds
 import ./src/timing
 import ./src/voice as voices
-import ./src/waiting { Waiting, goes_first }
+import ./src/token_set { TokenSet, goes_first }
 
 pub type Lane = kernel.Lane
 
@@ -67,7 +67,7 @@ pub unique type Batch {
   pub readonly voice: Voice,
   cursor: Size,
   orders: Orders,
-  waiting: Waiting,
+  waiting: TokenSet,
   recordings: Recordings,
   lanes: Lanes,
 }
@@ -97,7 +97,7 @@ pub fn Batch.new(take voice: Voice) -> Batch {
     voice,
     cursor: 0,
     orders: Orders.new(),
-    waiting: Waiting.new(),
+    waiting: TokenSet.new(),
     recordings: Recordings.new(),
     lanes: Lanes.new(),
   }
@@ -282,7 +282,7 @@ pub fn Batch.cancel_all(edit self) {
   claim every id: TokenId { not @holds(id) }
 
   @orders.clear()
-  @waiting = Waiting.new()
+  @waiting = TokenSet.new()
   @recordings = Recordings.new()
   @lanes = Lanes.new()
 }

@@ -2,7 +2,7 @@ import random
 
 // The position and serial number of each token, in the order that they come out.
 fn drain(positions: [Size], cursor: Size) -> List<(Int, Int)> {
-  var waiting = Waiting.new(), order = List<(Int, Int)>()
+  var waiting = TokenSet.new(), order = List<(Int, Int)>()
   for serial, position in positions { waiting.add(TokenId { position, serial, slot: 0 }) }
 
   while waiting.take_nearest(cursor) is some(id) { order.push((id.position, id.serial)) }
@@ -27,7 +27,7 @@ test "tokens come out as a sort by distance would have them" (lines: List<Line>,
 }
 
 test "many pages behave as one list does" (seed: u16) {
-  var rng = random.new(seed), waiting = Waiting.new(), model = List<TokenId>()
+  var rng = random.new(seed), waiting = TokenSet.new(), model = List<TokenId>()
   spread = [1, 10, 1000][rng.below(3)]
   for serial in 0..4 * page_size {
     // The first hundred come in order, as a file's tokens would.

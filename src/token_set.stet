@@ -1,11 +1,11 @@
-// The tokens that haven't been started. They're kept in order of position and not of distance, so
-// moving the cursor costs nothing.
+// Some tokens, such as those that haven't been started. They're kept in order of position and not
+// of distance, so moving the cursor costs nothing.
 import ./orders { TokenId }
 
 // A sorted list that's cut into pages, so that a change moves only a few ids.
 // Tokens mostly come in order and leave from one place, and then this is several times as fast as a
 // SortedMap.
-pub type Waiting { pages: List<List<TokenId>> = [] }
+pub type TokenSet { pages: List<List<TokenId>> = [] }
   claim every page in @pages { not page.is_empty() and is_in_order(page) }
   claim every i in 0..@pages.size {
     every j in i + 1..@pages.size {
@@ -34,7 +34,7 @@ pub spec fn goes_first(a: TokenId, b: TokenId, cursor: Int) -> Bool {
   if a.position != b.position { a.position > b.position } else { a.serial < b.serial }
 }
 
-pub spec fn Waiting.has(self, id: TokenId) -> Bool {
+pub spec fn TokenSet.has(self, id: TokenId) -> Bool {
   any page in @pages { page.has(id) }
 }
 
@@ -43,26 +43,26 @@ const page_size = 128
 // An id's place in the list. Past the last id, it's the start of a page that doesn't exist.
 data Place { page: Size, at: Size }
 
-pub fn Waiting.new() -> Waiting {
+pub fn TokenSet.new() -> TokenSet {
   claim every id: TokenId { not result.has(id) }
 
-  Waiting {}
+  TokenSet {}
 }
 
-pub fn Waiting.is_empty(self) -> Bool {
+pub fn TokenSet.is_empty(self) -> Bool {
   claim result == every id: TokenId { not @has(id) }
 
   prove if not @pages.is_empty() { @has(@pages[0][0]) }
   @pages.is_empty()
 }
 
-spec fn Waiting.is_newer(self, id: TokenId) -> Bool {
+spec fn TokenSet.is_newer(self, id: TokenId) -> Bool {
   every other: TokenId {
     if @has(other) { other.serial < id.serial }
   }
 }
 
-pub fn Waiting.add(edit self, id: TokenId) {
+pub fn TokenSet.add(edit self, id: TokenId) {
   proved require @is_newer(id)
   claim every other: TokenId { @has(other) == (other == id or (old self).has(other)) }
 
@@ -78,7 +78,7 @@ pub fn Waiting.add(edit self, id: TokenId) {
   }
 }
 
-fn Waiting.insert(edit self, id: TokenId) {
+fn TokenSet.insert(edit self, id: TokenId) {
   proved require @is_newer(id)
   proved require @pages.last()?.last() is some(last) and not is_before(last, id.position, id.serial)
   claim every other: TokenId { @has(other) == (other == id or (old self).has(other)) }
@@ -88,7 +88,7 @@ fn Waiting.insert(edit self, id: TokenId) {
   if @pages[place.page].size > page_size { @split(place.page) }
 }
 
-fn Waiting.insert_at(edit self, place: Place, id: TokenId) {
+fn TokenSet.insert_at(edit self, place: Place, id: TokenId) {
   proved require place.page < @pages.size and place.at < @pages[place.page].size
   proved require @is_newer(id) and @divides(place, id.position, id.serial)
   claim @pages.size == old @pages.size
@@ -107,7 +107,7 @@ fn Waiting.insert_at(edit self, place: Place, id: TokenId) {
   @pages[place.page].insert(place.at, id)
 }
 
-fn Waiting.split(edit self, page: Size) {
+fn TokenSet.split(edit self, page: Size) {
   require page < @pages.size, @pages[page].size > page_size
   claim every id: TokenId { @has(id) == (old self).has(id) }
 
@@ -115,7 +115,7 @@ fn Waiting.split(edit self, page: Size) {
 }
 
 // The ids before the place are just those that come before this position and serial number.
-spec fn Waiting.divides(self, place: Place, position: Size, serial: Size) -> Bool {
+spec fn TokenSet.divides(self, place: Place, position: Size, serial: Size) -> Bool {
   every i, page in @pages {
     every at, id in page {
       is_before(id, position, serial) == (i < place.page or (i == place.page and at < place.at))
@@ -123,14 +123,14 @@ spec fn Waiting.divides(self, place: Place, position: Size, serial: Size) -> Boo
   }
 }
 
-pub fn Waiting.remove(edit self, id: TokenId) {
+pub fn TokenSet.remove(edit self, id: TokenId) {
   claim every other: TokenId { @has(other) == (other != id and (old self).has(other)) }
 
   place = @find(id.position, id.serial)
   if @id_at(place) == id { _ = @remove_at(place) }
 }
 
-fn Waiting.remove_at(edit self, place: Place) -> TokenId {
+fn TokenSet.remove_at(edit self, place: Place) -> TokenId {
   claim (old self).id_at(place) == result
   claim every other: TokenId { @has(other) == (other != result and (old self).has(other)) }
 
@@ -140,7 +140,7 @@ fn Waiting.remove_at(edit self, place: Place) -> TokenId {
 }
 
 // Removes the token that's to be started next.
-pub fn Waiting.take_nearest(edit self, cursor: Size) -> TokenId? {
+pub fn TokenSet.take_nearest(edit self, cursor: Size) -> TokenId? {
   claim (result is none) == (old self).is_empty()
   claim if result is some(id) { (old self).has(id) }
   claim every other: TokenId { @has(other) == (result != other and (old self).has(other)) }
@@ -159,7 +159,7 @@ pub fn Waiting.take_nearest(edit self, cursor: Size) -> TokenId? {
 }
 
 // The place of the first id that isn't before this position and serial number.
-fn Waiting.find(self, position: Size, serial: Size) -> Place {
+fn TokenSet.find(self, position: Size, serial: Size) -> Place {
   claim @divides(result, position, serial)
   claim @id_at(result) is not none or result == Place { page: @pages.size, at: 0 }
 
@@ -172,8 +172,8 @@ fn is_before(id: TokenId, position: Size, serial: Size) -> Bool {
   (id.position, id.serial) < (position, serial)
 }
 
-fn Waiting.id_at(self, place: Place) -> TokenId? { @pages.get(place.page)?.get(place.at) }
+fn TokenSet.id_at(self, place: Place) -> TokenId? { @pages.get(place.page)?.get(place.at) }
 
-fn Waiting.id_before(self, place: Place) -> TokenId? {
+fn TokenSet.id_before(self, place: Place) -> TokenId? {
   if place.at > 0 { @pages[place.page][place.at - 1] } else { @pages.get(place.page - 1)?.last() }
 }
