@@ -56,14 +56,14 @@ pub fn TokenSet.is_empty(self) -> Bool {
   @pages.is_empty()
 }
 
-spec fn TokenSet.is_newer(self, id: TokenId) -> Bool {
+spec fn TokenSet.lacks_serial(self, id: TokenId) -> Bool {
   every other: TokenId {
-    if @has(other) { other.serial < id.serial }
+    if @has(other) { other.serial != id.serial }
   }
 }
 
 pub fn TokenSet.add(edit self, id: TokenId) {
-  proved require @is_newer(id)
+  proved require @lacks_serial(id)
   claim every other: TokenId { @has(other) == (other == id or (old self).has(other)) }
 
   if @pages.last()?.last() is some(last) and not is_before(last, id.position, id.serial) {
@@ -79,7 +79,7 @@ pub fn TokenSet.add(edit self, id: TokenId) {
 }
 
 fn TokenSet.insert(edit self, id: TokenId) {
-  proved require @is_newer(id)
+  proved require @lacks_serial(id)
   proved require @pages.last()?.last() is some(last) and not is_before(last, id.position, id.serial)
   claim every other: TokenId { @has(other) == (other == id or (old self).has(other)) }
 
@@ -90,7 +90,7 @@ fn TokenSet.insert(edit self, id: TokenId) {
 
 fn TokenSet.insert_at(edit self, place: Place, id: TokenId) {
   proved require place.page < @pages.size and place.at < @pages[place.page].size
-  proved require @is_newer(id) and @divides(place, id.position, id.serial)
+  proved require @lacks_serial(id) and @divides(place, id.position, id.serial)
   claim @pages.size == old @pages.size
   claim every other: TokenId { @has(other) == (other == id or (old self).has(other)) }
 
@@ -115,7 +115,7 @@ fn TokenSet.split(edit self, page: Size) {
 }
 
 // The ids before the place are just those that come before this position and serial number.
-spec fn TokenSet.divides(self, place: Place, position: Size, serial: Size) -> Bool {
+spec fn TokenSet.divides(self, place: Place, position: Int, serial: Size) -> Bool {
   every i, page in @pages {
     every at, id in page {
       is_before(id, position, serial) == (i < place.page or (i == place.page and at < place.at))
@@ -139,7 +139,20 @@ fn TokenSet.remove_at(edit self, place: Place) -> TokenId {
   id
 }
 
-// Removes the token that's to be started next.
+// The token that goes first.
+pub fn TokenSet.nearest(self, cursor: Size) -> TokenId? {
+  claim (result is none) == @is_empty()
+  claim if result is some(id) { @has(id) }
+  claim every other: TokenId {
+    if @has(other) {
+      result is some(id) and (id == other or goes_first(id, other, cursor))
+    }
+  }
+
+  @id_at(@find_nearest(cursor))
+}
+
+// Removes that token.
 pub fn TokenSet.take_nearest(edit self, cursor: Size) -> TokenId? {
   claim (result is none) == (old self).is_empty()
   claim if result is some(id) { (old self).has(id) }
@@ -149,17 +162,37 @@ pub fn TokenSet.take_nearest(edit self, cursor: Size) -> TokenId? {
   }
 
   if @is_empty() { return none }
+  @remove_at(@find_nearest(cursor))
+}
+
+fn TokenSet.find_nearest(self, cursor: Size) -> Place {
   ahead = @find(cursor, 0)
-  behind = @id_before(ahead) else return @remove_at(ahead)
+  behind = @id_before(ahead) else return ahead
   if @id_at(ahead) is some(id) and id.position - cursor <= cursor - behind.position {
-    @remove_at(ahead)
+    ahead
   } else {
-    @remove_at(@find(behind.position, 0))
+    @find(behind.position, 0)
   }
 }
 
+// The token that goes last. It's the newest at either the lowest position or the highest.
+pub fn TokenSet.farthest(self, cursor: Size) -> TokenId? {
+  claim (result is none) == @is_empty()
+  claim if result is some(id) { @has(id) }
+  claim every other: TokenId {
+    if @has(other) {
+      result is some(id) and (id == other or goes_first(other, id, cursor))
+    }
+  }
+
+  first = try @pages.first()?.first()
+  last = try @pages.last()?.last()
+  if last.position - cursor > cursor - first.position { return last }
+  @id_before(@find(first.position + 1, 0))
+}
+
 // The place of the first id that isn't before this position and serial number.
-fn TokenSet.find(self, position: Size, serial: Size) -> Place {
+fn TokenSet.find(self, position: Int, serial: Size) -> Place {
   claim @divides(result, position, serial)
   claim @id_at(result) is not none or result == Place { page: @pages.size, at: 0 }
 
@@ -168,7 +201,7 @@ fn TokenSet.find(self, position: Size, serial: Size) -> Place {
   Place { page, at }
 }
 
-fn is_before(id: TokenId, position: Size, serial: Size) -> Bool {
+fn is_before(id: TokenId, position: Int, serial: Size) -> Bool {
   (id.position, id.serial) < (position, serial)
 }
 
