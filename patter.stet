@@ -7,6 +7,7 @@ pub module
 
 part src/proofs/batch
 
+import ./src/holdings { Holdings }
 import ./src/job
 import ./src/kernel
 import ./src/lanes { Lanes, less_in_total }
@@ -52,9 +53,12 @@ pub const frame_size = timing.frame_size
 
 const no_limit = 1 << 56  // The largest Size.
 
-// A token that shares a recording needs no lane, but still takes a little time to start. Starting
-// this many takes about as long as a frame, so a long run of them doesn't hold up the caller.
-const starts_per_frame = 64
+// A token that shares a recording needs no lane, but still takes a little time to start or drop.
+// This many take about as long as a few frames, so a long run of them doesn't hold up the caller.
+const turns_per_frame = 64
+
+// What working ahead does next, besides running the lanes.
+type Turn = start | drop | rest
 
 // Stands for a submitted token. Use it only with the batch that it came from.
 pub type Ticket { id: TokenId }
@@ -62,14 +66,17 @@ pub type Ticket { id: TokenId }
 pub Ticket is Equal
 
 // A token waits for its turn, and is then started. That gives its recording a lane, unless another
-// token has already done so. It's ready once the recording is made.
+// token has already done so. It's ready once the recording is made. A budget can drop it, and then
+// it waits again.
 pub unique type Batch {
   pub readonly voice: Voice,
+  pub readonly budget: Size? = none,
   cursor: Size,
   orders: Orders,
   waiting: TokenSet,
   recordings: Recordings,
   lanes: Lanes,
+  holdings: Holdings? = none,  // Kept while there's a budget.
 }
   // The queue has just the tokens that are owed and haven't been started.
   claim every id: TokenId { @waiting.has(id) == @orders.is_waiting(id) }
@@ -118,11 +125,27 @@ pub fn Batch.submit(edit self, token: Token, position: Size) -> Ticket fails Unk
   Ticket { id }
 }
 
-// Says where the listener is, which is 0 at first. Tokens that already have a lane keep it.
+// Says where the listener is, which is 0 at first. It makes and drops nothing.
 pub fn Batch.move_cursor(edit self, position: Size) {
   claim @cursor == position
 
   @cursor = position
+}
+
+// Limits how many samples the batch holds, or with none, removes the limit. If it holds more now,
+// it drops speech at once, farthest first.
+//
+// The window is the longest run of the nearest tokens whose speech fits the budget. `work` makes
+// those tokens and drops the others, which are made again when they're needed.
+pub fn Batch.set_budget(edit self, samples: Size?) {
+  if samples is some(limit) {
+    if @holdings is none { @holdings = Holdings.of(@orders, @recordings) }
+    while @recordings.held > limit { @drop_next() }
+  } else {
+    @holdings = none
+  }
+
+  @budget = samples
 }
 
 // Whether the token is still to be delivered.
@@ -140,7 +163,7 @@ pub fn Batch.is_ready(self, ticket: Ticket) -> Bool {
   not order.is_waiting and @recordings.is_made(order.recording)
 }
 
-// Whether `work` has nothing to do.
+// Whether `work` has nothing to do. With a budget, tokens outside the window may still be waiting.
 pub fn Batch.is_idle(self) -> Bool {
   // No token is left behind, and there's no work for one that's gone.
   claim result == every ticket: Ticket { @is_ready(ticket) == @has(ticket) }
@@ -152,7 +175,7 @@ pub fn Batch.is_idle(self) -> Bool {
     if @lanes.token_in(lane) is some(recording) { counts_are_of_tokens(@orders, recording) }
   }
 
-  @waiting.is_empty() and @lanes.is_empty()
+  @lanes.is_empty() and @next_turn() == :rest
 }
 
 // The samples of all speech that's made or half made, at its full length. Speech that equal tokens
@@ -163,7 +186,7 @@ pub spec fn Batch.has_issued(self, ticket: Ticket) -> Bool { ticket.id.serial < 
 
 fn Batch.holds(self, id: TokenId) -> Bool { @orders.has(id) }
 
-// Makes speech ahead of time, until all is made or the lanes have run for `max_frames`.
+// Makes speech ahead of time, until the batch is idle or the lanes have run for `max_frames`.
 pub fn Batch.work(edit self, max_frames: Size = no_limit) {
   claim terminates
   claim never panics except [score.run_out_of_samples]
@@ -172,21 +195,22 @@ pub fn Batch.work(edit self, max_frames: Size = no_limit) {
   claim @owes_as(old self)
 
   // Whatever is waiting, a few frames of work only start a few tokens.
-  claim (old @orders).waiting_count() - @orders.waiting_count() <= max_frames * starts_per_frame
+  claim (old @orders).waiting_count() - @orders.waiting_count() <= max_frames * turns_per_frame
 
   var frames_left = max_frames
   while frames_left > 0 and not @is_idle() {
     invariant (old @orders).waiting_count() - @orders.waiting_count()
-      <= (max_frames - frames_left + Int(frames_left > 0 and @is_idle())) * starts_per_frame
+      <= (max_frames - frames_left + Int(frames_left > 0 and @is_idle())) * turns_per_frame
     invariant (frames_left == max_frames and identical(self, old self)) or @is_ahead_of(old self)
     decreases (@orders.waiting_count(), @lanes.total_load())
 
-    frames_left -= @advance(frames_left)
+    frames = @advance(frames_left, may_drop: true)
+    if max_frames != no_limit { frames_left -= frames }
   }
 }
 
 // Delivers a token, or returns none if it's gone. One that isn't ready is finished first, and goes
-// ahead of all that are waiting. Other tokens may become ready along the way.
+// ahead of all that are waiting. Other tokens may become ready along the way, and none is dropped.
 pub fn Batch.collect(edit self, ticket: Ticket) -> Speech? {
   claim terminates
   claim never panics except [score.run_out_of_samples]
@@ -207,7 +231,17 @@ pub fn Batch.collect(edit self, ticket: Ticket) -> Speech? {
   }
 
   Order { recording, is_waiting, .. } = try @orders.get(ticket.id)
-  if is_waiting { @start_now(ticket.id, recording) }
+  if is_waiting {
+    @wait_for_lane(recording)
+    if not @has_room_for(recording) {
+      speech = @make_over_budget(recording)
+      @cancel(ticket)
+      return speech
+    }
+
+    @start_now(ticket.id)
+  }
+
   while not @recordings.is_made(recording) {
     invariant @started_nearest(old self, ticket.id) and not @waiting.has(ticket.id)
     invariant @owes_as(old self)
@@ -218,7 +252,7 @@ pub fn Batch.collect(edit self, ticket: Ticket) -> Speech? {
     decreases (@orders.waiting_count(), @lanes.total_load())
 
     prove @lanes.has(recording) by { counts_are_of_tokens(@orders, recording) }
-    _ = @advance(no_limit)
+    _ = @advance(no_limit, may_drop: false)
   }
 
   @deliver(ticket.id, recording)
@@ -234,28 +268,44 @@ fn Batch.deliver(edit self, done: TokenId, recording: RecordingId) -> Speech {
 
   _ = @orders.remove(done)
   proof counts_are_of_tokens(@orders, recording)
-  @recordings.deliver(recording)
+  speech = @recordings.deliver(recording)
+  if edit @holdings is some(holdings) { holdings.remove(done, recording, @recordings) }
+  speech
 }
 
-// Starts a token ahead of its turn, after waiting for a lane if it needs one.
-fn Batch.start_now(edit self, wanted: TokenId, recording: RecordingId) {
-  proved require @orders.get(wanted)?.recording == recording and @waiting.has(wanted)
-  claim @started_nearest(old self, wanted) and not @waiting.has(wanted)
-  claim @owes_as(old self)
-  claim if (old @recordings).is_made(recording) {
-    @recordings.is_made(recording) and identical(@lanes, old @lanes)
-  }
+// Runs the lanes until one is free, if the recording needs one.
+fn Batch.wait_for_lane(edit self, recording: RecordingId) {
+  proved require @recordings.has(recording)
+  claim identical(@waiting, old @waiting) and @owes_as(old self)
+  claim if (old @recordings).is_made(recording) { identical(self, old self) }
 
   while @recordings.needs_lane(recording) and @lanes.first_free() is none {
-    invariant @started_nearest(old self, none) and @owes_as(old self) and @waiting.has(wanted)
+    invariant identical(@waiting, old @waiting) and @owes_as(old self)
     invariant if (old @recordings).is_made(recording) { identical(self, old self) }
-    decreases (@orders.waiting_count(), @lanes.total_load())
+    decreases @lanes.total_load()
 
-    _ = @advance(no_limit)
+    _ = @advance(no_limit, may_drop: false)
+  }
+}
+
+// Starts a token ahead of its turn.
+fn Batch.start_now(edit self, wanted: TokenId) {
+  @waiting.remove(wanted)
+  recording = @orders.start(wanted)
+  start(recording, edit @recordings, edit @lanes, @voice)
+  if edit @holdings is some(holdings) { holdings.add(wanted, recording) }
+}
+
+// Makes speech that there's no room for, and hands it over without keeping it. Nothing else is
+// started meanwhile, and its tokens are left waiting.
+fn Batch.make_over_budget(edit self, recording: RecordingId) -> Speech {
+  start(recording, edit @recordings, edit @lanes, @voice)
+  while not @recordings.is_made(recording) {
+    _ = run(no_limit, edit @recordings, edit @lanes, @voice)
   }
 
-  @waiting.remove(wanted)
-  start(@orders.start(wanted), edit @recordings, edit @lanes, @voice)
+  _ = @recordings.stop(recording)
+  @recordings.drop(recording) else panic("it has just been made")
 }
 
 // Makes sure that a token is never delivered, whether it's waiting, half made or ready.
@@ -274,9 +324,10 @@ pub fn Batch.cancel(edit self, ticket: Ticket) {
   }
 
   @recordings.release(recording)
+  if edit @holdings is some(holdings) { holdings.remove(ticket.id, recording, @recordings) }
 }
 
-// Cancels every token, as when the listener opens another file or changes speed.
+// Cancels every token, as when the listener opens another file or changes speed. The budget stays.
 pub fn Batch.cancel_all(edit self) {
   claim never panics
   claim every id: TokenId { not @holds(id) }
@@ -285,14 +336,15 @@ pub fn Batch.cancel_all(edit self) {
   @waiting = TokenSet.new()
   @recordings = Recordings.new()
   @lanes = Lanes.new()
+  if @holdings is not none { @holdings = Holdings.new() }
 }
 
 // Fills the lanes, and runs them until one is done or for `limit` frames. Returns how many they
 // ran.
-fn Batch.advance(edit self, limit: Size) -> Size {
+fn Batch.advance(edit self, limit: Size, may_drop: Bool) -> Size {
   proved require limit > 0
   claim result <= limit and (result > 0 or @is_idle())
-  claim (old @orders).waiting_count() - @orders.waiting_count() <= starts_per_frame
+  claim (old @orders).waiting_count() - @orders.waiting_count() <= turns_per_frame
   claim (old self).is_idle() or @is_ahead_of(old self)
   claim if (old @lanes).first_free() is none { identical(@waiting, old @waiting) }
   claim @started_nearest(old self, none)
@@ -301,26 +353,14 @@ fn Batch.advance(edit self, limit: Size) -> Size {
   // A lane isn't left free while a token waits, except for a frame after a long run of repeats.
   claim before Lanes.run(_, at_most, _) { at_most == 1 or last Batch.fill_lanes returned true }
 
-  is_filled = @fill_lanes()
+  is_filled = @fill_lanes(may_drop)
   if @is_idle() { return 0 }
-  spec filled = @lanes
-  frames = @lanes.run(if is_filled { limit } else { 1 }, @voice)
-  spec ran = @lanes
-  for lane in 0..lane_count {
-    invariant are_in_step(@recordings, @lanes, @voice) and @owes_as(old self)
-    invariant every at: Lane {
-      @lanes.load(at) == if at < lane and ran.load(at) == 1 { 0 } else { ran.load(at) }
-    }
-
-    gather(lane, edit @recordings, edit @lanes)
-  }
-
-  proof if not filled.is_empty() { less_in_total(@lanes, filled) }
-  frames
+  run(if is_filled { limit } else { 1 }, edit @recordings, edit @lanes, @voice)
 }
 
-// Starts the nearest tokens while there's a free lane. Returns false if it stopped short.
-fn Batch.fill_lanes(edit self) -> Bool {
+// Starts the nearest tokens while there's a free lane and room for them. Returns false if it
+// stopped short.
+fn Batch.fill_lanes(edit self, may_drop: Bool) -> Bool {
   claim @orders.waiting_count() < (old @orders).waiting_count()
     or (result
       and @orders.waiting_count() == (old @orders).waiting_count()
@@ -329,17 +369,61 @@ fn Batch.fill_lanes(edit self) -> Bool {
   claim if (old @lanes).first_free() is none { identical(@waiting, old @waiting) }
   claim @started_nearest(old self, none)
   claim if result { @lanes.first_free() is none or @waiting.is_empty() }
-  claim result or start.calls.size == starts_per_frame
-  claim (old @orders).waiting_count() - @orders.waiting_count() <= starts_per_frame
+  claim result or start.calls.size == turns_per_frame
+  claim (old @orders).waiting_count() - @orders.waiting_count() <= turns_per_frame
   claim @owes_as(old self)
 
-  for _ in 0..starts_per_frame {
-    if @lanes.first_free() is none { return true }
-    id = @waiting.take_nearest(@cursor) else return true
-    start(@orders.start(id), edit @recordings, edit @lanes, @voice)
+  for _ in 0..turns_per_frame {
+    match @next_turn() {
+      :start if @lanes.first_free() is not none => @start_nearest()
+      :drop if may_drop => @drop_next()
+      else => return true
+    }
   }
 
   false
+}
+
+// The window is never worked out. If the nearest waiting token fits beside all that's held, it's in
+// the window. If it doesn't, whatever is held for farther tokens gives way until it does.
+fn Batch.next_turn(self) -> Turn {
+  if @waiting.is_empty() { return :rest }
+  holdings = @holdings else return :start
+  id = @waiting.nearest(@cursor) else panic("some token is waiting")
+  order = @orders.get(id) else panic("a waiting token is owed")
+  if @has_room_for(order.recording) { return :start }
+  if holdings.can_yield_to(id, @cursor) { :drop } else { :rest }
+}
+
+fn Batch.has_room_for(self, recording: RecordingId) -> Bool {
+  budget = @budget else return true
+  @recordings.held + @recordings.room_needed(recording) <= budget
+}
+
+fn Batch.start_nearest(edit self) {
+  id = @waiting.take_nearest(@cursor) else panic("some token is waiting")
+  recording = @orders.start(id)
+  start(recording, edit @recordings, edit @lanes, @voice)
+  if edit @holdings is some(holdings) { holdings.add(id, recording) }
+}
+
+// Frees some spare speech, or else sends the farthest started token back to wait.
+fn Batch.drop_next(edit self) {
+  edit holdings = @holdings else panic("only a budget drops speech")
+  next = holdings.next_to_drop(@cursor) else panic("all that's held is listed")
+  match next {
+    :spare(recording) => {
+      _ = @recordings.drop(recording)
+      holdings.recheck(recording, @recordings)
+    }
+    :token(id) => {
+      recording = @orders.stop(id)
+      @waiting.add(id)
+      if @recordings.stop(recording) { @lanes.evict(recording) }
+      if @recordings.is_spare(recording) { _ = @recordings.drop(recording) }
+      holdings.remove(id, recording, @recordings)
+    }
+  }
 }
 
 // Starts a token that has just left the queue, given its recording.
@@ -365,6 +449,24 @@ fn start(recording: RecordingId, edit recordings: Recordings, edit lanes: Lanes,
 
   // A token with no sounds is done already, and the lanes can't run while one of them is done.
   gather(lane, edit recordings, edit lanes)
+}
+
+// Runs the lanes until one is done or for `limit` frames, and keeps the speech that's finished.
+// Returns how many they ran.
+fn run(limit: Size, edit recordings: Recordings, edit lanes: Lanes, voice: Voice) -> Size {
+  frames = lanes.run(limit, voice)
+  spec ran = lanes
+  for lane in 0..lane_count {
+    invariant are_in_step(recordings, lanes, voice)
+    invariant every at: Lane {
+      lanes.load(at) == if at < lane and ran.load(at) == 1 { 0 } else { ran.load(at) }
+    }
+
+    gather(lane, edit recordings, edit lanes)
+  }
+
+  proof if not (old lanes).is_empty() { less_in_total(lanes, old lanes) }
+  frames
 }
 
 // If the lane's token is done, frees the lane and keeps the speech.

@@ -46,6 +46,12 @@ pub fn Orders.get(self, id: TokenId) -> Order? {
 
 pub fn Orders.has(self, id: TokenId) -> Bool { @get(id) is not none }
 
+pub fn Orders.slot_count(self) -> Size { @slots.size }
+
+pub fn Orders.in_slot(self, slot: Size) -> Order? {
+  if @slots.get(slot) is some(:taken(order)) { order } else { none }
+}
+
 pub spec fn Orders.is_waiting(self, id: TokenId) -> Bool {
   @get(id) is some(order) and order.is_waiting
 }
@@ -117,6 +123,24 @@ pub fn Orders.start(edit self, id: TokenId) -> RecordingId {
 
   order = @get(id) else panic("only a token that's owed is started")
   @slots[id.slot] = :taken(Order { ..order, is_waiting: false })
+  order.recording
+}
+
+// Undoes `start`.
+pub fn Orders.stop(edit self, id: TokenId) -> RecordingId {
+  proved require @has(id) and not @is_waiting(id)
+  claim @waiting_count() == (old self).waiting_count() + 1
+  claim (old self).get(id) is some(order)
+    and result == order.recording
+    and @get(id) == Order { ..order, is_waiting: true }
+  claim every other: TokenId { other == id or @get(other) == (old self).get(other) }
+  claim every other: RecordingId {
+    @owed(other) == (old self).owed(other)
+      and @started(other) == (old self).started(other) - Int(other == result)
+  }
+
+  order = @get(id) else panic("only a token that's owed is dropped")
+  @slots[id.slot] = :taken(Order { ..order, is_waiting: true })
   order.recording
 }
 

@@ -124,6 +124,16 @@ pub fn Recordings.needs_lane(self, id: RecordingId) -> Bool {
   @by_token.at(id).started == 0 and not @is_made(id)
 }
 
+// How many more samples would be held if one of its tokens were started.
+pub fn Recordings.room_needed(self, id: RecordingId) -> Int {
+  if @needs_lane(id) { @by_token.at(id).length } else { 0 }
+}
+
+// Whether it holds samples that only waiting tokens share.
+pub fn Recordings.is_spare(self, id: RecordingId) -> Bool {
+  @by_token.get(id) is some(recording) and recording.started == 0 and recording.held() > 0
+}
+
 // Notes that one of its tokens has stopped waiting. Returns whether that needs a lane.
 pub fn Recordings.start(edit self, id: RecordingId) -> Bool {
   claim @is_recounted(old self, id, 0, 1) and result == (old self).needs_lane(id)
@@ -178,7 +188,7 @@ pub fn Recordings.deliver(edit self, id: RecordingId) -> Speech {
 }
 
 // Gives up speech that no started token shares.
-fn Recordings.drop(edit self, id: RecordingId) -> Speech? {
+pub fn Recordings.drop(edit self, id: RecordingId) -> Speech? {
   edit recording = @by_token.at(id)
   @held -= recording.held()
   recording.speech.take()

@@ -34,6 +34,13 @@ pub spec fn goes_first(a: TokenId, b: TokenId, cursor: Int) -> Bool {
   if a.position != b.position { a.position > b.position } else { a.serial < b.serial }
 }
 
+pub fn is_nearer(a: TokenId, b: TokenId, cursor: Size) -> Bool {
+  claim result == goes_first(a, b, cursor)
+
+  ((a.position - cursor).abs(), b.position, a.serial)
+    < ((b.position - cursor).abs(), a.position, b.serial)
+}
+
 pub spec fn TokenSet.has(self, id: TokenId) -> Bool {
   any page in @pages { page.has(id) }
 }

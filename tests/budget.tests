@@ -1,0 +1,126 @@
+// The owner's cases for a budget. The two largest are in large_budget.stet.
+import patter { Batch, Speech, Ticket, Token }
+import ./two_vowels { aa, iy, two_vowels }
+
+// A batch, and its tokens by their positions.
+type Reader { batch: Batch = Batch.new(two_vowels()), tokens: Map<Size, (Ticket, Token)> = Map() }
+
+fn Reader.submit(edit self, position: Size, token: Token) {
+  @tokens[position] = (@batch.submit(token, position), token)
+}
+
+// No two of these tokens are equal.
+fn Reader.submit_different(edit self, positions: [Size]) {
+  for position in positions { @submit(position, aa(position)) }
+}
+
+fn Reader.ticket(self, position: Size) -> Ticket { @tokens[position].0 }
+
+fn Reader.ready(self) -> List<Size> {
+  @tokens.keys().filter(position => @batch.is_ready(@ticket(position))).sorted()
+}
+
+// Works with no limit, and returns the positions that are then ready.
+fn Reader.settle(edit self) -> List<Size> {
+  @batch.work()
+  if not @batch.is_idle() { panic("the batch isn't idle after working with no limit") }
+  @ready()
+}
+
+// Returns how many samples were delivered, which have to be those of a batch with no budget.
+fn Reader.collect(edit self, position: Size) -> Size? {
+  (ticket, token) = @tokens[position]
+  speech = try @batch.collect(ticket)
+  if speech != unbudgeted(token) { panic("the budget changed the token at {position}") }
+  speech.samples.size
+}
+
+fn unbudgeted(token: Token) -> Speech? {
+  var batch = Batch.new(two_vowels())
+  ticket = batch.submit(token, 0)
+  batch.collect(ticket)
+}
+
+fn up_to(count: Size) -> List<Size> { List.filled_by(count, position => position) }
+
+fn ten_around_five() -> Reader {
+  var reader = Reader {}
+  reader.submit_different(up_to(10))
+  reader.batch.move_cursor(5)
+  reader.batch.set_budget(2000)
+  reader
+}
+
+test "a budget can be set, raised, lowered and removed" {
+  var reader = ten_around_five()
+  expect reader.settle() == [4, 5, 6] and reader.batch.held_samples() == 1920
+  expect up_to(10).all(position => reader.batch.has(reader.ticket(position)))
+  reader.batch.set_budget(2560)
+  expect not reader.batch.is_idle()
+  expect reader.settle() == [4, 5, 6, 7]
+  reader.batch.set_budget(2559)
+  expect reader.ready() == [4, 5, 6] and reader.batch.held_samples() == 1920
+  reader.batch.set_budget(none)
+  expect reader.settle() == up_to(10) and reader.batch.held_samples() == 6400
+}
+
+test "the window follows the cursor, and grows as tokens are collected or canceled" {
+  var reader = ten_around_five()
+  _ = reader.settle()
+  reader.batch.move_cursor(0)
+  expect reader.ready() == [4, 5, 6] and not reader.batch.is_idle()
+  expect reader.settle() == [0, 1, 2]
+  expect reader.collect(5) == 640 and reader.ready() == [0, 1, 2]
+  expect reader.collect(0) == 640 and reader.settle() == [1, 2, 3]
+  reader.batch.cancel(reader.ticket(2))
+  expect reader.settle() == [1, 3, 4]
+}
+
+test "equal tokens count once, and only those in the window are ready" {
+  var reader = Reader {}
+  for position in [0, 2, 4, 9] { reader.submit(position, iy()) }
+  reader.submit_different([1, 3, 5, 6])
+  reader.batch.set_budget(1920)
+  expect reader.settle() == [0, 1, 2, 3, 4] and reader.batch.held_samples() == 1920
+  reader.batch.move_cursor(9)
+  expect reader.settle() == [4, 5, 6, 9] and reader.batch.held_samples() == 1920
+}
+
+test "the window stops at a token that doesn't fit, which can still be collected" {
+  var reader = Reader {}
+  reader.submit_different([0, 2])
+  reader.submit(1, Token { words: [[0, 1, 0, 1]], speed: 300 })
+  reader.batch.set_budget(1920)
+  expect reader.settle() == [0] and reader.batch.held_samples() == 640
+  expect reader.collect(1) == 2560
+  expect reader.settle() == [0, 2] and reader.batch.held_samples() == 1280
+}
+
+test "a budget of 0 outlasts canceling everything, and holds nothing" {
+  var reader = Reader {}
+  reader.batch.set_budget(0)
+  reader.batch.cancel_all()
+  reader.submit(0, Token { words: [] })
+  for position in [1, 2] { reader.submit(position, iy()) }
+  expect reader.settle() == [0]
+  for position in [1, 2] {
+    expect reader.collect(position) == 640 and reader.batch.held_samples() == 0
+  }
+}
+
+test "half-made tokens are held in full, and are whole after they've been dropped" {
+  var reader = Reader {}
+  reader.submit_different(up_to(40))
+  reader.batch.set_budget(10_240)
+  reader.batch.work(5)
+  expect reader.ready().is_empty() and reader.batch.held_samples() == 10_240
+  reader.batch.set_budget(1280)
+  expect reader.batch.held_samples() == 1280
+  expect reader.settle() == [0, 1]
+  reader.batch.cancel(reader.ticket(10))
+  for position in reverse 0..40 {
+    expect reader.collect(position) == if position == 10 { none } else { 640 }
+  }
+
+  expect reader.batch.held_samples() == 0
+}
