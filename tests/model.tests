@@ -5,6 +5,7 @@ import ./samples { SampleToken, small_voice }
 
 type Line = Int where 0 <= it < 6
 type Few = Int where 1 <= it <= 20
+type Budget = Int where 0 <= it <= 8000
 
 // A u8 picks one of the tickets so far, even one that's gone. Tokens are submitted several at a
 // time, so that they outnumber the lanes.
@@ -12,6 +13,7 @@ type Step =
   | submit(SampleToken, Line, Few)
   | repeat(u8, Line)
   | move_cursor(Line)
+  | set_budget(Budget?)
   | work(Few)
   | collect(u8)
   | cancel(u8)
@@ -37,6 +39,7 @@ test "all that isn't canceled is delivered once, as the plain version says it" (
         orders.push(Order { ticket: batch.submit(token, line), token, owed: token })
       }
       :move_cursor(line) => batch.move_cursor(line)
+      :set_budget(samples) => batch.set_budget(samples.map(count => Size(count)))
       :work(frames) => batch.work(frames)
       :collect(pick) => if not orders.is_empty() {
         edit order = orders[Int(pick) % orders.size]

@@ -1,5 +1,5 @@
 // Checks when each token becomes ready, against NOTES.md's rules applied a frame at a time. What
-// the tokens sound like is left to model.tests.
+// the tokens sound like is left to model.tests, and a budget that's too small to window.tests.
 import patter { Batch, Ticket, Token }
 import ./samples { small_voice }
 
@@ -86,6 +86,7 @@ type WordCount = Int where 0 <= it <= 3
 type Step =
   | submit(WordCount, Line, Few)
   | move_cursor(Line)
+  | set_ample_budget(Bool)
   | work(Few)
   | collect(u8)
   | cancel(u8)
@@ -106,6 +107,7 @@ fn follow(steps: [Step], first_position: Size) {
         model.cursor = first_position + line
         batch.move_cursor(model.cursor)
       }
+      :set_ample_budget(is_set) => batch.set_budget(if is_set { 1 << 56 } else { none })
       :work(frames) => {
         batch.work(frames)
         model.work(frames)
