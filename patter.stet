@@ -120,8 +120,10 @@ pub fn Batch.submit(edit self, token: Token, position: Size) -> Ticket fails Unk
     @owes(id) == if succeeds and id == result.id { token } else { (old self).owes(id) }
   }
 
-  id = @orders.add(position, @recordings.share(token, @voice))
+  recording = @recordings.share(token, @voice)
+  id = @orders.add(position, recording)
   @waiting.add(id)
+  if edit @holdings is some(holdings) { holdings.measure(recording, @recordings, @voice) }
   Ticket { id }
 }
 
@@ -139,7 +141,7 @@ pub fn Batch.move_cursor(edit self, position: Size) {
 // those tokens and drops the others, which are made again when they're needed.
 pub fn Batch.set_budget(edit self, samples: Size?) {
   if samples is some(limit) {
-    if @holdings is none { @holdings = Holdings.of(@orders, @recordings) }
+    if @holdings is none { @holdings = Holdings.of(@orders, @recordings, @voice) }
     while @recordings.held > limit { @drop_next() }
   } else {
     @holdings = none
@@ -386,7 +388,7 @@ fn Batch.fill_lanes(edit self, may_drop: Bool) -> Bool {
 
 // The window is never worked out. If the nearest waiting token fits beside all that's held, it's in
 // the window. If it doesn't, whatever is held for farther tokens gives way until it does.
-fn Batch.next_turn(self) -> Turn {
+inline fn Batch.next_turn(self) -> Turn {
   if @waiting.is_empty() { return :rest }
   holdings = @holdings else return :start
   id = @waiting.nearest(@cursor) else panic("some token is waiting")
@@ -397,10 +399,11 @@ fn Batch.next_turn(self) -> Turn {
 
 fn Batch.has_room_for(self, recording: RecordingId) -> Bool {
   budget = @budget else return true
-  @recordings.held + @recordings.room_needed(recording) <= budget
+  holdings = @holdings else panic("a budget has holdings")
+  not @recordings.needs_lane(recording) or @recordings.held + holdings.lengths[recording] <= budget
 }
 
-fn Batch.start_nearest(edit self) {
+inline fn Batch.start_nearest(edit self) {
   id = @waiting.take_nearest(@cursor) else panic("some token is waiting")
   recording = @orders.start(id)
   start(recording, edit @recordings, edit @lanes, @voice)
@@ -445,6 +448,7 @@ fn start(recording: RecordingId, edit recordings: Recordings, edit lanes: Lanes,
   score = Score.new(voice, recordings.token(recording)) catch _ { panic("submit checked its rows") }
 
   lane = lanes.first_free() else panic("a token that needs a lane waits until one is free")
+  recordings.hold(recording, score.sample_count)
   lanes.start(lane, recording, score, voice)
 
   // A token with no sounds is done already, and the lanes can't run while one of them is done.

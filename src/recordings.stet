@@ -3,29 +3,20 @@
 import idmap { Id, NamedIdMap }
 import ./job { Speech }
 import ./packing { Packed, packed_alike }
-import ./score { Token, too_long }
+import ./score { Token }
 import ./voice { UnknownSound, Voice }
 
 pub type RecordingId = Id<Recording>
 
 pub type Recording {
   token: ProofOnly<Token>,
-  length: Int,  // In samples.
   speech: Speech? = none,
+  held: Size = 0,     // Its full length in samples, while it's made or half made.
   owed: Size = 0,     // The tokens that share it.
   started: Size = 0,  // Those of them that are no longer waiting.
-} where 0 <= length <= too_long
-
-fn Recording.new(token: Token, voice: Voice) -> Recording {
-  proved require token.fits(voice)
-
-  Recording { token: proof_only(token), length: token.sample_count(voice) }
 }
 
-// Speech counts at its full length from when it's given a lane, since its room is reserved then.
-fn Recording.held(self) -> Int {
-  if @started > 0 or @speech is not none { @length } else { 0 }
-}
+fn Recording.new(token: Token) -> Recording { Recording { token: proof_only(token) } }
 
 pub type Recordings {
   by_token: NamedIdMap<Packed, Recording>,
@@ -105,7 +96,7 @@ pub fn Recordings.share(edit self, token: Token, voice: Voice) -> RecordingId fa
     }
   }
 
-  id = @by_token.find_or_add_by(@packed, _ => Recording.new(token, voice))
+  id = @by_token.find_or_add_by(@packed, _ => Recording.new(token))
   @by_token.at(id).owed += 1
   id
 }
@@ -124,14 +115,9 @@ pub fn Recordings.needs_lane(self, id: RecordingId) -> Bool {
   @by_token.at(id).started == 0 and not @is_made(id)
 }
 
-// How many more samples would be held if one of its tokens were started.
-pub fn Recordings.room_needed(self, id: RecordingId) -> Int {
-  if @needs_lane(id) { @by_token.at(id).length } else { 0 }
-}
-
 // Whether it holds samples that only waiting tokens share.
 pub fn Recordings.is_spare(self, id: RecordingId) -> Bool {
-  @by_token.get(id) is some(recording) and recording.started == 0 and recording.held() > 0
+  @by_token.get(id) is some(recording) and recording.started == 0 and recording.held > 0
 }
 
 // Notes that one of its tokens has stopped waiting. Returns whether that needs a lane.
@@ -139,10 +125,13 @@ pub fn Recordings.start(edit self, id: RecordingId) -> Bool {
   claim @is_recounted(old self, id, 0, 1) and result == (old self).needs_lane(id)
 
   needs_lane = @needs_lane(id)
-  edit recording = @by_token.at(id)
-  recording.started += 1
-  if needs_lane { @held += recording.length }
+  @by_token.at(id).started += 1
   needs_lane
+}
+
+// Counts the room that a lane has reserved for it.
+pub fn Recordings.hold(edit self, id: RecordingId, samples: Size) {
+  @held += samples - replace(edit @by_token.at(id).held, samples)
 }
 
 // Undoes `start`. Returns whether that leaves a lane speaking for nobody.
@@ -151,7 +140,7 @@ pub fn Recordings.stop(edit self, id: RecordingId) -> Bool {
 
   @by_token.at(id).started -= 1
   needs_lane = @needs_lane(id)
-  if needs_lane { @held -= @by_token.at(id).length }
+  if needs_lane { @hold(id, 0) }
   needs_lane
 }
 
@@ -171,7 +160,7 @@ pub fn Recordings.release(edit self, id: RecordingId) {
   edit recording = @by_token.at(id)
   recording.owed -= 1
   if recording.owed == 0 {
-    @held -= recording.held()
+    @held -= recording.held
     _ = @by_token.remove(id)
   }
 }
@@ -182,14 +171,13 @@ pub fn Recordings.deliver(edit self, id: RecordingId) -> Speech {
 
   edit recording = @by_token.at(id)
   recording.started -= 1
-  var speech = if recording.owed == 1 { @drop(id) } else { copy recording.speech }
+  var speech = if recording.owed == 1 { recording.speech.take() } else { copy recording.speech }
   @release(id)
   speech.take() else panic("only what's made is delivered")
 }
 
 // Gives up speech that no started token shares.
 pub fn Recordings.drop(edit self, id: RecordingId) -> Speech? {
-  edit recording = @by_token.at(id)
-  @held -= recording.held()
-  recording.speech.take()
+  @hold(id, 0)
+  @by_token.at(id).speech.take()
 }

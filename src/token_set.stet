@@ -122,7 +122,7 @@ fn TokenSet.split(edit self, page: Size) {
 }
 
 // The ids before the place are just those that come before this position and serial number.
-spec fn TokenSet.divides(self, place: Place, position: Int, serial: Size) -> Bool {
+spec fn TokenSet.divides(self, place: Place, position: Size, serial: Size) -> Bool {
   every i, page in @pages {
     every at, id in page {
       is_before(id, position, serial) == (i < place.page or (i == place.page and at < place.at))
@@ -172,7 +172,7 @@ pub fn TokenSet.take_nearest(edit self, cursor: Size) -> TokenId? {
   @remove_at(@find_nearest(cursor))
 }
 
-fn TokenSet.find_nearest(self, cursor: Size) -> Place {
+inline fn TokenSet.find_nearest(self, cursor: Size) -> Place {
   ahead = @find(cursor, 0)
   behind = @id_before(ahead) else return ahead
   if @id_at(ahead) is some(id) and id.position - cursor <= cursor - behind.position {
@@ -194,12 +194,15 @@ pub fn TokenSet.farthest(self, cursor: Size) -> TokenId? {
 
   first = try @pages.first()?.first()
   last = try @pages.last()?.last()
-  if last.position - cursor > cursor - first.position { return last }
+  if first.position == last.position or last.position - cursor > cursor - first.position {
+    return last
+  }
+
   @id_before(@find(first.position + 1, 0))
 }
 
 // The place of the first id that isn't before this position and serial number.
-fn TokenSet.find(self, position: Int, serial: Size) -> Place {
+fn TokenSet.find(self, position: Size, serial: Size) -> Place {
   claim @divides(result, position, serial)
   claim @id_at(result) is not none or result == Place { page: @pages.size, at: 0 }
 
@@ -208,7 +211,7 @@ fn TokenSet.find(self, position: Int, serial: Size) -> Place {
   Place { page, at }
 }
 
-fn is_before(id: TokenId, position: Int, serial: Size) -> Bool {
+fn is_before(id: TokenId, position: Size, serial: Size) -> Bool {
   (id.position, id.serial) < (position, serial)
 }
 
