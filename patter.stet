@@ -5,15 +5,15 @@
 
 pub module
 
-part src/proofs/batch
+part src/proofs/batch, src/proofs/window
 
-import ./src/holdings { Holdings }
+import ./src/holdings { Holding, Holdings }
 import ./src/job
 import ./src/kernel
-import ./src/lanes { Lanes, less_in_total }
-import ./src/orders { Order, Orders, TokenId, counts_are_of_tokens }
+import ./src/lanes { Lanes, busy_lane_has_samples, less_in_total }
+import ./src/orders { Order, Orders, TokenId, counts_are_of_tokens, serials_differ }
 import ./src/pitch
-import ./src/recordings { RecordingId, Recordings }
+import ./src/recordings { RecordingId, Recordings, held_is_a_sum, sums_differ_once }
 import ./src/score { Score }
 import ./src/sounds
 import ./src/timing
@@ -92,13 +92,23 @@ pub unique type Batch {
   claim are_in_step(@recordings, @lanes, @voice)
   // Speech leaves its lane as soon as it's done, so the lanes can always run.
   claim @lanes.can_run()
+  // It never holds more than its budget.
+  claim if @budget is some(samples) { @recordings.held <= samples and @holdings is not none }
+  claim if @holdings is some(holdings) { holdings.are_of(@orders, @recordings, @voice) }
   claim every pub method except [move_cursor] { @cursor == old @cursor }
+  claim every pub method except [set_budget] { @budget == old @budget }
 
 // The token that was submitted for a ticket, if it's still to be delivered.
 pub spec fn Batch.token_for(self, ticket: Ticket) -> Token? { @owes(ticket.id) }
 
+// The token is owed, and its speech fits the budget along with that of all nearer tokens.
+pub spec fn Batch.is_in_window(self, ticket: Ticket) -> Bool {
+  @holds(ticket.id) and @is_within(ticket.id, @budget)
+}
+
 pub fn Batch.new(take voice: Voice) -> Batch {
   claim every id: TokenId { not result.holds(id) }
+  claim result.budget is none
 
   Batch {
     voice,
@@ -120,6 +130,14 @@ pub fn Batch.submit(edit self, token: Token, position: Size) -> Ticket fails Unk
     @owes(id) == if succeeds and id == result.id { token } else { (old self).owes(id) }
   }
 
+  // It makes and drops nothing.
+  claim @recordings.held == old @recordings.held
+  claim every id: TokenId { @is_made(id) == (old self).is_made(id) }
+
+  prove every twin: RecordingId { @recordings.owed(twin) <= 1 << 48 } by {
+    counts_are_of_tokens(@orders, twin)
+  }
+
   recording = @recordings.share(token, @voice)
   id = @orders.add(position, recording)
   @waiting.add(id)
@@ -130,6 +148,8 @@ pub fn Batch.submit(edit self, token: Token, position: Size) -> Ticket fails Unk
 // Says where the listener is, which is 0 at first. It makes and drops nothing.
 pub fn Batch.move_cursor(edit self, position: Size) {
   claim @cursor == position
+  claim @recordings.held == old @recordings.held
+  claim every id: TokenId { @is_made(id) == (old self).is_made(id) }
 
   @cursor = position
 }
@@ -140,9 +160,27 @@ pub fn Batch.move_cursor(edit self, position: Size) {
 // The window is the longest run of the nearest tokens whose speech fits the budget. `work` makes
 // those tokens and drops the others, which are made again when they're needed.
 pub fn Batch.set_budget(edit self, samples: Size?) {
+  claim terminates
+  claim never panics
+  claim @budget == samples and @kept_to_window(old self, samples, none)
+  claim every id: TokenId { @owes(id) == (old self).owes(id) }
+
+  // It drops only while it's over.
+  claim if old @recordings.held <= (samples else old @recordings.held) {
+    identical(@orders, old @orders) and identical(@recordings, old @recordings)
+  }
+
   if samples is some(limit) {
     if @holdings is none { @holdings = Holdings.of(@orders, @recordings, @voice) }
-    while @recordings.held > limit { @drop_next() }
+    spec listed = self
+    while @recordings.held > limit {
+      invariant @owes_as(listed) and @kept_to_window(listed, limit, none)
+      invariant if listed.recordings.held <= limit { identical(self, listed) }
+      decreases @left_to_drop()
+
+      proof next_is_excess(self, limit)
+      @drop_next(proof_only(limit))
+    }
   } else {
     @holdings = none
   }
@@ -160,6 +198,7 @@ pub fn Batch.has(self, ticket: Ticket) -> Bool {
 // Whether the token has been made, so that `collect` would deliver it with no more work.
 pub fn Batch.is_ready(self, ticket: Ticket) -> Bool {
   claim result == (@has(ticket) and not @is_unfinished(ticket.id))
+  claim result == @is_made(ticket.id)
 
   order = @orders.get(ticket.id) else return false
   not order.is_waiting and @recordings.is_made(order.recording)
@@ -168,21 +207,27 @@ pub fn Batch.is_ready(self, ticket: Ticket) -> Bool {
 // Whether `work` has nothing to do. With a budget, tokens outside the window may still be waiting.
 pub fn Batch.is_idle(self) -> Bool {
   // No token is left behind, and there's no work for one that's gone.
-  claim result == every ticket: Ticket { @is_ready(ticket) == @has(ticket) }
+  claim result
+    == (@holds_only_its_window()
+      and every ticket: Ticket { @is_ready(ticket) == @is_in_window(ticket) })
 
-  // A busy lane is always speaking for some token that isn't ready.
-  prove every lane: Lane {
-    @lanes.token_in(lane) is none or any id: TokenId { @is_unfinished(id) }
-  } by {
-    if @lanes.token_in(lane) is some(recording) { counts_are_of_tokens(@orders, recording) }
-  }
-
+  proof if @lanes.is_empty() and @next_turn() == :rest { idle_is_settled(self) }
+  proof if @is_settled() { settled_is_idle(self) }
+  prove every id: TokenId { @is_ready(Ticket { id }) == @is_made(id) }
   @lanes.is_empty() and @next_turn() == :rest
 }
 
 // The samples of all speech that's made or half made, at its full length. Speech that equal tokens
 // share counts once.
-pub fn Batch.held_samples(self) -> Size { Size(@recordings.held) }
+pub fn Batch.held_samples(self) -> Size {
+  claim if @budget is some(samples) { result <= samples }
+  claim result == @recordings.ids.sum(id => {
+    if @lanes.has(id) or @recordings.speech_of(id) is not none { @length(id) } else { 0 }
+  })
+
+  proof held_is_a_sum(@recordings)
+  Size(@recordings.held)
+}
 
 pub spec fn Batch.has_issued(self, ticket: Ticket) -> Bool { ticket.id.serial < @orders.submitted }
 
@@ -193,18 +238,27 @@ pub fn Batch.work(edit self, max_frames: Size = no_limit) {
   claim terminates
   claim never panics except [score.run_out_of_samples]
   claim max_frames == 0 or (old self).is_idle() or @is_ahead_of(old self)
-  claim @started_nearest(old self, none)
+  claim max_frames < no_limit or @is_idle()
+  claim @started_nearest(old self, none) and @kept_to_window(old self, @budget, none)
   claim @owes_as(old self)
 
-  // Whatever is waiting, a few frames of work only start a few tokens.
-  claim (old @orders).waiting_count() - @orders.waiting_count() <= max_frames * turns_per_frame
+  // Whatever is waiting, a few frames of work only start or drop a few tokens.
+  claim max_frames == no_limit
+    or start.calls.size + Batch.drop_next.calls.size <= max_frames * turns_per_frame
 
   var frames_left = max_frames
   while frames_left > 0 and not @is_idle() {
-    invariant (old @orders).waiting_count() - @orders.waiting_count()
-      <= (max_frames - frames_left + Int(frames_left > 0 and @is_idle())) * turns_per_frame
+    invariant if max_frames == no_limit {
+      frames_left == no_limit
+    } else {
+      start.calls.size + Batch.drop_next.calls.size
+        <= (max_frames - frames_left + Int(frames_left > 0 and @is_idle())) * turns_per_frame
+    }
+
+    invariant @started_nearest(old self, none) and @kept_to_window(old self, @budget, none)
+    invariant @owes_as(old self)
     invariant (frames_left == max_frames and identical(self, old self)) or @is_ahead_of(old self)
-    decreases (@orders.waiting_count(), @lanes.total_load())
+    decreases (@left_to_start(), @left_to_drop(), @lanes.total_load())
 
     frames = @advance(frames_left, may_drop: true)
     if max_frames != no_limit { frames_left -= frames }
@@ -221,7 +275,11 @@ pub fn Batch.collect(edit self, ticket: Ticket) -> Speech? {
     (old self).token_for(ticket) is some(token) and speech.says(token, @voice)
   }
 
-  claim @started_nearest(old self, ticket.id)
+  claim @started_nearest(old self, ticket.id) and @kept_to_window(old self, @budget, ticket.id)
+  claim every id: TokenId {
+    id == ticket.id or not (old self).is_made(id) or @is_made(id)
+  }
+
   claim every id: TokenId {
     @owes(id) == if id == ticket.id { none } else { (old self).owes(id) }
   }
@@ -246,12 +304,10 @@ pub fn Batch.collect(edit self, ticket: Ticket) -> Speech? {
 
   while not @recordings.is_made(recording) {
     invariant @started_nearest(old self, ticket.id) and not @waiting.has(ticket.id)
-    invariant @owes_as(old self)
-    invariant if (old @recordings).is_made(recording) {
-      @recordings.is_made(recording) and identical(@lanes, old @lanes)
-    }
-
-    decreases (@orders.waiting_count(), @lanes.total_load())
+    invariant @owes_as(old self) and @dropped_none(old self)
+    invariant @kept_to_window(old self, @budget, ticket.id)
+    invariant if (old @recordings).is_made(recording) { identical(@lanes, old @lanes) }
+    decreases (@left_to_start(), @left_to_drop(), @lanes.total_load())
 
     prove @lanes.has(recording) by { counts_are_of_tokens(@orders, recording) }
     _ = @advance(no_limit, may_drop: false)
@@ -268,6 +324,8 @@ fn Batch.deliver(edit self, done: TokenId, recording: RecordingId) -> Speech {
     @owes(id) == if id == done { none } else { (old self).owes(id) }
   }
 
+  claim every id: TokenId { @is_made(id) == (id != done and (old self).is_made(id)) }
+
   _ = @orders.remove(done)
   proof counts_are_of_tokens(@orders, recording)
   speech = @recordings.deliver(recording)
@@ -278,13 +336,15 @@ fn Batch.deliver(edit self, done: TokenId, recording: RecordingId) -> Speech {
 // Runs the lanes until one is free, if the recording needs one.
 fn Batch.wait_for_lane(edit self, recording: RecordingId) {
   proved require @recordings.has(recording)
-  claim identical(@waiting, old @waiting) and @owes_as(old self)
+  claim terminates
+  claim not @recordings.needs_lane(recording) or @lanes.first_free() is not none
+  claim identical(@waiting, old @waiting) and @owes_as(old self) and @dropped_none(old self)
   claim if (old @recordings).is_made(recording) { identical(self, old self) }
 
   while @recordings.needs_lane(recording) and @lanes.first_free() is none {
-    invariant identical(@waiting, old @waiting) and @owes_as(old self)
+    invariant identical(@waiting, old @waiting) and @owes_as(old self) and @dropped_none(old self)
     invariant if (old @recordings).is_made(recording) { identical(self, old self) }
-    decreases @lanes.total_load()
+    decreases (@left_to_start(), @left_to_drop(), @lanes.total_load())
 
     _ = @advance(no_limit, may_drop: false)
   }
@@ -292,22 +352,45 @@ fn Batch.wait_for_lane(edit self, recording: RecordingId) {
 
 // Starts a token ahead of its turn.
 fn Batch.start_now(edit self, wanted: TokenId) {
+  proved require @can_start(wanted)
+  claim @has_started(wanted, old self)
+  claim if (old @orders).get(wanted) is some(order) and (old @recordings).is_made(order.recording) {
+    identical(@lanes, old @lanes)
+  }
+
+  proof serials_differ(@orders)
   @waiting.remove(wanted)
   recording = @orders.start(wanted)
+  proof counts_are_of_tokens(old @orders, recording)
   start(recording, edit @recordings, edit @lanes, @voice)
   if edit @holdings is some(holdings) { holdings.add(wanted, recording) }
+  proof window_stays(old self, @orders, @recordings)
 }
 
 // Makes speech that there's no room for, and hands it over without keeping it. Nothing else is
 // started meanwhile, and its tokens are left waiting.
 fn Batch.make_over_budget(edit self, recording: RecordingId) -> Speech {
+  proved require @recordings.has(recording) and @recordings.needs_lane(recording)
+  proved require @lanes.first_free() is not none
+  claim @recordings.token_of(recording) is some(token) and result.says(token, @voice)
+  claim identical(@waiting, old @waiting) and @owes_as(old self) and @dropped_none(old self)
+
   start(recording, edit @recordings, edit @lanes, @voice)
+  spec started = @recordings
   while not @recordings.is_made(recording) {
+    // It's over its budget by no more than this one token.
+    invariant @recordings.held == old @recordings.held + (old self).length(recording)
+    invariant are_in_step(@recordings, @lanes, @voice) and @lanes.can_run()
+    invariant has_only_finished(@recordings, started)
+    decreases @lanes.total_load()
+
     _ = run(no_limit, edit @recordings, edit @lanes, @voice)
   }
 
   _ = @recordings.stop(recording)
-  @recordings.drop(recording) else panic("it has just been made")
+  speech = @recordings.drop(recording) else panic("it has just been made")
+  proof window_stays(old self, @orders, @recordings)
+  speech
 }
 
 // Makes sure that a token is never delivered, whether it's waiting, half made or ready.
@@ -315,6 +398,11 @@ pub fn Batch.cancel(edit self, ticket: Ticket) {
   claim never panics
   claim every id: TokenId {
     @owes(id) == if id == ticket.id { none } else { (old self).owes(id) }
+  }
+
+  claim every id: TokenId { @is_made(id) == (id != ticket.id and (old self).is_made(id)) }
+  claim every id: TokenId {
+    @waiting.has(id) == (id != ticket.id and (old @waiting).has(id))
   }
 
   Order { recording, is_waiting, .. } = @orders.remove(ticket.id) else return
@@ -344,41 +432,58 @@ pub fn Batch.cancel_all(edit self) {
 // Fills the lanes, and runs them until one is done or for `limit` frames. Returns how many they
 // ran.
 fn Batch.advance(edit self, limit: Size, may_drop: Bool) -> Size {
-  proved require limit > 0
+  proved require limit > 0 and (may_drop or not @lanes.is_empty())
   claim result <= limit and (result > 0 or @is_idle())
-  claim (old @orders).waiting_count() - @orders.waiting_count() <= turns_per_frame
-  claim (old self).is_idle() or @is_ahead_of(old self)
-  claim if (old @lanes).first_free() is none { identical(@waiting, old @waiting) }
-  claim @started_nearest(old self, none)
+  claim start.calls.size + Batch.drop_next.calls.size <= turns_per_frame
+  claim ((old self).is_idle() and (old @lanes).is_empty()) or @is_ahead_of(old self)
+  claim may_drop or @dropped_none(old self)
+  claim may_drop or (old @lanes).first_free() is not none or identical(@waiting, old @waiting)
+  claim @started_nearest(old self, none) and @kept_to_window(old self, @budget, none)
   claim @owes_as(old self)
 
-  // A lane isn't left free while a token waits, except for a frame after a long run of repeats.
-  claim before Lanes.run(_, at_most, _) { at_most == 1 or last Batch.fill_lanes returned true }
+  // A lane isn't left free while a token could start, except for a frame after a long run of
+  // repeats.
+  claim before run(at_most, _, _, _) { at_most == 1 or last Batch.fill_lanes returned true }
 
   is_filled = @fill_lanes(may_drop)
   if @is_idle() { return 0 }
-  run(if is_filled { limit } else { 1 }, edit @recordings, edit @lanes, @voice)
+  spec filled = self
+  frames = run(if is_filled { limit } else { 1 }, edit @recordings, edit @lanes, @voice)
+  proof window_stays(filled, @orders, @recordings)
+  frames
 }
 
 // Starts the nearest tokens while there's a free lane and room for them. Returns false if it
 // stopped short.
 fn Batch.fill_lanes(edit self, may_drop: Bool) -> Bool {
-  claim @orders.waiting_count() < (old @orders).waiting_count()
-    or (result
-      and @orders.waiting_count() == (old @orders).waiting_count()
-      and identical(@lanes, old @lanes)
-      and @waiting.is_empty() == (old @waiting).is_empty())
-  claim if (old @lanes).first_free() is none { identical(@waiting, old @waiting) }
-  claim @started_nearest(old self, none)
-  claim if result { @lanes.first_free() is none or @waiting.is_empty() }
-  claim result or start.calls.size == turns_per_frame
-  claim (old @orders).waiting_count() - @orders.waiting_count() <= turns_per_frame
+  claim @has_turned_since(old self) or (result and identical(self, old self))
+  claim may_drop or @dropped_none(old self)
+  claim may_drop or (old @lanes).first_free() is not none or identical(self, old self)
+  claim @started_nearest(old self, none) and @kept_to_window(old self, @budget, none)
+  claim if result {
+    match @next_turn() {
+      :start => @lanes.first_free() is none
+      :drop => not may_drop
+      :rest => true
+    }
+  }
+
+  claim result or start.calls.size + Batch.drop_next.calls.size == turns_per_frame
+  claim start.calls.size + Batch.drop_next.calls.size <= turns_per_frame
   claim @owes_as(old self)
 
-  for _ in 0..turns_per_frame {
+  for turn in 0..turns_per_frame {
+    invariant start.calls.size + Batch.drop_next.calls.size == turn
+    invariant if turn == 0 { identical(self, old self) } else { @has_turned_since(old self) }
+    invariant may_drop or @dropped_none(old self)
+    invariant may_drop or (old @lanes).first_free() is not none or turn == 0
+    invariant @started_nearest(old self, none) and @kept_to_window(old self, @budget, none)
+    invariant @owes_as(old self)
+
+    proof turn_is_right(self)
     match @next_turn() {
       :start if @lanes.first_free() is not none => @start_nearest()
-      :drop if may_drop => @drop_next()
+      :drop if may_drop => @drop_next(proof_only(@budget else 0))
       else => return true
     }
   }
@@ -398,35 +503,75 @@ inline fn Batch.next_turn(self) -> Turn {
 }
 
 fn Batch.has_room_for(self, recording: RecordingId) -> Bool {
+  proved require @recordings.has(recording)
+  claim result == (@held_with(recording) <= (@budget else @held_with(recording)))
+
   budget = @budget else return true
   holdings = @holdings else panic("a budget has holdings")
   not @recordings.needs_lane(recording) or @recordings.held + holdings.lengths[recording] <= budget
 }
 
 inline fn Batch.start_nearest(edit self) {
+  proved require @waiting.nearest(@cursor) is some(id) and @can_start(id)
+  claim (old @waiting).nearest(@cursor) is some(id) and @has_started(id, old self)
+  claim @left_to_start() < (old self).left_to_start()
+  claim start.calls.size == 1
+
+  proof serials_differ(@orders)
   id = @waiting.take_nearest(@cursor) else panic("some token is waiting")
   recording = @orders.start(id)
+  proof counts_are_of_tokens(old @orders, recording)
   start(recording, edit @recordings, edit @lanes, @voice)
   if edit @holdings is some(holdings) { holdings.add(id, recording) }
+  proof window_stays(old self, @orders, @recordings)
 }
 
 // Frees some spare speech, or else sends the farthest started token back to wait.
-fn Batch.drop_next(edit self) {
-  edit holdings = @holdings else panic("only a budget drops speech")
+fn Batch.drop_next(edit self, budget: ProofOnly<Size>) {
+  proved require @can_drop(budget)
+  claim @owes_as(old self) and @kept_to_window(old self, budget, none)
+  claim @left_to_drop() < (old self).left_to_drop()
+  claim every id: TokenId {
+    @waiting.has(id) == ((old @waiting).has(id) or (old self).next_to_drop() == :token(id))
+  }
+
+  holdings = @holdings else panic("only a budget drops speech")
   next = holdings.next_to_drop(@cursor) else panic("all that's held is listed")
   match next {
-    :spare(recording) => {
-      _ = @recordings.drop(recording)
-      holdings.recheck(recording, @recordings)
-    }
-    :token(id) => {
-      recording = @orders.stop(id)
-      @waiting.add(id)
-      if @recordings.stop(recording) { @lanes.evict(recording) }
-      if @recordings.is_spare(recording) { _ = @recordings.drop(recording) }
-      holdings.remove(id, recording, @recordings)
-    }
+    :spare(recording) => @drop_spare(recording)
+    :token(id) => @drop_token(id)
   }
+}
+
+fn Batch.drop_spare(edit self, spare: RecordingId) {
+  proved require @recordings.is_spare(spare)
+  claim @owes_as(old self) and @recordings.held < old @recordings.held
+  claim identical(@waiting, old @waiting) and identical(@orders, old @orders)
+  claim every id: TokenId { @is_made(id) == (old self).is_made(id) }
+
+  proof counts_are_of_tokens(@orders, spare)
+  _ = @recordings.drop(spare)
+  if edit @holdings is some(holdings) { holdings.recheck(spare, @recordings) }
+  proof window_stays(old self, @orders, @recordings)
+}
+
+fn Batch.drop_token(edit self, dropped: TokenId) {
+  proved require @orders.is_started(dropped)
+  claim @owes_as(old self) and @left_to_drop() < (old self).left_to_drop()
+  claim every id: TokenId {
+    @waiting.has(id) == (id == dropped or (old @waiting).has(id))
+  }
+
+  claim every id: TokenId { @is_made(id) == (id != dropped and (old self).is_made(id)) }
+
+  proof serials_differ(@orders)
+  recording = @orders.stop(dropped)
+  proof counts_are_of_tokens(old @orders, recording)
+  proof counts_are_of_tokens(@orders, recording)
+  @waiting.add(dropped)
+  stop(recording, edit @recordings, edit @lanes, proof_only(@voice))
+  if edit @holdings is some(holdings) { holdings.remove(dropped, recording, @recordings) }
+  proof window_stays(old self, @orders, @recordings)
 }
 
 // Starts a token that has just left the queue, given its recording.
@@ -443,6 +588,7 @@ fn start(recording: RecordingId, edit recordings: Recordings, edit lanes: Lanes,
   claim (old recordings).needs_lane(recording)
     or recordings.speech_of(recording) == (old recordings).speech_of(recording)
   claim (old recordings).needs_lane(recording) or identical(lanes, old lanes)
+  claim recordings.now_holds(recording, recordings.length(recording, voice), old recordings)
 
   if not recordings.start(recording) { return }
   score = Score.new(voice, recordings.token(recording)) catch _ { panic("submit checked its rows") }
@@ -455,13 +601,48 @@ fn start(recording: RecordingId, edit recordings: Recordings, edit lanes: Lanes,
   gather(lane, edit recordings, edit lanes)
 }
 
+// Undoes `start`. The speech is freed, whether it's made or half made, unless a started token still
+// shares it.
+fn stop(
+  recording: RecordingId,
+  edit recordings: Recordings,
+  edit lanes: Lanes,
+  voice: ProofOnly<Voice>,
+) {
+  proved require are_in_step(recordings, lanes, voice) and lanes.can_run()
+  proved require recordings.started(recording) > 0
+  claim are_in_step(recordings, lanes, voice) and lanes.can_run()
+  claim recordings.differs_only_in(recording, old recordings)
+  claim recordings.token_of(recording) == (old recordings).token_of(recording)
+  claim recordings.owed(recording) == (old recordings).owed(recording)
+  claim recordings.started(recording) == (old recordings).started(recording) - 1
+  claim recordings.ids == old recordings.ids and recordings.held <= old recordings.held
+  claim if recordings.started(recording) > 0 {
+    recordings.speech_of(recording) == (old recordings).speech_of(recording)
+  } else {
+    recordings.held_by(recording) == 0
+  }
+
+  if recordings.stop(recording) {
+    lanes.evict(recording)
+  } else if recordings.is_spare(recording) {
+    _ = recordings.drop(recording)
+  }
+}
+
 // Runs the lanes until one is done or for `limit` frames, and keeps the speech that's finished.
 // Returns how many they ran.
 fn run(limit: Size, edit recordings: Recordings, edit lanes: Lanes, voice: Voice) -> Size {
+  proved require are_in_step(recordings, lanes, voice) and lanes.can_run() and limit > 0
+  claim are_in_step(recordings, lanes, voice) and lanes.can_run()
+  claim has_only_finished(recordings, old recordings) and 0 < result <= limit
+  claim (old lanes).is_empty() or lanes.total_load() < (old lanes).total_load()
+
   frames = lanes.run(limit, voice)
   spec ran = lanes
   for lane in 0..lane_count {
     invariant are_in_step(recordings, lanes, voice)
+      and has_only_finished(recordings, old recordings)
     invariant every at: Lane {
       lanes.load(at) == if at < lane and ran.load(at) == 1 { 0 } else { ran.load(at) }
     }

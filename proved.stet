@@ -8,6 +8,7 @@ import ./tests/plain { Speaker }
 pub type Call =
   | submit(Token, Size)
   | move_cursor(Size)
+  | set_budget(Size?)
   | work(Size)
   | collect(Ticket)
   | cancel(Ticket)
@@ -46,6 +47,7 @@ pub fn collect_after(edit batch: Batch, ticket: Ticket, calls: [Call]) -> Speech
     match call {
       :submit(token, position) => _ = batch.submit(token, position) catch _ { continue }
       :move_cursor(position) => batch.move_cursor(position)
+      :set_budget(samples) => batch.set_budget(samples)
       :work(frames) => batch.work(frames)
       :collect(named) => _ = batch.collect(named)
       :cancel(named) => batch.cancel(named)
@@ -68,6 +70,16 @@ pub fn hear(edit batch: Batch, token: Token, position: Size, calls: [Call]) -> (
 
   ticket = batch.submit(token, position)
   (ticket, collect_after(edit batch, ticket, calls))
+}
+
+// Working with no limit ends, from any state, with just the window ready. It loses no token, and
+// doesn't settle by moving the window.
+pub fn settle(edit batch: Batch) {
+  claim terminates
+  claim every ticket: Ticket { batch.is_ready(ticket) == (old batch).is_in_window(ticket) }
+  claim every ticket: Ticket { batch.has(ticket) == (old batch).has(ticket) }
+
+  batch.work()
 }
 
 // So a token sounds the same whichever tokens share its batch, or were canceled from it.

@@ -1,7 +1,8 @@
 // What a budget needs to know: the room that each token takes, and what could be dropped to make
 // it. Only a batch with a budget keeps this, so that one without doesn't pay for it.
-import ./orders { Orders, TokenId }
+import ./orders { Orders, TokenId, counts_are_of_tokens, serials_differ }
 import ./recordings { RecordingId, Recordings }
+import ./score { too_long }
 import ./token_set { TokenSet, is_nearer }
 import ./voice { Voice }
 
@@ -13,17 +14,64 @@ pub type Holdings {
 
 pub type Holding = spare(RecordingId) | token(TokenId)
 
+// It has just the started tokens and the spare speech, and the length of each recording.
+pub spec fn Holdings.are_of(self, orders: Orders, recordings: Recordings, voice: Voice) -> Bool {
+  (every id: TokenId { @started.has(id) == orders.is_started(id) })
+    and (every id: RecordingId { @spares.has(id) == recordings.is_spare(id) })
+    and every id: RecordingId { @lengths.get(id) == length_of(id, recordings, voice) }
+}
+
+spec fn length_of(id: RecordingId, recordings: Recordings, voice: Voice) -> Int? {
+  if recordings.has(id) { min(recordings.length(id, voice), too_long) } else { none }
+}
+
 pub fn Holdings.new() -> Holdings {
+  claim every id: TokenId { not result.started.has(id) }
+  claim result.spares.is_empty() and result.lengths.is_empty()
+
   Holdings { started: TokenSet.new(), spares: Set(), lengths: Map() }
 }
 
 pub fn Holdings.of(orders: Orders, recordings: Recordings, voice: Voice) -> Holdings {
+  proved require every id: TokenId {
+    if orders.get(id) is some(order) { recordings.has(order.recording) }
+  }
+
+  proved require every id: RecordingId {
+    if recordings.token_of(id) is some(token) { token.fits(voice) and orders.owed(id) > 0 }
+  }
+
+  claim result.are_of(orders, recordings, voice)
+
+  proof serials_differ(orders)
   var holdings = Holdings.new()
   for slot in 0..orders.slot_count() {
+    invariant every id: TokenId {
+      holdings.started.has(id) == (orders.is_started(id) and id.slot < slot)
+    }
+
+    invariant every id: RecordingId {
+      holdings.spares.has(id) == (recordings.is_spare(id) and holdings.lengths.has(id))
+    }
+
+    invariant every id: RecordingId {
+      if holdings.lengths.has(id) { holdings.lengths.get(id) == length_of(id, recordings, voice) }
+    }
+
+    invariant every id: TokenId {
+      if orders.get(id) is some(order) and id.slot < slot { holdings.lengths.has(order.recording) }
+    }
+
     order = orders.in_slot(slot) else continue
     if not order.is_waiting { holdings.started.add(order.id) }
     if recordings.is_spare(order.recording) { holdings.spares.add(order.recording) }
     holdings.measure(order.recording, recordings, voice)
+  }
+
+  prove every id: RecordingId {
+    if recordings.has(id) { holdings.lengths.has(id) }
+  } by {
+    counts_are_of_tokens(orders, id)
   }
 
   holdings
@@ -31,6 +79,17 @@ pub fn Holdings.of(orders: Orders, recordings: Recordings, voice: Voice) -> Hold
 
 // Notes a recording's length, unless a twin already has.
 pub fn Holdings.measure(edit self, recording: RecordingId, recordings: Recordings, voice: Voice) {
+  proved require recordings.token_of(recording) is some(token) and token.fits(voice)
+  claim identical(@started, old @started) and identical(@spares, old @spares)
+  claim every id: RecordingId {
+    @lengths.get(id)
+      == if id == recording and not (old @lengths).has(id) {
+        length_of(id, recordings, voice)
+      } else {
+        (old @lengths).get(id)
+      }
+  }
+
   if not @lengths.has(recording) {
     @lengths[recording] = recordings.token(recording).sample_count(voice)
   }
@@ -38,6 +97,10 @@ pub fn Holdings.measure(edit self, recording: RecordingId, recordings: Recording
 
 // Notes that a token has been started, which keeps its speech from being spare.
 pub fn Holdings.add(edit self, id: TokenId, recording: RecordingId) {
+  proved require every other: TokenId {
+    if @started.has(other) { other.serial != id.serial }
+  }
+
   @started.add(id)
   @spares.swap_remove(recording)
 }

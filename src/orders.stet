@@ -20,6 +20,12 @@ pub type Orders {
   claim every at, slot in @slots {
     if slot is :taken(order) { order.id.slot == at and order.id.serial < @submitted }
   }
+  // No two tokens have one serial number, so none tie for nearest.
+  claim every at, slot in @slots {
+    every other_at, other in @slots {
+      if slot is :taken(a) and other is :taken(b) and a.id.serial == b.id.serial { at == other_at }
+    }
+  }
   // `chain` lists the vacant slots that can be reached, with the first one last.
   claim @first_vacant == (@chain.last() else @slots.size)
   claim every at, slot in @chain {
@@ -56,7 +62,13 @@ pub spec fn Orders.is_waiting(self, id: TokenId) -> Bool {
   @get(id) is some(order) and order.is_waiting
 }
 
+pub spec fn Orders.is_started(self, id: TokenId) -> Bool {
+  @get(id) is some(order) and not order.is_waiting
+}
+
 pub spec fn Orders.waiting_count(self) -> Int {
+  claim 0 <= result <= 1 << 48
+
   @slots.count(slot => slot is :taken(order) and order.is_waiting)
 }
 
@@ -82,6 +94,14 @@ pub proof fn counts_are_of_tokens(orders: Orders, recording: RecordingId) {
 
   prove every slot in orders.slots {
     if slot is :taken(order) { orders.get(order.id) == order }
+  }
+}
+
+pub proof fn serials_differ(orders: Orders) {
+  claim every a: TokenId {
+    every b: TokenId {
+      if orders.has(a) and orders.has(b) and a.serial == b.serial { a == b }
+    }
   }
 }
 

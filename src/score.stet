@@ -85,11 +85,17 @@ pub const too_long = (1 << 56) + 1
 // How many samples the token's speech has, without laying it out.
 pub fn Token.sample_count(self, voice: Voice) -> Int {
   proved require @fits(voice)
-  claim result == min(@samples_of(@rows(), voice), too_long)
+  claim result == min(@samples_of(@rows(), voice), too_long) and result >= 0
 
   var count = 0
-  for word in @words {
-    for row in word {
+  for at, word in @words {
+    invariant count == min(@samples_of(@words[..at].flat_map(rows => rows), voice), too_long)
+    invariant count >= 0
+
+    spec earlier = @samples_of(@words[..at].flat_map(rows => rows), voice)
+    for done, row in word {
+      invariant count == min(earlier + @samples_of(word[..done], voice), too_long) and count >= 0
+
       frames = voice.sounds[row].length.frames(@speed, voice.sample_rate)
       count = min(count + frames * frame_size, too_long)
     }
