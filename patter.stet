@@ -13,7 +13,7 @@ import ./src/kernel
 import ./src/lanes { Lanes, busy_lane_has_samples, less_in_total }
 import ./src/orders { Order, Orders, TokenId, counts_are_of_tokens, serials_differ }
 import ./src/pitch
-import ./src/recordings { RecordingId, Recordings, held_is_a_sum, sums_differ_once }
+import ./src/recordings { RecordingId, Recordings, held_is_a_sum }
 import ./src/score { Score }
 import ./src/sounds
 import ./src/timing
@@ -213,7 +213,6 @@ pub fn Batch.is_idle(self) -> Bool {
 
   proof if @lanes.is_empty() and @next_turn() == :rest { idle_is_settled(self) }
   proof if @is_settled() { settled_is_idle(self) }
-  prove every id: TokenId { @is_ready(Ticket { id }) == @is_made(id) }
   @lanes.is_empty() and @next_turn() == :rest
 }
 
@@ -225,7 +224,6 @@ pub fn Batch.held_samples(self) -> Size {
     if @lanes.has(id) or @recordings.speech_of(id) is not none { @length(id) } else { 0 }
   })
 
-  proof held_is_a_sum(@recordings)
   Size(@recordings.held)
 }
 
@@ -255,7 +253,6 @@ pub fn Batch.work(edit self, max_frames: Size = no_limit) {
         <= (max_frames - frames_left + Int(frames_left > 0 and @is_idle())) * turns_per_frame
     }
 
-    invariant @started_nearest(old self, none) and @kept_to_window(old self, @budget, none)
     invariant @owes_as(old self)
     invariant (frames_left == max_frames and identical(self, old self)) or @is_ahead_of(old self)
     decreases (@left_to_start(), @left_to_drop(), @lanes.total_load())
@@ -342,8 +339,6 @@ fn Batch.wait_for_lane(edit self, recording: RecordingId) {
   claim if (old @recordings).is_made(recording) { identical(self, old self) }
 
   while @recordings.needs_lane(recording) and @lanes.first_free() is none {
-    invariant identical(@waiting, old @waiting) and @owes_as(old self) and @dropped_none(old self)
-    invariant if (old @recordings).is_made(recording) { identical(self, old self) }
     decreases (@left_to_start(), @left_to_drop(), @lanes.total_load())
 
     _ = @advance(no_limit, may_drop: false)

@@ -57,8 +57,6 @@ pub proof fn less_in_total(lanes: Lanes, before: Lanes) {
 pub proof fn busy_lane_has_samples(lanes: Lanes, lane: Lane, voice: Voice) {
   require lanes.are_on_track(voice), lanes.can_run()
   claim if lanes.task(lane) is some((_, token)) { token.samples_of(token.rows(), voice) > 0 }
-
-  prove lanes.is_on_track(lane, [], voice) and lanes.load(lane) != 1
 }
 
 pub spec fn Lanes.is_quiet(self, lane: Lane) -> Bool { @kernel.throat(lane).is_quiet() }

@@ -124,7 +124,7 @@ proof fn total_follows(
   )
 }
 
-pub proof fn sums_differ_once(
+proof fn sums_differ_once(
   ids: [RecordingId],
   id: RecordingId,
   f: fn(RecordingId) -> Int,
@@ -208,7 +208,6 @@ pub fn Recordings.start(edit self, id: RecordingId) -> Bool {
 
   needs_lane = @needs_lane(id)
   @by_token.at(id).started += 1
-  proof total_follows(@ids, id, @by_token, old @by_token)
   needs_lane
 }
 
@@ -230,7 +229,6 @@ pub fn Recordings.stop(edit self, id: RecordingId) -> Bool {
   claim @now_holds(id, if result { 0 } else { (old self).held_by(id) }, old self)
 
   @by_token.at(id).started -= 1
-  proof total_follows(@ids, id, @by_token, old @by_token)
   needs_lane = @needs_lane(id)
   if needs_lane { @hold(id, 0) }
   needs_lane
@@ -243,7 +241,6 @@ pub fn Recordings.finish(edit self, id: RecordingId, take speech: Speech) {
   claim @differs_only_in(id, old self) and @now_holds(id, (old self).held_by(id), old self)
 
   @by_token.at(id).speech = speech
-  proof total_follows(@ids, id, @by_token, old @by_token)
 }
 
 // Undoes `share`.
@@ -287,7 +284,6 @@ pub fn Recordings.drop(edit self, id: RecordingId) -> Speech? {
   claim @differs_only_in(id, old self) and @now_holds(id, 0, old self)
 
   speech = @by_token.at(id).speech.take()
-  proof total_follows(@ids, id, @by_token, old @by_token)
   @hold(id, 0)
   speech
 }

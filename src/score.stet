@@ -90,7 +90,6 @@ pub fn Token.sample_count(self, voice: Voice) -> Int {
   var count = 0
   for at, word in @words {
     invariant count == min(@samples_of(@words[..at].flat_map(rows => rows), voice), too_long)
-    invariant count >= 0
 
     spec earlier = @samples_of(@words[..at].flat_map(rows => rows), voice)
     for done, row in word {

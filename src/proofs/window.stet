@@ -71,18 +71,7 @@ pub proof fn window_has_no_gap(batch: Batch, near: Ticket, far: Ticket) {
   require batch.has(near), goes_first(near.id, far.id, batch.cursor), batch.is_in_window(far)
   claim batch.is_in_window(near)
 
-  nearer_needs_less(batch, near.id, far.id)
-}
-
-proof fn nearer_needs_less(batch: Batch, near: TokenId, far: TokenId) {
-  require near == far or goes_first(near, far, batch.cursor)
-  claim batch.samples_through(near) <= batch.samples_through(far)
-
-  sum_le(
-    batch.recordings.ids,
-    id => if is_needed(id, near, batch.cursor, batch.orders) { batch.length(id) } else { 0 },
-    id => if is_needed(id, far, batch.cursor, batch.orders) { batch.length(id) } else { 0 },
-  )
+  prove batch.samples_through(near.id) <= batch.samples_through(far.id)
 }
 
 // Starting, making and dropping tokens doesn't move the window.
@@ -96,18 +85,6 @@ proof fn window_stays(before: Batch, orders: Orders, recordings: Recordings) {
   claim every last: TokenId {
     needed_through(last, before.cursor, orders, recordings, before.voice)
       == before.samples_through(last)
-  } by {
-    sum_same(
-      recordings.ids,
-      id => {
-        if is_needed(id, last, before.cursor, orders) {
-          recordings.length(id, before.voice)
-        } else {
-          0
-        }
-      },
-      id => if is_needed(id, last, before.cursor, before.orders) { before.length(id) } else { 0 },
-    )
   }
 }
 
@@ -123,14 +100,6 @@ proof fn held_with_is_a_sum(batch: Batch, added: RecordingId) {
   claim batch.held_with(added) == batch.recordings.ids.sum(id => {
     if id == added { batch.length(id) } else { batch.recordings.held_by(id) }
   })
-
-  held_is_a_sum(batch.recordings)
-  sums_differ_once(
-    batch.recordings.ids,
-    added,
-    id => if id == added { batch.length(id) } else { batch.recordings.held_by(id) },
-    id => batch.recordings.held_by(id),
-  )
 }
 
 // All that goes before the nearest waiting token has been started, and so is held.
@@ -142,6 +111,7 @@ proof fn held_covers_nearest(batch: Batch, next: Order) {
 
   claim batch.samples_through(next.id) <= batch.held_with(next.recording)
 
+  // Any other speech that's needed by then has a started token.
   prove every recording: RecordingId {
     if is_needed(recording, next.id, batch.cursor, batch.orders) and recording != next.recording {
       batch.recordings.held_by(recording) == batch.length(recording)
@@ -178,11 +148,6 @@ proof fn farthest_needs_all(batch: Batch, last: TokenId, added: Order) {
   }
 
   held_with_is_a_sum(batch, added.recording)
-  sum_le(
-    batch.recordings.ids,
-    id => if id == added.recording { batch.length(id) } else { batch.recordings.held_by(id) },
-    id => if is_needed(id, last, batch.cursor, batch.orders) { batch.length(id) } else { 0 },
-  )
 }
 
 spec fn Batch.next_to_drop(self) -> Holding? { try @holdings?.next_to_drop(@cursor) }
@@ -284,12 +249,6 @@ proof fn idle_is_settled(batch: Batch) {
   } by {
     counts_are_of_tokens(batch.orders, recording)
   }
-
-  prove every id: TokenId {
-    if batch.orders.is_started(id) { batch.is_made(id) }
-  } by {
-    if batch.orders.get(id) is some(order) { counts_are_of_tokens(batch.orders, order.recording) }
-  }
 }
 
 proof fn settled_is_idle(batch: Batch) {
@@ -301,8 +260,6 @@ proof fn settled_is_idle(batch: Batch) {
     if batch.recordings.held_by(recording) > 0 {
       not batch.recordings.is_spare(recording) and not batch.lanes.has(recording)
     }
-  } by {
-    counts_are_of_tokens(batch.orders, recording)
   }
 
   prove every lane: Lane { batch.lanes.token_in(lane) is none } by {
@@ -313,9 +270,7 @@ proof fn settled_is_idle(batch: Batch) {
   }
 
   turn_is_right(batch)
-  prove batch.next_turn() != :start
   if batch.next_turn() == :drop and batch.next_to_drop() is some(:token(far)) {
-    prove batch.orders.is_started(far) and not batch.is_within(far, batch.budget)
     if batch.orders.get(far) is some(order) { counts_are_of_tokens(batch.orders, order.recording) }
     prove batch.is_made(far)
   }
