@@ -9,8 +9,9 @@ import ./code { Dictionary, SourceFile }
 
 // Reads made-up source files, one after another.
 data Options {
-  files: Size = 50,     // how many files to read
-  check: Bool = false,  // panic if anything heard differs from the plain version
+  files: Size = 50,      // how many files to read
+  check: Bool = false,   // panic if anything heard differs from the plain version
+  budget: Size? = none,  // the most samples that the batch may hold
 }
 
 Options is cli.Cli
@@ -39,6 +40,7 @@ fn main() -> u8 {
     judge: if options.check { Speaker.new(voice) } else { none },
   }
 
+  editor.batch.set_budget(options.budget)
   for number in 0..options.files {
     file = editor.dictionary.write_file(edit rng)
     if number == 0 { Console.print(describe(file)) }
