@@ -1,7 +1,8 @@
 // Synthesizes many short spoken tokens at once, one in each SIMD lane, nearest first.
 //
 // Submit the tokens around the listener, call `work` whenever there's time, and `collect` each one
-// when it's wanted. A token's samples depend only on the token and the voice.
+// when it's wanted. A token's samples depend only on the token and the voice. To keep only the
+// nearest speech in memory, give the batch a budget.
 
 pub module
 
@@ -54,7 +55,7 @@ pub const frame_size = timing.frame_size
 const no_limit = 1 << 56  // The largest Size.
 
 // A token that shares a recording needs no lane, but still takes a little time to start or drop.
-// This many take about as long as a few frames, so a long run of them doesn't hold up the caller.
+// This many take only microseconds, so a long run of them doesn't hold up the caller.
 const turns_per_frame = 64
 
 // What working ahead does next, besides running the lanes.
@@ -368,12 +369,17 @@ fn Batch.make_over_budget(edit self, recording: RecordingId) -> Speech {
   proved require @recordings.has(recording) and @recordings.needs_lane(recording)
   proved require @lanes.first_free() is not none
   claim @recordings.token_of(recording) is some(token) and result.says(token, @voice)
+
+  // It's over its budget by no more than this one token.
+  claim before run(_, recordings, _, _) {
+    recordings.held == old @recordings.held + (old self).length(recording)
+  }
+
   claim identical(@waiting, old @waiting) and @owes_as(old self) and @dropped_none(old self)
 
   start(recording, edit @recordings, edit @lanes, @voice)
   spec started = @recordings
   while not @recordings.is_made(recording) {
-    // It's over its budget by no more than this one token.
     invariant @recordings.held == old @recordings.held + (old self).length(recording)
     invariant are_in_step(@recordings, @lanes, @voice) and @lanes.can_run()
     invariant has_only_finished(@recordings, started)
