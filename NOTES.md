@@ -31,12 +31,10 @@ None. The owner has settled the earlier seven, and README.md lists them under Li
 - `spell` splits a word at its spaces, so a sound whose name is empty or has a space can only be found by `row_of`.
 
 ## Other rules, with a budget
-- The window is the longest run of the owed tokens, nearest first, whose speech fits the budget. Equal tokens count once. It stops at the first token that doesn't fit, even if a later one would, or has no sounds.
+- The window, which README.md defines, leaves out every token after the first that doesn't fit. That includes a token with no sounds, and a repeat of one in the window.
 - Work starts only tokens in the window. It drops the others, farthest first, once the nearest waiting token doesn't fit. Until then, one that's outside the window keeps its lane and may become ready.
 - Speech that only waiting tokens share is kept until room is needed or the window is full. It then goes before any token does, in no set order.
 - A dropped token goes back to waiting, and keeps its ticket and its place in ties. Its speech is freed with the last started token that shares it.
-- A ready token stays ready while it's in the window.
-- A batch is idle just when the window's tokens are ready, no others are, and it holds no other samples.
 - Submitting, moving the cursor and raising the budget make and drop nothing. Lowering it drops speech at once, in work's order, until the rest fits.
 - Collecting a token drops no other. Along the way it starts the nearest tokens only while they fit beside all that's held.
 - If the token that's asked for doesn't fit beside all that's held, the batch goes over by at most its length, for that call. No other token is started, and its speech isn't kept for its twins.

@@ -48,12 +48,36 @@ fn main() {
 | `voice.spell(words)` | Turns the names of sounds into the rows that a `Token` holds. |
 | `submit(token, position)` | Queues a token and returns its ticket. It fails if the table lacks one of its rows. |
 | `move_cursor(position)` | Says where the listener is. |
-| `work(max_frames)` | Works ahead, for at most that many frames of 32 samples, or with no argument until all is made. A frame takes about a microsecond or less. |
+| `set_budget(samples)`, `held_samples()` | Limit how many samples the batch holds, or with `none` remove the limit, and say how many it holds. |
+| `work(max_frames)` | Works ahead, for at most that many frames of 32 samples, or with no argument until it's idle. A frame takes about a microsecond or less. |
 | `collect(ticket)` | Delivers a token. If it isn't ready, it takes the first free lane and is finished now. |
 | `cancel(ticket)`, `cancel_all()` | Drops tokens, whether they're waiting, half made or ready. |
 | `has(ticket)`, `is_ready(ticket)`, `is_idle()` | Say whether a token is still owed, whether it's made, and whether all work is done. |
 
-Finished speech takes 2.6 MB for each minute. Equal tokens share one copy, which stays in memory until the last of them is collected or canceled. So submit a whole file at once, and not a line at a time. To change speed, cancel the tokens and submit them again. To change voice, make a new batch and drop the old tickets, since another batch may mistake them for its own. src/sounds.stet explains each column of the table.
+Finished speech takes 2.6 MB for each minute. Equal tokens share one copy, which with no budget stays in memory until the last of them is collected or canceled. So submit a whole file at once, and not a line at a time. To change speed, cancel the tokens and submit them again. To change voice, make a new batch and drop the old tickets, since another batch may mistake them for its own. src/sounds.stet explains each column of the table.
+
+## Keeping only the nearest speech
+A new batch has no budget, so working ahead makes and keeps the whole file. To keep only the minute that's nearest the cursor:
+
+```stet
+batch.set_budget(60 * voice.sample_rate)
+batch.move_cursor(line)
+while not batch.is_idle() { batch.work(300) }  // Handle the listener's keys in between.
+Console.print("{batch.held_samples()} samples are held")
+```
+
+The *window* is the longest run of the owed tokens, nearest first, whose speech fits the budget. It reaches both ways from the cursor, and stops at the first token that doesn't fit. Equal tokens count once, and half-made speech counts at its full length.
+
+- `work` makes the window's tokens and drops the others, farthest first. The batch is idle once just the window is ready, even if other tokens wait. Submitting and moving the cursor make and drop nothing, so call `work` after them.
+- A dropped token goes back to waiting. Its ticket is still good, and it sounds the same when it's made again.
+- You can `collect` any token, even one that's longer than the whole budget. Only during that call can the batch go over, and by no more than that token's length.
+- You can change the budget at any time, and `cancel_all` keeps it. Lowering it drops speech at once.
+
+**What it costs.** Mostly time, since dropped speech is made again. With a minute's budget, bench/day.stet peaks at 13 MB in place of 88, and takes a little over twice as long. A budget that everything fits in adds 10 to 20%.
+- A token that there's no room for is made while you wait, and no other is started beside it. With a budget of 0, the same run takes six times as long.
+- The budget covers samples, at two bytes each, and not the queue or the word boundaries. A file of 100,000 different tokens takes 38 MB with a minute's budget, and 1.3 GB with none.
+- Giving a budget to a batch that has none goes through all of its tokens, which takes about 20 ms for 100,000. Lowering one takes up to a microsecond for each token that it drops. Both are quickest before you submit.
+- A frame of work starts or drops at most 64 tokens, which takes up to about 50 microseconds with a million queued. While a gigabyte of speech was being freed, or with four million queued, an occasional frame took 1 to 4 ms.
 
 ## Limits
 - **A repeat may be ready early.** It shares its twin's speech and takes no lane, so `is_ready` and `is_idle` can turn true after fewer frames than if each were made afresh.
@@ -75,23 +99,28 @@ bench/day.stet reads 50 made-up files of 12,000 tokens as an editor would, with 
 
     stet build bench/day.stet -o tmp/day
     tmp/day --files 50
+    tmp/day --files 50 --budget 1323000
 
 bench/main.stet times the package against the plain version in tests/plain.stet, which is six to ten times slower. With a million tokens queued, the first one after a jump is ready in about 0.1 ms.
 
 ## What's proved
-These hold whatever calls are made, in any order, with the batch's own tickets. proved.stet states most of them, and the claims on `Batch` have the rest.
+These hold whatever calls are made, in any order, with the batch's own tickets and with any budgets. proved.stet states most of them, and the claims on `Batch` have the rest.
 
-- **A token sounds the same whichever tokens share its batch.** `collect` returns the token that was submitted for that ticket, sample for sample as src/solo.stet says that it sounds alone. That covers packing it, sharing it and every lane, in both AVX2's order of work and AVX-512's.
+- **A token sounds the same whichever tokens share its batch.** `collect` returns the token that was submitted for that ticket, sample for sample as src/solo.stet says that it sounds alone. That covers packing it, sharing it, dropping it and every lane, in both AVX2's order of work and AVX-512's.
 - **It has exactly as many samples as the plain version gives it,** and the same word boundaries. Each word's span is around that word's own sounds, and the spans leave no gap or overlap.
 - **Each sound that's delivered lasts at least its listed minimum,** at any speed. A higher speed never makes a sound longer.
 - **A canceled token is never delivered, and leaves nothing ringing.** A lane only speaks for a token that's owed and has been started, and every other lane is silent.
-- **Every other token is delivered when it's asked for, and only once.** Until then it's in the queue, in a lane or made, and `is_idle` is true just when all are ready. `collect` and `work` always come to an end, and `work` makes progress unless it's idle or is given no frames.
-- **`work` and `collect` start the nearest tokens first,** apart from the one that's asked for, with ties as NOTES.md says. The lanes don't start to run with one free while a token waits, except for a frame after 64 have been started.
-- `work` starts at most 64 tokens for each frame that it's given.
+- **Every other token is delivered when it's asked for, and only once.** Until then it's in the queue, in a lane or made. `collect`, `work` and `set_budget` always come to an end, and `work` makes progress unless it's idle or is given no frames.
+- **Between calls, a batch never holds more samples than its budget.** `held_samples` is the full length of all speech that's made or in a lane, with shared speech counted once.
+- **Working with no limit ends with just the window ready.** `is_idle` is true just when the window's tokens are ready, no others are, and no other samples are held. With no budget, the window is every token.
+- **Only tokens in the window are started,** apart from one that's asked for, and only tokens outside it are dropped, farthest first. So `work` and `set_budget` leave a ready token ready if it's in the window. `submit`, `move_cursor`, `collect` and `cancel` leave every other ready token ready, and the first two leave as many samples held as there were.
+- **`work` and `collect` start the nearest tokens first,** apart from the one that's asked for, with ties as NOTES.md says. The lanes don't start to run with one free while there's room for the nearest waiting token, except for a frame after 64 have been started or dropped.
+- `work` starts or drops at most 64 tokens for each frame that it's given.
 - A glide takes no more frames than its sound has, however long that is.
-- Equal tokens share a recording, and no others do. It's kept only while one of them is owed, and once it's made, collecting any of them doesn't run the lanes.
+- While `collect` makes a token that there's no room for, the batch holds just what it held before and that token.
+- Equal tokens share a recording, and no others do. It's kept only while one of them is owed, and while it's made and held, collecting any of them doesn't run the lanes.
 - Deeper code is given a higher pitch, until the voice's highest is reached.
-- `submit`, `work`, `collect`, `cancel` and `cancel_all` don't panic, short of 2^56 tokens in a batch or samples in a token. They can still run out of memory.
+- `submit`, `set_budget`, `work`, `collect`, `cancel` and `cancel_all` don't panic, short of 2^56 tokens in a batch or samples in a token. They can still run out of memory.
 - `Voice.new` fails just when a name is repeated, or a resonance's frequency or bandwidth isn't below half the sample rate.
 - Making a frame never allocates. That storing it doesn't either is only tested. Starting a token does allocate.
 
@@ -99,7 +128,9 @@ The proofs take the voice's tuning of each row as it is. They show that a token 
 
 ## What's only tested
 - The values of a token's samples equal the plain version's, under generated sequences of calls. The plain version writes a few formulas differently from src/solo.stet and src/throat.stet. test/vectors.sh compares the optimized builds too, since the proofs are of the source and not of the vector instructions, and test/long_glide.sh compares a glide of 47 minutes.
-- Each token becomes ready at just the frame that NOTES.md's rules give, `work` keeps to its limit, and with no limit it makes everything (tests/schedule.tests).
+- With no budget or an ample one, each token becomes ready at just the frame that NOTES.md's rules give, and `work` keeps to its limit (tests/schedule.tests).
+- Lowering a budget drops no more than it has to (tests/budget.tests).
+- The memory of dropped speech is freed, and a frame stays under a millisecond while a million tokens are dropped (test/large_budget.sh).
 - `spell` finds the right rows.
 - What's heard has the listed resonances and pitch, and at 100 Hz about the listed loudness. At higher pitches, voiced sounds can be several dB louder or softer than their rows, as Limits says.
 - With the English table and the default pitches, no pair of sounds clips, or peaks above twice the loudest sound spoken alone, and a burst is heard after any sound. test/pairs.sh tries every pair at 575 mixes of rate, depth and speed, with rates from 16,000 to 192,000. A table of your own has no such bound, so try its pairs as tests/pairs.stet does.
