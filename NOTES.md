@@ -1,7 +1,9 @@
 # Notes
 
 ## Open questions
-None. The owner has settled the earlier seven, and README.md lists them under Limits.
+The ticket for previews says that a token is ready afterward, and doesn't mention budgets.
+1. **Is it all right that a token longer than the whole budget isn't ready after a preview?** Keeping it would break rule 10, so it's heard and left waiting, and each preview makes it again.
+2. **Should a preview drop tokens in the window to keep one that's outside it?** It does, farthest first, since a full window leaves no other room. That's an exception to the earlier "a ready token stays ready while it's in the window". The other choice is to leave the previewed token waiting, and make it again each time.
 
 ## Rules that must always hold
 1. A token sounds the same whichever tokens share its batch.
@@ -16,13 +18,15 @@ None. The owner has settled the earlier seven, and README.md lists them under Li
 10. Between my calls, a batch never holds more samples than its budget.
 11. A budget never changes what I hear. Every token that I haven't canceled is delivered once when I ask, with the same samples and word boundaries, however often it was dropped.
 12. Working with no limit always ends, with just the window ready, however large the file is and wherever the cursor has been.
+13. A preview gives exactly the samples and word boundaries that collecting the token would.
+14. However often I preview a token, it's still delivered once when I collect it, unless I've canceled it.
 
 ## Other rules
 - A sound's length is rounded up to whole frames of 32 samples, so none is ever left out.
 - A token's last frame fades to silence. That frame counts toward its last sound's length.
 - No silence is added between words or tokens. A pause is a row with no buzz or hiss.
 - A word with no sounds has an empty span, and a token with none is delivered with no samples.
-- A repeat of another token waits for its turn like any other. It's then ready as soon as its twin is, or at once if that's already made. Collecting it doesn't wait for a free lane if its twin is made or has one. If one of them is canceled, the lane carries on only for a twin whose turn has come.
+- A repeat of another token waits for its turn like any other. It's then ready as soon as its twin is, or at once if that's already made. Collecting or previewing it doesn't wait for a free lane if its twin is made or has one. If one of them is canceled, the lane carries on only for a twin whose turn has come.
 - At most 64 tokens are started or dropped for each frame of work, so a long run of repeats doesn't hold up the caller. Dropping speech that only waiting tokens share counts as one of those.
 - A token that has a lane keeps it when the cursor moves, until a budget drops it. A short token can finish before a nearer, longer one.
 - Of two positions that are equally near, the later goes first. Tokens at one position go in the order that they were submitted.
@@ -37,4 +41,7 @@ None. The owner has settled the earlier seven, and README.md lists them under Li
 - A dropped token goes back to waiting, and keeps its ticket and its place in ties. Its speech is freed with the last started token that shares it.
 - Submitting, moving the cursor and raising the budget make and drop nothing. Lowering it drops speech at once, in work's order, until the rest fits.
 - Collecting a token drops no other. Along the way it starts the nearest tokens only while they fit beside all that's held.
-- If the token that's asked for doesn't fit beside all that's held, the batch goes over by at most its length, for that call. No other token is started, and its speech isn't kept for its twins.
+- If the token that's collected doesn't fit beside all that's held, the batch goes over by at most its length, for that call. No other token is started, and its speech isn't kept for its twins.
+- A preview first makes room for its token, by dropping speech in work's order until it fits. It then goes on as collecting does. It drops tokens in the window only if its own is outside the window.
+- A previewed token has no lasting hold on its room. If it's outside the window, work or another preview drops it like any other.
+- A preview of a token that's longer than the whole budget drops nothing, and leaves the token waiting. The batch goes over for that call, as it does to collect it.
