@@ -300,17 +300,7 @@ pub fn Batch.collect(edit self, ticket: Ticket) -> Speech? {
     @start_now(ticket.id)
   }
 
-  while not @recordings.is_made(recording) {
-    invariant @started_nearest(old self, ticket.id) and not @waiting.has(ticket.id)
-    invariant @owes_as(old self) and @dropped_none(old self)
-    invariant @kept_to_window(old self, @budget, ticket.id)
-    invariant if (old @recordings).is_made(recording) { identical(@lanes, old @lanes) }
-    decreases (@left_to_start(), @left_to_drop(), @lanes.total_load())
-
-    prove @lanes.has(recording) by { counts_are_of_tokens(@orders, recording) }
-    _ = @advance(no_limit, may_drop: false)
-  }
-
+  @wait_for_speech(recording)
   @deliver(ticket.id, recording)
 }
 
@@ -341,6 +331,29 @@ fn Batch.wait_for_lane(edit self, recording: RecordingId) {
 
   while @recordings.needs_lane(recording) and @lanes.first_free() is none {
     decreases (@left_to_start(), @left_to_drop(), @lanes.total_load())
+
+    _ = @advance(no_limit, may_drop: false)
+  }
+}
+
+// Runs the lanes until a started token's recording is made.
+inline fn Batch.wait_for_speech(edit self, recording: RecordingId) {
+  proved require @recordings.started(recording) > 0
+  claim terminates
+  claim @recordings.is_made(recording) and @owes_as(old self) and @dropped_none(old self)
+  claim @started_nearest(old self, none) and @kept_to_window(old self, @budget, none)
+  claim if (old @recordings).is_made(recording) { identical(self, old self) }
+
+  while not @recordings.is_made(recording) {
+    invariant @owes_as(old self) and @dropped_none(old self)
+    invariant @started_nearest(old self, none) and @kept_to_window(old self, @budget, none)
+    invariant if (old @recordings).is_made(recording) { identical(self, old self) }
+    decreases (@left_to_start(), @left_to_drop(), @lanes.total_load())
+
+    prove @lanes.has(recording) by {
+      counts_are_of_tokens(old @orders, recording)
+      counts_are_of_tokens(@orders, recording)
+    }
 
     _ = @advance(no_limit, may_drop: false)
   }
