@@ -1,47 +1,7 @@
 // The owner's cases for a budget. The two largest are in large_budget.stet.
-import patter { Batch, Speech, Ticket, Token }
-import ./two_vowels { aa, iy, two_vowels }
-
-// A batch, and its tokens by their positions.
-type Reader { batch: Batch = Batch.new(two_vowels()), tokens: Map<Size, (Ticket, Token)> = Map() }
-
-fn Reader.submit(edit self, position: Size, token: Token) {
-  @tokens[position] = (@batch.submit(token, position), token)
-}
-
-// No two of these tokens are equal.
-fn Reader.submit_different(edit self, positions: [Size]) {
-  for position in positions { @submit(position, aa(position)) }
-}
-
-fn Reader.ticket(self, position: Size) -> Ticket { @tokens[position].0 }
-
-fn Reader.ready(self) -> List<Size> {
-  @tokens.keys().filter(position => @batch.is_ready(@ticket(position))).sorted()
-}
-
-// Works with no limit, and returns the positions that are then ready.
-fn Reader.settle(edit self) -> List<Size> {
-  @batch.work()
-  if not @batch.is_idle() { panic("the batch isn't idle after working with no limit") }
-  @ready()
-}
-
-// Returns how many samples were delivered, which have to be those of a batch with no budget.
-fn Reader.collect(edit self, position: Size) -> Size? {
-  (ticket, token) = @tokens[position]
-  speech = try @batch.collect(ticket)
-  if speech != unbudgeted(token) { panic("the budget changed the token at {position}") }
-  speech.samples.size
-}
-
-fn unbudgeted(token: Token) -> Speech? {
-  var batch = Batch.new(two_vowels())
-  ticket = batch.submit(token, 0)
-  batch.collect(ticket)
-}
-
-fn up_to(count: Size) -> List<Size> { List.filled_by(count, position => position) }
+import patter { Token }
+import ./reader { Reader, up_to }
+import ./two_vowels { iy }
 
 fn ten_around_five() -> Reader {
   var reader = Reader {}

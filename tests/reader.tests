@@ -1,0 +1,47 @@
+// Drives a batch by positions, as the owner's cases do.
+import patter { Batch, Speech, Ticket, Token }
+import ./two_vowels { aa, two_vowels }
+
+// A batch, and its tokens by their positions.
+pub data Reader {
+  batch: Batch = Batch.new(two_vowels()),
+  tokens: Map<Size, (Ticket, Token)> = Map(),
+}
+
+pub fn Reader.submit(edit self, position: Size, token: Token) {
+  @tokens[position] = (@batch.submit(token, position), token)
+}
+
+// No two of these tokens are equal.
+pub fn Reader.submit_different(edit self, positions: [Size]) {
+  for position in positions { @submit(position, aa(position)) }
+}
+
+pub fn Reader.ticket(self, position: Size) -> Ticket { @tokens[position].0 }
+
+pub fn Reader.ready(self) -> List<Size> {
+  @tokens.keys().filter(position => @batch.is_ready(@ticket(position))).sorted()
+}
+
+// Works with no limit, and returns the positions that are then ready.
+pub fn Reader.settle(edit self) -> List<Size> {
+  @batch.work()
+  if not @batch.is_idle() { panic("the batch isn't idle after working with no limit") }
+  @ready()
+}
+
+// Returns how many samples were delivered, which have to be those of the token in a new batch.
+pub fn Reader.collect(edit self, position: Size) -> Size? {
+  (ticket, token) = @tokens[position]
+  speech = try @batch.collect(ticket)
+  if speech != alone(token) { panic("the token at {position} has changed") }
+  speech.samples.size
+}
+
+fn alone(token: Token) -> Speech? {
+  var batch = Batch.new(two_vowels())
+  ticket = batch.submit(token, 0)
+  batch.collect(ticket)
+}
+
+pub fn up_to(count: Size) -> List<Size> { List.filled_by(count, position => position) }
