@@ -1,8 +1,8 @@
 // Synthesizes many short spoken tokens at once, one in each SIMD lane, nearest first.
 //
 // Submit the tokens around the listener, call `work` whenever there's time, and `collect` each one
-// when it's wanted. A token's samples depend only on the token and the voice. To keep only the
-// nearest speech in memory, give the batch a budget.
+// when it's wanted, or `preview` it to hear it without using it up. A token's samples depend only
+// on the token and the voice. To keep only the nearest speech in memory, give the batch a budget.
 
 pub module
 
@@ -319,6 +319,30 @@ fn Batch.deliver(edit self, done: TokenId, recording: RecordingId) -> Speech {
   speech = @recordings.deliver(recording)
   if edit @holdings is some(holdings) { holdings.remove(done, recording, @recordings) }
   speech
+}
+
+// Gives the speech that `collect` would, or none if the token is gone, and leaves it owed. One that
+// isn't ready is finished as `collect` would finish it, and is then ready if there's room for it.
+pub fn Batch.preview(edit self, ticket: Ticket) -> Speech? {
+  claim terminates
+  claim never panics except [score.run_out_of_samples]
+  claim (result is not none) == (old self).has(ticket)
+  claim if result is some(speech) {
+    (old self).token_for(ticket) is some(token) and speech.says(token, @voice)
+  }
+
+  claim @owes_as(old self)
+  claim if (old self).is_ready(ticket) or not (old self).has(ticket) { identical(self, old self) }
+
+  Order { recording, is_waiting, .. } = try @orders.get(ticket.id)
+  if is_waiting {
+    @wait_for_lane(recording)
+    if not @has_room_for(recording) { return @make_over_budget(recording) }
+    @start_now(ticket.id)
+  }
+
+  @wait_for_speech(recording)
+  @recordings.copy_speech(recording)
 }
 
 // Runs the lanes until one is free, if the recording needs one.

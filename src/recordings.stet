@@ -191,6 +191,8 @@ pub fn Recordings.token(self, id: RecordingId) -> Token {
 
 pub fn Recordings.is_made(self, id: RecordingId) -> Bool { @by_token.at(id).speech is not none }
 
+pub fn Recordings.copy_speech(self, id: RecordingId) -> Speech? { @by_token.at(id).speech }
+
 // Whether the next of its tokens to start would need a lane for it.
 pub fn Recordings.needs_lane(self, id: RecordingId) -> Bool {
   @by_token.at(id).started == 0 and not @is_made(id)

@@ -30,11 +30,19 @@ pub fn Reader.settle(edit self) -> List<Size> {
   @ready()
 }
 
-// Returns how many samples were delivered, which have to be those of the token in a new batch.
 pub fn Reader.collect(edit self, position: Size) -> Size? {
-  (ticket, token) = @tokens[position]
-  speech = try @batch.collect(ticket)
-  if speech != alone(token) { panic("the token at {position} has changed") }
+  speech = try @batch.collect(@ticket(position))
+  @checked_length(position, speech)
+}
+
+pub fn Reader.preview(edit self, position: Size) -> Size? {
+  speech = try @batch.preview(@ticket(position))
+  @checked_length(position, speech)
+}
+
+// Returns how many samples were heard, which have to be those of the token in a new batch.
+fn Reader.checked_length(self, position: Size, speech: Speech) -> Size {
+  if speech != alone(@tokens[position].1) { panic("the token at {position} has changed") }
   speech.samples.size
 }
 
