@@ -322,7 +322,8 @@ fn Batch.deliver(edit self, done: TokenId, recording: RecordingId) -> Speech {
 }
 
 // Gives the speech that `collect` would, or none if the token is gone, and leaves it owed. One that
-// isn't ready is finished as `collect` would finish it, and is then ready if there's room for it.
+// isn't ready is finished as `collect` would finish it, and is then ready. A budget drops the
+// farthest speech to make room for it, unless it's longer than the whole budget and can't be kept.
 pub fn Batch.preview(edit self, ticket: Ticket) -> Speech? {
   claim terminates
   claim never panics except [score.run_out_of_samples]
@@ -336,6 +337,7 @@ pub fn Batch.preview(edit self, ticket: Ticket) -> Speech? {
 
   Order { recording, is_waiting, .. } = try @orders.get(ticket.id)
   if is_waiting {
+    @make_room_for(recording)
     @wait_for_lane(recording)
     if not @has_room_for(recording) { return @make_over_budget(recording) }
     @start_now(ticket.id)
@@ -343,6 +345,14 @@ pub fn Batch.preview(edit self, ticket: Ticket) -> Speech? {
 
   @wait_for_speech(recording)
   @recordings.copy_speech(recording)
+}
+
+// Drops speech in work's order until the recording fits, or drops none if it never could.
+fn Batch.make_room_for(edit self, recording: RecordingId) {
+  budget = @budget else return
+  holdings = @holdings else panic("a budget has holdings")
+  room_for_others = Size.of(budget - holdings.lengths[recording]) else return
+  while not @has_room_for(recording) { @drop_next(proof_only(room_for_others)) }
 }
 
 // Runs the lanes until one is free, if the recording needs one.

@@ -1,4 +1,4 @@
-// The owner's cases for a preview.
+// The owner's cases for a preview, and then where a preview meets a budget.
 import patter { Span, Token }
 import ./reader { Reader, up_to }
 import ./two_vowels { aa, iy }
@@ -77,4 +77,83 @@ test "an empty token has an empty preview, and its old ticket doesn't start anot
   reader.submit(0, aa(0))
   expect reader.batch.preview(ticket) is none
   expect reader.ready().is_empty() and reader.batch.held_samples() == 0
+}
+
+// T0 to T9, with T0 to T2 ready and no room for more.
+fn full_window() -> Reader {
+  var reader = Reader {}
+  reader.submit_different(up_to(10))
+  reader.batch.set_budget(1920)
+  reader.batch.work()
+  reader
+}
+
+fn sounds(count: Size) -> Token { Token { words: [List.filled(count, 0)], speed: 300 } }
+
+test "after a jump, previews take the room of the tokens that were left behind" {
+  var reader = full_window()
+  reader.batch.move_cursor(9)
+  expect reader.preview(7) == 640 and reader.ready() == [1, 2, 7]
+  expect reader.preview(9) == 640 and reader.ready() == [2, 7, 9]
+  expect reader.settle() == [7, 8, 9]
+}
+
+test "a preview outside a full window takes the farthest token's room, until the next work" {
+  var reader = full_window()
+  expect reader.preview(9) == 640 and reader.ready() == [0, 1, 9]
+  expect reader.batch.held_samples() == 1920 and not reader.batch.is_idle()
+  expect reader.preview(8) == 640 and reader.ready() == [0, 1, 8]
+  expect reader.settle() == [0, 1, 2]
+  for position in 0..10 { expect reader.collect(position) == 640 }
+}
+
+test "a token that's as long as the whole budget is kept" {
+  var reader = full_window()
+  reader.submit(20, sounds(3))
+  expect reader.preview(20) == 1920
+  expect reader.ready() == [20] and reader.batch.held_samples() == 1920
+  expect reader.settle() == [0, 1, 2]
+}
+
+test "a token that's longer than the whole budget is heard, but isn't kept and drops nothing" {
+  var reader = full_window()
+  reader.submit(20, sounds(4))
+  reader.batch.set_budget(each(1920, 2559))
+  for _ in 0..2 {
+    expect reader.preview(20) == 2560 and reader.ready() == [0, 1, 2]
+    expect reader.batch.held_samples() == 1920 and reader.batch.is_idle()
+  }
+
+  expect reader.collect(20) == 2560 and reader.collect(20) is none
+}
+
+test "with a budget of 0, only an empty token is ready after its preview" {
+  var reader = Reader {}
+  reader.batch.set_budget(0)
+  reader.submit(0, iy())
+  reader.submit(1, Token { words: [] })
+  expect reader.preview(0) == 640 and reader.preview(1) == 0
+  expect reader.ready() == [1] and reader.batch.held_samples() == 0
+  expect reader.settle().is_empty()
+}
+
+test "a preview of a repeat whose speech is held needs no room" {
+  var reader = full_window()
+  reader.submit(20, aa(2))
+  expect reader.preview(20) == 640 and reader.ready() == [0, 1, 2, 20]
+  expect reader.settle() == [0, 1, 2]
+}
+
+test "a preview takes the room of speech that only waiting tokens share first" {
+  var reader = full_window()
+  reader.submit(20, aa(0))
+  reader.batch.cancel(reader.ticket(0))
+  expect reader.preview(9) == 640 and reader.ready() == [1, 2, 9]
+}
+
+test "a preview takes the lane of a half-made token that it drops" {
+  var reader = forty_after(5)
+  reader.batch.set_budget(10_240)
+  expect reader.preview(39) == 640 and reader.ready() == up_to(15) + [39]
+  expect reader.settle() == up_to(16) and reader.collect(15) == 640
 }
