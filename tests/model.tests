@@ -15,6 +15,7 @@ type Step =
   | move_cursor(Line)
   | set_budget(Budget?)
   | work(Few)
+  | preview(u8)
   | collect(u8)
   | cancel(u8)
   | cancel_all
@@ -41,6 +42,10 @@ test "all that isn't canceled is delivered once, as the plain version says it" (
       :move_cursor(line) => batch.move_cursor(line)
       :set_budget(samples) => batch.set_budget(samples.map(count => Size(count)))
       :work(frames) => batch.work(frames)
+      :preview(pick) => if not orders.is_empty() {
+        order = orders[Int(pick) % orders.size]
+        expect batch.preview(order.ticket) == order.owed.map(token => speaker.speak(token))
+      }
       :collect(pick) => if not orders.is_empty() {
         edit order = orders[Int(pick) % orders.size]
         owed = order.owed.take()

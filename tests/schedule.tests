@@ -62,11 +62,15 @@ fn Schedule.work(edit self, frames: Int) {
   for _ in 0..frames { @tick() }
 }
 
-fn Schedule.collect(edit self, at: Size) {
+fn Schedule.preview(edit self, at: Size) {
   token = @owed[at].token
   while @needs_lane(token) and @speaking.size == 16 { @tick() }
   @start(at)
   while not @made.has(token) { @tick() }
+}
+
+fn Schedule.collect(edit self, at: Size) {
+  @preview(at)
   @forget(at)
 }
 
@@ -88,6 +92,7 @@ type Step =
   | move_cursor(Line)
   | set_ample_budget(Bool)
   | work(Few)
+  | preview(u8)
   | collect(u8)
   | cancel(u8)
   | cancel_all
@@ -111,6 +116,11 @@ fn follow(steps: [Step], first_position: Size) {
       :work(frames) => {
         batch.work(frames)
         model.work(frames)
+      }
+      :preview(pick) => if not model.owed.is_empty() {
+        at = Int(pick) % model.owed.size
+        expect batch.preview(model.owed[at].ticket) is not none
+        model.preview(at)
       }
       :collect(pick) => if not model.owed.is_empty() {
         at = Int(pick) % model.owed.size

@@ -2,8 +2,8 @@
 import patter { Batch, Ticket, Token }
 import ./samples { small_voice }
 
-// `was_offered` says that it has been in the window during work since the batch was last idle, so
-// that it may have been started.
+// `was_offered` says that it has been previewed, or in the window during work, since the batch was
+// last idle, so that it may have been started.
 data Owed { ticket: Ticket, token: Token, position: Size, was_offered: Bool = false }
 
 type Caller {
@@ -22,8 +22,9 @@ fn Caller.in_order(self) -> List<Owed> {
   @owed.sorted_by(owed => ((owed.position - @cursor).abs(), -owed.position))
 }
 
-fn Caller.window(self) -> List<Owed> {
-  var window = List<Owed>(), speech = Set<Token>()
+// The nearest tokens that fit the budget, once any that are `beside` them have taken their room.
+fn Caller.window(self, beside: [Token] = []) -> List<Owed> {
+  var window = List<Owed>(), speech = Set.of(beside)
   for owed in @in_order() {
     speech.add(owed.token)
     if @budget is some(budget) and length(speech) > budget { break }
@@ -31,6 +32,18 @@ fn Caller.window(self) -> List<Owed> {
   }
 
   window
+}
+
+fn Caller.can_keep(self, token: Token) -> Bool {
+  if @budget is some(budget) { length(Set.of([token])) <= budget } else { true }
+}
+
+// The tokens that a step mustn't drop.
+fn Caller.safe_from(self, step: Step) -> List<Owed> {
+  :preview(pick) = step else return @window()
+  if @owed.is_empty() { return [] }
+  token = @owed[Int(pick) % @owed.size].token
+  if @can_keep(token) { @window(beside: [token]) } else { @owed }
 }
 
 // The tokens that are ready, nearest first.
@@ -58,6 +71,7 @@ type Step =
   | set_budget(HalfWords?)
   | work(Few)
   | settle
+  | preview(u8)
   | collect(u8)
   | cancel(u8)
   | cancel_all
@@ -86,6 +100,14 @@ fn Caller.take_step(edit self, step: Step) {
       @offer_window()
       @batch.work()
       expect @batch.is_idle()
+    }
+    :preview(pick) => if not @owed.is_empty() {
+      @offer_window()
+      at = Int(pick) % @owed.size
+      @owed[at].was_offered = true
+      Owed { ticket, token, .. } = @owed[at]
+      expect @batch.preview(ticket)?.samples.size == token.words.size * samples_per_word
+      expect @batch.is_ready(ticket) == @can_keep(token)
     }
     :collect(pick) => if not @owed.is_empty() {
       @offer_window()
@@ -116,12 +138,11 @@ fn Caller.check_step(edit self, step: Step) {
   expect ready.all(owed => owed.was_offered)
   still_owed = tickets(@in_order()).filter(ticket => was_ready.has(ticket))
   kept = still_owed.count(ticket => @batch.is_ready(ticket))
-  expect still_owed[kept..].all(ticket => {
-    not @batch.is_ready(ticket) and not tickets(window).has(ticket)
-  })
+  safe = tickets(@safe_from(step))
+  expect still_owed[kept..].all(ticket => not @batch.is_ready(ticket) and not safe.has(ticket))
 
   match step {
-    :work(_) | :settle => {}
+    :work(_) | :settle | :preview(_) => {}
     :collect(_) | :cancel(_) | :cancel_all => expect kept == still_owed.size
     :submit(..) | :move_cursor(_) | :set_budget(_) => if was_held <= (@budget else was_held) {
       expect held == was_held and kept == still_owed.size and kept == ready.size
@@ -148,6 +169,12 @@ test "the rules hold when there are more tokens to drop than a frame can" {
   repeats = List.filled(10, Step.submit(1, 0, 15))
   jump = [Step.submit(2, 5, 3), :set_budget(30), :settle, :move_cursor(5)]
   follow(repeats + jump + [:work(1), each(:collect(149), :collect(150), :set_budget(7)), :work(1)])
+}
+
+test "the rules hold when a preview has to drop many repeats to free their speech" {
+  repeats = List.filled(10, Step.submit(1, 0, 15))
+  crowded = repeats + [:submit(2, 5, 3), :set_budget(30), :settle, :move_cursor(each(0, 5))]
+  follow(crowded + [:preview(152), :preview(each(0, 149, 150)), :work(1)])
 }
 
 test "speech with no samples doesn't keep a batch busy when only a waiting token shares it" {
