@@ -14,7 +14,7 @@ import ./src/kernel
 import ./src/lanes { Lanes, busy_lane_has_samples, less_in_total }
 import ./src/orders { Order, Orders, TokenId, counts_are_of_tokens, serials_differ }
 import ./src/pitch
-import ./src/recordings { RecordingId, Recordings, held_is_a_sum }
+import ./src/recordings { RecordingId, Recordings, each_is_in_the_total, held_is_a_sum }
 import ./src/score { Score }
 import ./src/sounds
 import ./src/timing
@@ -334,25 +334,54 @@ pub fn Batch.preview(edit self, ticket: Ticket) -> Speech? {
 
   claim @owes_as(old self)
   claim if (old self).is_ready(ticket) or not (old self).has(ticket) { identical(self, old self) }
+  claim @is_ready(ticket) == ((old self).has(ticket) and (old self).can_keep(ticket.id))
+  claim @started_nearest(old self, ticket.id)
+  claim @kept_to_window_beside(old self, ticket.id)
+
+  // It drops speech only to make room, and not for a token that it can't keep.
+  claim if (old @orders).get(ticket.id) is some(order)
+      and ((old self).has_room_for(order.recording) or not (old self).can_keep(ticket.id)) {
+    @dropped_none(old self)
+  }
 
   Order { recording, is_waiting, .. } = try @orders.get(ticket.id)
   if is_waiting {
-    @make_room_for(recording)
+    @make_room_for(recording, proof_only(ticket.id))
     @wait_for_lane(recording)
     if not @has_room_for(recording) { return @make_over_budget(recording) }
     @start_now(ticket.id)
   }
 
   @wait_for_speech(recording)
+  proof each_is_in_the_total(@recordings, recording)
+  prove @can_keep(ticket.id)
   @recordings.copy_speech(recording)
 }
 
 // Drops speech in work's order until the recording fits, or drops none if it never could.
-fn Batch.make_room_for(edit self, recording: RecordingId) {
+fn Batch.make_room_for(edit self, recording: RecordingId, wanted: ProofOnly<TokenId>) {
+  proved require @orders.get(wanted)?.recording == recording and @waiting.has(wanted)
+  claim terminates
+  claim @owes_as(old self) and @has_room_for(recording) == (old self).can_keep(wanted)
+  claim every id: TokenId { @waiting.has(id) or not (old @waiting).has(id) }
+  claim @kept_to_window(old self, (old self).budget_beside(wanted), none)
+  claim if (old self).has_room_for(recording) or not (old self).can_keep(wanted) {
+    identical(self, old self)
+  }
+
   budget = @budget else return
   holdings = @holdings else panic("a budget has holdings")
-  room_for_others = Size.of(budget - holdings.lengths[recording]) else return
-  while not @has_room_for(recording) { @drop_next(proof_only(room_for_others)) }
+  if holdings.lengths[recording] > budget { return }
+  spec kept = @budget_beside(wanted) else 0
+  while not @has_room_for(recording) {
+    invariant @owes_as(old self) and @kept_to_window(old self, kept, none)
+    invariant every id: TokenId { @waiting.has(id) or not (old @waiting).has(id) }
+    invariant if (old self).has_room_for(recording) { identical(self, old self) }
+    decreases @left_to_drop()
+
+    proof next_gives_way(self, wanted, budget)
+    @drop_next(proof_only(kept))
+  }
 }
 
 // Runs the lanes until one is free, if the recording needs one.
@@ -362,6 +391,7 @@ fn Batch.wait_for_lane(edit self, recording: RecordingId) {
   claim not @recordings.needs_lane(recording) or @lanes.first_free() is not none
   claim identical(@waiting, old @waiting) and @owes_as(old self) and @dropped_none(old self)
   claim if (old @recordings).is_made(recording) { identical(self, old self) }
+  claim @held_with(recording) == (old self).held_with(recording)
 
   while @recordings.needs_lane(recording) and @lanes.first_free() is none {
     decreases (@left_to_start(), @left_to_drop(), @lanes.total_load())

@@ -10,6 +10,7 @@ pub type Call =
   | move_cursor(Size)
   | set_budget(Size?)
   | work(Size)
+  | preview(Ticket)
   | collect(Ticket)
   | cancel(Ticket)
   | cancel_all
@@ -19,6 +20,25 @@ spec fn Call.ends(self, ticket: Ticket) -> Bool {
     :collect(named) | :cancel(named) => named == ticket
     :cancel_all => true
     else => false
+  }
+}
+
+// A call changes what's owed for a ticket only by ending it.
+fn make(call: Call, edit batch: Batch, ticket: ProofOnly<Ticket>) {
+  proved require batch.has_issued(ticket)
+  claim batch.has_issued(ticket)
+  claim batch.token_for(ticket)
+    == if call.ends(ticket) { none } else { (old batch).token_for(ticket) }
+
+  match call {
+    :submit(token, position) => _ = batch.submit(token, position) catch _ { return }
+    :move_cursor(position) => batch.move_cursor(position)
+    :set_budget(samples) => batch.set_budget(samples)
+    :work(frames) => batch.work(frames)
+    :preview(named) => _ = batch.preview(named)
+    :collect(named) => _ = batch.collect(named)
+    :cancel(named) => batch.cancel(named)
+    :cancel_all => batch.cancel_all()
   }
 }
 
@@ -44,15 +64,7 @@ pub fn collect_after(edit batch: Batch, ticket: Ticket, calls: [Call]) -> Speech
     invariant batch.has(ticket)
       == ((old batch).has(ticket) and every made in calls[..at] { not made.ends(ticket) })
 
-    match call {
-      :submit(token, position) => _ = batch.submit(token, position) catch _ { continue }
-      :move_cursor(position) => batch.move_cursor(position)
-      :set_budget(samples) => batch.set_budget(samples)
-      :work(frames) => batch.work(frames)
-      :collect(named) => _ = batch.collect(named)
-      :cancel(named) => batch.cancel(named)
-      :cancel_all => batch.cancel_all()
-    }
+    make(call, edit batch, proof_only(ticket))
   }
 
   batch.collect(ticket)
@@ -70,6 +82,22 @@ pub fn hear(edit batch: Batch, token: Token, position: Size, calls: [Call]) -> (
 
   ticket = batch.submit(token, position)
   (ticket, collect_after(edit batch, ticket, calls))
+}
+
+// Previews a token, makes any calls at all, including more previews, and then asks for it.
+pub fn preview_then_collect(
+  edit batch: Batch,
+  ticket: Ticket,
+  calls: [Call],
+) -> (Speech?, Speech?) {
+  proved require batch.has(ticket)
+
+  // It's still delivered unless one of the calls ends it, and it sounds just as its preview did.
+  claim result.0 is not none
+  claim result.1 == if any call in calls { call.ends(ticket) } { none } else { result.0 }
+
+  heard = batch.preview(ticket)
+  (heard, collect_after(edit batch, ticket, calls))
 }
 
 // Working with no limit ends, from any state, with just the window ready. It loses no token, and

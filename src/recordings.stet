@@ -95,6 +95,12 @@ pub proof fn held_is_a_sum(recordings: Recordings) {
   claim recordings.held == recordings.ids.sum(id => recordings.held_by(id))
 }
 
+pub proof fn each_is_in_the_total(recordings: Recordings, id: RecordingId) {
+  claim recordings.held_by(id) <= recordings.held
+
+  held_is_a_sum(recordings)
+}
+
 proof fn total_fits(ids: [RecordingId], by_token: NamedIdMap<Packed, Recording>) {
   claim 0 <= total_held(ids, by_token) <= ids.size * (1 << 56)
 

@@ -53,17 +53,37 @@ spec fn Batch.kept_to_window(self, before: Batch, budget: Size?, asked_for: Toke
     } else {
       not before.waiting.has(id) or @waiting.has(id)
     }
+  }) and @dropped_farthest(before)
+}
+
+// The same, for a preview, which may drop the window's farthest tokens to keep one that's outside
+// it.
+spec fn Batch.kept_to_window_beside(self, before: Batch, previewed: TokenId) -> Bool {
+  (every id: TokenId {
+    id == previewed
+      or not before.waiting.has(id)
+      or @waiting.has(id)
+      or before.is_within(id, @budget)
   })
-    and every dropped: TokenId {
-      every kept: TokenId {
-        if before.orders.is_started(dropped)
-            and @waiting.has(dropped)
-            and before.orders.is_started(kept)
-            and @orders.is_started(kept) {
-          goes_first(kept, dropped, @cursor)
-        }
+    and (every id: TokenId {
+      if before.is_made(id) and before.is_within(id, before.budget_beside(previewed)) {
+        @is_made(id)
+      }
+    })
+    and @dropped_farthest(before)
+}
+
+spec fn Batch.dropped_farthest(self, before: Batch) -> Bool {
+  every dropped: TokenId {
+    every kept: TokenId {
+      if before.orders.is_started(dropped)
+          and @waiting.has(dropped)
+          and before.orders.is_started(kept)
+          and @orders.is_started(kept) {
+        goes_first(kept, dropped, @cursor)
       }
     }
+  }
 }
 
 // The window is a run from the start of the order, so it stops at the first token that doesn't fit.
@@ -174,6 +194,40 @@ proof fn next_is_excess(batch: Batch, budget: Size) {
     }
 
     held_is_a_sum(batch.recordings)
+  }
+}
+
+// The token's speech is no longer than the whole budget.
+spec fn Batch.can_keep(self, id: TokenId) -> Bool {
+  @orders.get(id) is some(order)
+    and @length(order.recording) <= (@budget else @length(order.recording))
+}
+
+// The budget whose window a preview of this token leaves alone. For a token outside the window,
+// that's what's left once it has taken its room.
+spec fn Batch.budget_beside(self, id: TokenId) -> Size? {
+  samples = try @budget
+  order = @orders.get(id) else return samples
+  if @is_within(id, samples) { return samples }
+  Size.of(samples - @length(order.recording)) else samples
+}
+
+// While there's no room for a token that could be kept, there's something to drop for it.
+proof fn next_gives_way(batch: Batch, wanted: TokenId, budget: Size) {
+  require batch.budget == budget, batch.can_keep(wanted)
+  require batch.orders.get(wanted) is some(order) and batch.held_with(order.recording) > budget
+  claim batch.budget_beside(wanted) is some(kept) and batch.can_drop(kept)
+
+  serials_differ(batch.orders)
+  if batch.orders.get(wanted) is some(order) {
+    next_is_excess(batch, budget - batch.length(order.recording))
+    if batch.next_to_drop() is some(:token(far)) {
+      farthest_needs_all(
+        batch,
+        if goes_first(wanted, far, batch.cursor) { far } else { wanted },
+        order,
+      )
+    }
   }
 }
 
