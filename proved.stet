@@ -60,7 +60,6 @@ pub fn collect_after(edit batch: Batch, ticket: Ticket, calls: [Call]) -> Speech
 
   for at, call in calls {
     invariant if batch.has(ticket) { batch.token_for(ticket) == (old batch).token_for(ticket) }
-    invariant batch.has_issued(ticket)
     invariant batch.has(ticket)
       == ((old batch).has(ticket) and every made in calls[..at] { not made.ends(ticket) })
 

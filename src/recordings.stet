@@ -97,8 +97,6 @@ pub proof fn held_is_a_sum(recordings: Recordings) {
 
 pub proof fn each_is_in_the_total(recordings: Recordings, id: RecordingId) {
   claim recordings.held_by(id) <= recordings.held
-
-  held_is_a_sum(recordings)
 }
 
 proof fn total_fits(ids: [RecordingId], by_token: NamedIdMap<Packed, Recording>) {

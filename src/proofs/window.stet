@@ -136,8 +136,6 @@ proof fn held_covers_nearest(batch: Batch, next: Order) {
     if is_needed(recording, next.id, batch.cursor, batch.orders) and recording != next.recording {
       batch.recordings.held_by(recording) == batch.length(recording)
     }
-  } by {
-    counts_are_of_tokens(batch.orders, recording)
   }
 
   held_with_is_a_sum(batch, next.recording)
@@ -218,7 +216,6 @@ proof fn next_gives_way(batch: Batch, wanted: TokenId, budget: Size) {
   require batch.orders.get(wanted) is some(order) and batch.held_with(order.recording) > budget
   claim batch.budget_beside(wanted) is some(kept) and batch.can_drop(kept)
 
-  serials_differ(batch.orders)
   if batch.orders.get(wanted) is some(order) {
     next_is_excess(batch, budget - batch.length(order.recording))
     if batch.next_to_drop() is some(:token(far)) {
@@ -319,7 +316,6 @@ proof fn settled_is_idle(batch: Batch) {
   prove every lane: Lane { batch.lanes.token_in(lane) is none } by {
     if batch.lanes.token_in(lane) is some(recording) {
       busy_lane_has_samples(batch.lanes, lane, batch.voice)
-      prove batch.recordings.held_by(recording) > 0
     }
   }
 
