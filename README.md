@@ -51,10 +51,28 @@ fn main() {
 | `set_budget(samples)`, `held_samples()` | Limit how many samples the batch holds, or with `none` remove the limit, and say how many it holds. |
 | `work(max_frames)` | Works ahead, for at most that many frames of 32 samples, or with no argument until it's idle. A frame takes about a microsecond or less. |
 | `collect(ticket)` | Delivers a token. If it isn't ready, it takes the first free lane and is finished now. |
+| `preview(ticket)` | Gives what `collect` would, and leaves the token owed. |
 | `cancel(ticket)`, `cancel_all()` | Drops tokens, whether they're waiting, half made or ready. |
 | `has(ticket)`, `is_ready(ticket)`, `is_idle()` | Say whether a token is still owed, whether it's made, and whether all work is done. |
 
 Finished speech takes 2.6 MB for each minute. Equal tokens share one copy, which with no budget stays in memory until the last of them is collected or canceled. So submit a whole file at once, and not a line at a time. To change speed, cancel the tokens and submit them again. To change voice, make a new batch and drop the old tickets, since another batch may mistake them for its own. src/sounds.stet explains each column of the table.
+
+## Hearing a line twice
+Keep the line's tickets, and preview them as often as you like. `play` stands for your own audio output.
+
+```stet
+line = [["aa iy", "iy"], ["iy"]].map(words => {
+  batch.submit(Token { words: voice.spell(words), speed: 300 }, 41)
+})
+
+for _ in 0..2 {
+  for ticket in line {
+    if batch.preview(ticket) is some(heard) { play(heard.samples) }
+  }
+}
+```
+
+A token that isn't ready is finished first, as it is by `collect`, and is then ready. Previewing a ready token only copies its speech, and changes nothing in the batch. It stays owed until you collect or cancel it, and after that its preview is `none`.
 
 ## Keeping only the nearest speech
 A new batch has no budget, so working ahead makes and keeps the whole file. To keep only the minute that's nearest the cursor:
@@ -71,19 +89,22 @@ The *window* is the longest run of the owed tokens, nearest first, whose speech 
 - `work` makes the window's tokens and drops the others, farthest first. The batch is idle once just the window is ready, even if other tokens wait. Submitting and moving the cursor make and drop nothing, so call `work` after them.
 - A dropped token goes back to waiting. Its ticket is still good, and it sounds the same when it's made again.
 - You can `collect` any token, even one that's longer than the whole budget. Only during that call can the batch go over, and by no more than that token's length.
+- You can `preview` any token too. The farthest speech is dropped to make room for it, which for a token outside the window may be the window's own. The next `work` puts that back, so move the cursor to a line that you want kept.
+- A token that's longer than the whole budget isn't ready after a preview, and is made again each time. Nothing is dropped for it, and the batch goes over only during the call, as for `collect`.
 - You can change the budget at any time, and `cancel_all` keeps it. Lowering it drops speech at once.
 
 **What it costs.** Mostly time, since dropped speech is made again. With a minute's budget, bench/day.stet peaks at 13 MB in place of 88, and takes a little over twice as long. A budget that everything fits in adds 10 to 20%.
 - A token that there's no room for is made while you wait, and no other is started beside it. With a budget of 0, the same run takes six times as long.
 - The budget covers samples, at two bytes each, and not the queue or the word boundaries. A file of 100,000 different tokens takes 38 MB with a minute's budget, and 1.3 GB with none.
 - Giving a budget to a batch that has none goes through all of its tokens, which takes about 20 ms for 100,000. Lowering one takes up to a microsecond for each token that it drops. Both are quickest before you submit.
+- A preview makes all the room that it needs in the one call. If that means dropping a million repeats of one token, it takes about 0.4 s.
 - A frame of work starts or drops at most 64 tokens, which takes up to about 50 microseconds with a million queued. While a gigabyte of speech was being freed, or with four million queued, an occasional frame took 1 to 4 ms.
 
 ## Limits
 - **A repeat may be ready early.** It shares its twin's speech and takes no lane, so `is_ready` and `is_idle` can turn true after fewer frames than if each were made afresh.
 - **There are no threads.** All the work is done inside your calls.
 - **A sound has one gain at every pitch,** so it's louder when a harmonic lands on a resonance. With the English table, sounds are -2 to +1 dB from their rows at depth 0, -1 to +3 dB at depth 8, and -14 to +8 dB at depth 25. With a lowest pitch of 220 Hz they're -3 to +7 dB even at depth 0, and at 1,000 Hz some clip.
-- **A ticket is only for its own batch.** Another batch takes it for one of its own if the two were submitted at the same position and in the same turn, and then collects or cancels the wrong token.
+- **A ticket is only for its own batch.** Another batch takes it for one of its own if the two were submitted at the same position and in the same turn, and then previews, collects or cancels the wrong token.
 - **The rule against cracks covers the English table alone.** In random speech-like tables, 4 of 37,500 pairs peaked above both 15,000 and twice the loudest sound alone. With bandwidths of a few hertz, or resonances below the pitch, even a quiet table can clip.
 - **A token that's asked for waits for a free lane.** That's about 1.5 ms behind sixteen tokens of 25 words, and 80 ms behind sixteen of 1,000.
 - **The closing fade is inside the last sound's length,** so up to 4 ms of that sound's minimum is fading.
@@ -110,17 +131,19 @@ These hold whatever calls are made, in any order, with the batch's own tickets a
 - **It has exactly as many samples as the plain version gives it,** and the same word boundaries. Each word's span is around that word's own sounds, and the spans leave no gap or overlap.
 - **Each sound that's delivered lasts at least its listed minimum,** at any speed. A higher speed never makes a sound longer.
 - **A canceled token is never delivered, and leaves nothing ringing.** A lane only speaks for a token that's owed and has been started, and every other lane is silent.
-- **Every other token is delivered when it's asked for, and only once.** Until then it's in the queue, in a lane or made. `collect`, `work` and `set_budget` always come to an end, and `work` makes progress unless it's idle or is given no frames.
+- **Every other token is delivered when it's asked for, and only once.** Until then it's in the queue, in a lane or made. `collect`, `preview`, `work` and `set_budget` always come to an end, and `work` makes progress unless it's idle or is given no frames.
+- **A preview gives exactly what collecting would, and uses nothing up.** However often a token is previewed, it's owed under the same ticket until it's collected or canceled. Afterward it's ready, unless it's longer than the whole budget. Previewing one that's ready or gone changes nothing in the batch.
 - **Between calls, a batch never holds more samples than its budget.** `held_samples` is the full length of all speech that's made or in a lane, with shared speech counted once.
 - **Working with no limit ends with just the window ready.** `is_idle` is true just when the window's tokens are ready, no others are, and no other samples are held. With no budget, the window is every token.
-- **Only tokens in the window are started,** apart from one that's asked for, and only tokens outside it are dropped, farthest first. So `work` and `set_budget` leave a ready token ready if it's in the window. `submit`, `move_cursor`, `collect` and `cancel` leave every other ready token ready, and the first two leave as many samples held as there were.
-- **`work` and `collect` start the nearest tokens first,** apart from the one that's asked for, with ties as NOTES.md says. The lanes don't start to run with one free while there's room for the nearest waiting token, except for a frame after 64 have been started or dropped.
+- **Only tokens in the window are started,** apart from one that's asked for, and only tokens outside it are dropped, farthest first, except to preview one that's outside it. So `work` and `set_budget` leave a ready token ready if it's in the window. `submit`, `move_cursor`, `collect` and `cancel` leave every other ready token ready, and the first two leave as many samples held as there were.
+- **A preview drops nothing if its token already fits, or never could.** Otherwise it drops the farthest tokens first. A ready token stays ready if it and all nearer tokens fit in the budget less the previewed token's length, or if both are in the window.
+- **`work`, `collect` and `preview` start the nearest tokens first,** apart from the one that's asked for, with ties as NOTES.md says. The lanes don't start to run with one free while there's room for the nearest waiting token, except for a frame after 64 have been started or dropped.
 - `work` starts or drops at most 64 tokens for each frame that it's given.
 - A glide takes no more frames than its sound has, however long that is.
-- While `collect` makes a token that there's no room for, the batch holds just what it held before and that token.
+- While `collect` or `preview` makes a token that there's no room for, the batch holds just what it held before and that token.
 - Equal tokens share a recording, and no others do. It's kept only while one of them is owed, and while it's made and held, collecting any of them doesn't run the lanes.
 - Deeper code is given a higher pitch, until the voice's highest is reached.
-- `submit`, `set_budget`, `work`, `collect`, `cancel` and `cancel_all` don't panic, short of 2^56 tokens in a batch or samples in a token. They can still run out of memory.
+- `submit`, `set_budget`, `work`, `preview`, `collect`, `cancel` and `cancel_all` don't panic, short of 2^56 tokens in a batch or samples in a token. They can still run out of memory.
 - `Voice.new` fails just when a name is repeated, or a resonance's frequency or bandwidth isn't below half the sample rate.
 - Making a frame never allocates. That storing it doesn't either is only tested. Starting a token does allocate.
 
@@ -129,8 +152,8 @@ The proofs take the voice's tuning of each row as it is. They show that a token 
 ## What's only tested
 - The values of a token's samples equal the plain version's, under generated sequences of calls. The plain version writes a few formulas differently from src/solo.stet and src/throat.stet. test/vectors.sh compares the optimized builds too, since the proofs are of the source and not of the vector instructions, and test/long_glide.sh compares a glide of 47 minutes.
 - With no budget or an ample one, each token becomes ready at just the frame that NOTES.md's rules give, and `work` keeps to its limit (tests/schedule.tests).
-- Lowering a budget drops no more than it has to (tests/budget.tests).
-- The memory of dropped speech is freed, and a frame stays under a millisecond while a million tokens are dropped (test/large_budget.sh).
+- Lowering a budget drops no more than it has to (tests/budget.tests), and nor does a preview (tests/preview.tests and tests/window.tests).
+- The memory of dropped speech is freed, and a frame stays under a millisecond while a million tokens are dropped (test/large_budget.sh). Previewing all of a long file stays small too (test/large_preview.sh).
 - `spell` finds the right rows.
 - What's heard has the listed resonances and pitch, and at 100 Hz about the listed loudness. At higher pitches, voiced sounds can be several dB louder or softer than their rows, as Limits says.
 - With the English table and the default pitches, no pair of sounds clips, or peaks above twice the loudest sound spoken alone, and a burst is heard after any sound. test/pairs.sh tries every pair at 575 mixes of rate, depth and speed, with rates from 16,000 to 192,000. A table of your own has no such bound, so try its pairs as tests/pairs.stet does.
