@@ -125,29 +125,43 @@ bench/day.stet reads 50 made-up files of 12,000 tokens as an editor would, with 
 bench/main.stet times the package against the plain version in tests/plain.stet, which is six to ten times slower. With a million tokens queued, the first one after a jump is ready in about 0.1 ms.
 
 ## What's proved
-These hold whatever calls are made, in any order, with the batch's own tickets and with any budgets. proved.stet states most of them, and the claims on `Batch` have the rest.
+These hold whatever calls you make, in any order and with any budgets, so long as each ticket goes to its own batch. proved.stet and the claims in patter.stet state most of them.
 
-- **A token sounds the same whichever tokens share its batch.** `collect` returns the token that was submitted for that ticket, sample for sample as src/solo.stet says that it sounds alone. That covers packing it, sharing it, dropping it and every lane, in both AVX2's order of work and AVX-512's.
-- **It has exactly as many samples as the plain version gives it,** and the same word boundaries. Each word's span is around that word's own sounds, and the spans leave no gap or overlap.
-- **Each sound that's delivered lasts at least its listed minimum,** at any speed. A higher speed never makes a sound longer.
-- **A canceled token is never delivered, and leaves nothing ringing.** A lane only speaks for a token that's owed and has been started, and every other lane is silent.
-- **Every other token is delivered when it's asked for, and only once.** Until then it's in the queue, in a lane or made. `collect`, `preview`, `work` and `set_budget` always come to an end, and `work` makes progress unless it's idle or is given no frames.
-- **A preview gives exactly what collecting would, and uses nothing up.** However often a token is previewed, it's owed under the same ticket until it's collected or canceled. Afterward it's ready, unless it's longer than the whole budget. Previewing one that's ready or gone changes nothing in the batch.
-- **Between calls, a batch never holds more samples than its budget.** `held_samples` is the full length of all speech that's made or in a lane, with shared speech counted once.
-- **Working with no limit ends with just the window ready.** `is_idle` is true just when the window's tokens are ready, no others are, and no other samples are held. With no budget, the window is every token.
-- **Only tokens in the window are started,** apart from one that's asked for, and only tokens outside it are dropped, farthest first, except to preview one that's outside it. So `work` and `set_budget` leave a ready token ready if it's in the window. `submit`, `move_cursor`, `collect` and `cancel` leave every other ready token ready, and the first two leave as many samples held as there were.
-- **A preview drops nothing if its token already fits, or never could.** Otherwise it drops the farthest tokens first. A ready token stays ready if it and all nearer tokens fit in the budget less the previewed token's length, or if both are in the window.
-- **`work`, `collect` and `preview` start the nearest tokens first,** apart from the one that's asked for, with ties as NOTES.md says. The lanes don't start to run with one free while there's room for the nearest waiting token, except for a frame after 64 have been started or dropped.
-- `work` starts or drops at most 64 tokens for each frame that it's given.
-- A glide takes no more frames than its sound has, however long that is.
-- While `collect` or `preview` makes a token that there's no room for, the batch holds just what it held before and that token.
-- Equal tokens share a recording, and no others do. It's kept only while one of them is owed, and while it's made and held, collecting any of them doesn't run the lanes.
-- Deeper code is given a higher pitch, until the voice's highest is reached.
-- `submit`, `set_budget`, `work`, `preview`, `collect`, `cancel` and `cancel_all` don't panic, short of 2^56 tokens in a batch or samples in a token. They can still run out of memory.
-- `Voice.new` fails just when a name is repeated, or a resonance's frequency or bandwidth isn't below half the sample rate.
-- Making a frame never allocates. That storing it doesn't either is only tested. Starting a token does allocate.
+The proofs show that a token always gets the same samples, and not that those sound right. They take the filter settings that a voice works out for each sound on trust. They're also about the source code, and not the vector instructions that it's built into.
 
-The proofs take the voice's tuning of each row as it is. They show that a token always gets the same samples, and not that those sound right.
+**What you hear**
+- A token sounds the same whichever tokens share its batch, and however often it's dropped and made again. You get the token that you submitted, sample for sample as it sounds alone (src/solo.stet).
+- It has exactly the sample count and word boundaries of the plain version, which speaks one sample at a time (tests/plain.stet). Each word's span covers that word's own sounds, with no gap or overlap.
+- Each sound lasts at least its listed minimum, at any speed. That time includes its glide, which always ends within the sound, and any closing fade. A higher speed never makes a sound longer.
+- Deeper code is given a higher pitch, up to the voice's highest.
+
+**Collecting, previewing and canceling**
+- A canceled token is never delivered, and leaves nothing ringing. A lane is silent unless it's making a token that's still owed.
+- Every other token is delivered when you collect it, and only once.
+- A preview gives exactly what collecting would. However often you preview a token, it stays owed under the same ticket.
+- After a preview the token is ready, unless it's longer than the whole budget. Previewing one that's ready or gone changes nothing in the batch.
+- Equal tokens share their speech, and no others do. While that speech is made and held, collecting any of them doesn't make it again. It's let go once none of them is owed.
+
+**The order of work**
+- The nearest waiting token is started first, with ties as NOTES.md says. A token that you collect or preview may start out of turn. That it goes ahead of the others is only tested.
+- No lane is left free while the nearest waiting token has room to start. There are two exceptions: for one frame after 64 tokens have been started or dropped, and while you collect or preview a token that there's no room for.
+- `work` starts or drops at most 64 tokens for each frame that you give it. Given at least one frame, it makes progress unless the batch is idle.
+- Working with no limit ends with the batch idle. `is_idle` is true just when the window's tokens are ready, no others are, and no other samples are held. With no budget, the window is every token.
+
+**With a budget**
+- Between calls, a batch never holds more samples than its budget. That counts all speech that's made or half made, at its full length, and shared speech once. The memory that it really takes is only tested.
+- To collect or preview a token that there's no room for, the batch goes over by at most that token's length.
+- Only tokens in the window are started, apart from one that you collect or preview.
+- `work` and `set_budget` drop only tokens outside the window, farthest first.
+- `submit`, `move_cursor`, `collect` and `cancel` leave every other ready token ready. The first two don't change how many samples are held.
+- A preview drops nothing if its token fits beside what's already held, or is longer than the whole budget. Otherwise it drops the farthest tokens first.
+- Previewing a token in the window leaves the window's ready tokens ready. Previewing one outside it leaves ready the nearest tokens that fit in the rest of the budget, after the previewed token's length.
+
+**Hangs and failures**
+- `collect`, `preview`, `work` and `set_budget` always come to an end.
+- Those four, `submit`, `cancel` and `cancel_all` don't panic, short of 2^56 tokens in a batch or samples in a token. They can still run out of memory.
+- `Voice.new` refuses a table just when a name is repeated, or a resonance's frequency or bandwidth isn't below half the sample rate. A table that it accepts may still crack, as Limits says.
+- The filters make a frame without allocating memory. That storing the frame doesn't allocate either is only tested. Starting a token does allocate.
 
 ## What's only tested
 - The values of a token's samples equal the plain version's, under generated sequences of calls. The plain version writes a few formulas differently from src/solo.stet and src/throat.stet. test/vectors.sh compares the optimized builds too, since the proofs are of the source and not of the vector instructions, and test/long_glide.sh compares a glide of 47 minutes.
