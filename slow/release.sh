@@ -1,5 +1,5 @@
 #!/bin/sh
-# A program that adds the package as README.md says can be released. It takes several minutes, so the
+# A program that adds the package as README.md says can be released. It takes about ten minutes, so the
 # gate doesn't run it. Run it from the package's folder after changing any code or claim.
 #
 # Such a release proves the package's claims again, and `stet add` leaves proofs/ behind. So each
@@ -55,3 +55,32 @@ fn main() {
 }
 END
 expect_release_to_print "2688 held, 896 previewed, ready true, owed false"
+
+# Which claims a release proves, and how it searches, depends on what the program calls. So each
+# call is also tried with as few others as it can be.
+number=0
+while read -r calls; do
+  echo "A program with: $calls"
+  number=$((number + 1))
+  start_project "calls-$number" <<END
+$its_table
+
+fn main() {
+  var batch = Batch.new(Voice.new([voiced("aa", 720, 1180)]))
+  token = Token { words: batch.voice.spell(["aa"]) }
+  $calls
+  Console.print("{token.words.size} word")
+}
+END
+  expect_release_to_print "1 word" </dev/null
+done <<'END'
+batch.move_cursor(1)
+batch.cancel_all()
+batch.set_budget(100)
+batch.work(batch.held_samples())
+batch.move_cursor(if batch.is_idle() { 1 } else { 2 })
+ticket = batch.submit(token, 0); Log.line("{batch.has(ticket)} {batch.is_ready(ticket)}")
+batch.cancel(batch.submit(token, 0))
+_ = batch.collect(batch.submit(token, 0))
+_ = batch.preview(batch.submit(token, 0))
+END
