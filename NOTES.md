@@ -20,6 +20,7 @@ The ticket for previews says that a token is ready afterward, and doesn't mentio
 12. Working with no limit always ends, with just the window ready, however large the file is and wherever the cursor has been.
 13. A preview gives exactly the samples and word boundaries that collecting the token would.
 14. However often I preview a token, it's still delivered once when I collect it, unless I've canceled it.
+15. A program that imports the package can be released, whichever calls it uses.
 
 ## Other rules
 - A sound's length is rounded up to whole frames of 32 samples, so none is ever left out.

@@ -4,7 +4,7 @@ A Stet package that synthesizes code as speech ahead of time, so that a programm
 You supply the tokens as speech sounds, and a table of those sounds. You get 16-bit mono samples and word boundaries. The package uses no clock, thread, file or audio device.
 
 ## Using it
-Add it with `stet add PATH speech/patter`, where PATH is this folder.
+Add it with `stet add PATH speech/patter`, where PATH is this folder. Your program's `stet release` then needs nothing more. It proves the package's claims that your calls reach, which takes up to a minute the first time.
 
 ```stet
 import speech/patter { Batch, Length, Resonance, Sound, Token, Voice }
@@ -168,6 +168,7 @@ The proofs show that a token always gets the same samples, and not that those so
 - With no budget or an ample one, each token becomes ready at just the frame that NOTES.md's rules give, and `work` keeps to its limit (tests/schedule.tests).
 - Lowering a budget drops no more than it has to (tests/budget.tests), and nor does a preview (tests/preview.tests and tests/window.tests).
 - The memory of dropped speech is freed, and a frame stays under a millisecond while a million tokens are dropped (test/large_budget.sh). Previewing all of a long file stays small too (test/large_preview.sh).
+- A program that adds the package can be released. slow/release.sh tries that in new projects, for each call. It takes a few minutes and isn't part of `stet test`, so run it after changing any code or claim.
 - `spell` finds the right rows.
 - What's heard has the listed resonances and pitch, and at 100 Hz about the listed loudness. At higher pitches, voiced sounds can be several dB louder or softer than their rows, as Limits says.
 - With the English table and the default pitches, no pair of sounds clips, or peaks above twice the loudest sound spoken alone, and a burst is heard after any sound. test/pairs.sh tries every pair at 575 mixes of rate, depth and speed, with rates from 16,000 to 192,000. A table of your own has no such bound, so try its pairs as tests/pairs.stet does.

@@ -1,5 +1,5 @@
 #!/bin/sh
-# A program that adds the package as README.md says can be released. It takes about ten minutes, so the
+# A program that adds the package as README.md says can be released. It takes a few minutes, so the
 # gate doesn't run it. Run it from the package's folder after changing any code or claim.
 #
 # Such a release proves the package's claims again, and `stet add` leaves proofs/ behind. So each

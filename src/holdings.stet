@@ -101,6 +101,14 @@ pub fn Holdings.add(edit self, id: TokenId, recording: RecordingId) {
     if @started.has(other) { other.serial != id.serial }
   }
 
+  claim every other: TokenId {
+    @started.has(other) == (other == id or (old @started).has(other))
+  }
+
+  claim every other: RecordingId {
+    @spares.has(other) == (other != recording and (old @spares).has(other))
+  }
+
   @started.add(id)
   @spares.swap_remove(recording)
 }

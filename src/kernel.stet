@@ -97,6 +97,14 @@ inline fn Tunings.gain(self) -> Stages {
 
   var gain = [zeros; resonance_count]
   for stage in 0..resonance_count {
+    // The prover can find this for itself, but only by a long search.
+    invariant every done in 0..stage {
+      every lane: Lane {
+        root = @gain_root[done][lane]
+        identical(gain[done][lane], (root * root) * (root * root))
+      }
+    }
+
     for lane in 0..lane_count {
       root = @gain_root[stage][lane]
       gain[stage][lane] = (root * root) * (root * root)
@@ -263,17 +271,10 @@ pub inline fn Kernel.render(edit self, edit frames: [Frame; lane_count], record:
   @imaginary = imaginary
   @sources = sources
   unpack(pairs, edit frames)
-  prove every lane: Lane {
-    every at in 0..frame_size {
-      is_split(pairs[at / 2][lane], frames[lane], at / 2)
-        and holds_pair(pairs[at / 2][lane], (old self).throat(lane).glided(), at / 2)
-    }
-  }
 
-  prove every lane: Lane {
-    every at in 0..frame_size {
-      frames[lane][at] == (old self).throat(lane).glided().after_samples(at + 1).sample()
-    }
+  // Each caller proves this again for its own closure, so the long part is kept in a lemma.
+  prove every lane: Lane { frames[lane] == (old self).throat(lane).frame() } by {
+    pairs_make_frame(pairs, lane, frames[lane], (old self).throat(lane))
   }
 }
 
@@ -435,6 +436,12 @@ inline fn Tunings.resonate(
 inline fn pack(first: F32, second: F32) -> u32 {
   claim i16.wrap(result) == first.to_int_clamped(-32_767, 32_767)
   claim i16.wrap(result >> 16) == second.to_int_clamped(-32_767, 32_767)
+
+  // Without this, an importing program's release may not find the proof.
+  proof halves_read_back(
+    first.to_int_clamped(-32_767, 32_767),
+    second.to_int_clamped(-32_767, 32_767),
+  )
 
   low = u32.wrap(first.to_int_clamped(-32_767, 32_767))
   high = u32.wrap(second.to_int_clamped(-32_767, 32_767))

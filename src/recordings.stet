@@ -177,8 +177,7 @@ pub fn Recordings.share(edit self, token: Token, voice: Voice) -> RecordingId fa
     }
   }
 
-  id = @by_token.find_or_add_by(@packed, _ => Recording.new(token))
-  prove @by_token.by_id.values.size == old @by_token.by_id.values.size + Int(not (old self).has(id))
+  id = find_or_add(edit @by_token, @packed, token)
   prove @by_token.at(id).owed == (old self).owed(id)
   @by_token.at(id).owed += 1
   proof total_follows(@ids, id, @by_token, old @by_token)
@@ -260,7 +259,7 @@ pub fn Recordings.release(edit self, id: RecordingId) {
   recording.owed -= 1
   if recording.owed == 0 {
     @held -= recording.held
-    _ = @by_token.remove(id)
+    remove(edit @by_token, id)
   }
 
   proof total_follows(@ids, id, @by_token, old @by_token)
@@ -292,4 +291,23 @@ pub fn Recordings.drop(edit self, id: RecordingId) -> Speech? {
   speech = @by_token.at(id).speech.take()
   @hold(id, 0)
   speech
+}
+
+// A NamedIdMap claims nothing about its size. In an importing program's release, the prover only
+// works that out in functions as small as these two.
+fn find_or_add(
+  edit by_token: NamedIdMap<Packed, Recording>,
+  packed: Packed,
+  token: Token,
+) -> RecordingId {
+  claim by_token.by_id.values.size
+    == old by_token.by_id.values.size + Int(not (old by_token).has(result))
+
+  by_token.find_or_add_by(packed, _ => Recording.new(token))
+}
+
+fn remove(edit by_token: NamedIdMap<Packed, Recording>, id: RecordingId) {
+  claim by_token.by_id.values.size == old by_token.by_id.values.size - Int((old by_token).has(id))
+
+  _ = by_token.remove(id)
 }

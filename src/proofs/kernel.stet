@@ -52,3 +52,23 @@ spec fn is_split(pair: u32, frame: Frame, at: Int) -> Bool {
     and frame[2 * at] == i16.wrap(pair)
     and frame[2 * at + 1] == i16.wrap(pair >> 16)
 }
+
+proof fn pairs_make_frame(pairs: Pairs, lane: Lane, frame: Frame, throat: Throat) {
+  require every at in 0..pair_count { holds_pair(pairs[at][lane], throat.glided(), at) }
+  require every at in 0..pair_count { is_split(pairs[at][lane], frame, at) }
+  claim frame == throat.frame()
+
+  prove every at in 0..frame_size {
+    is_split(pairs[at / 2][lane], frame, at / 2)
+      and holds_pair(pairs[at / 2][lane], throat.glided(), at / 2)
+  }
+
+  prove every at in 0..frame_size { frame[at] == throat.glided().after_samples(at + 1).sample() }
+}
+
+proof fn halves_read_back(low: Int, high: Int) {
+  require -32_767 <= low <= 32_767, -32_767 <= high <= 32_767
+
+  spec pair = (u32.wrap(low) & 0xffff) | (u32.wrap(high) <<% 16)
+  claim i16.wrap(pair) == low and i16.wrap(pair >> 16) == high by bits
+}
