@@ -1,9 +1,7 @@
 # Notes
 
 ## Open questions
-The ticket for previews says that a token is ready afterward, and doesn't mention budgets.
-1. **Is it all right that a token longer than the whole budget isn't ready after a preview?** Keeping it would break rule 10, so it's heard and left waiting, and each preview makes it again.
-2. **Should a preview drop tokens in the window to keep one that's outside it?** It does, farthest first, since a full window leaves no other room. That's an exception to the earlier "a ready token stays ready while it's in the window". The other choice is to leave the previewed token waiting, and make it again each time.
+None.
 
 ## Rules that must always hold
 1. A token sounds the same whichever tokens share its batch.

@@ -104,6 +104,7 @@ The *window* is the longest run of the owed tokens, nearest first, whose speech 
 - **A repeat may be ready early.** It shares its twin's speech and takes no lane, so `is_ready` and `is_idle` can turn true after fewer frames than if each were made afresh.
 - **There are no threads.** All the work is done inside your calls.
 - **A sound has one gain at every pitch,** so it's louder when a harmonic lands on a resonance. With the English table, sounds are -2 to +1 dB from their rows at depth 0, -1 to +3 dB at depth 8, and -14 to +8 dB at depth 25. With a lowest pitch of 220 Hz they're -3 to +7 dB even at depth 0, and at 1,000 Hz some clip.
+- **A token with no buzz sounds the same at every depth,** since hiss has no pitch. To mark the depth of a bracket or an operator, give it a voiced sound.
 - **A ticket is only for its own batch.** Another batch takes it for one of its own if the two were submitted at the same position and in the same turn, and then previews, collects or cancels the wrong token.
 - **The rule against cracks covers the English table alone.** In random speech-like tables, 4 of 37,500 pairs peaked above both 15,000 and twice the loudest sound alone. With bandwidths of a few hertz, or resonances below the pitch, even a quiet table can clip.
 - **A token that's asked for waits for a free lane.** That's about 1.5 ms behind sixteen tokens of 25 words, and 80 ms behind sixteen of 1,000.
