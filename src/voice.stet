@@ -34,12 +34,16 @@ UnknownSound is Shown {
   }
 }
 
-// No two sounds have one name, and every resonance is below half the rate.
+// No two sounds have one name. Every resonance, even a pause's, has a frequency from 50 Hz to 45%
+// of the rate, and a bandwidth of at least 20 Hz and below half the rate.
 spec fn is_good_table(sounds: [Sound], rate: Int) -> Bool {
   every row, sound in sounds {
     (every earlier in 0..row { sounds[earlier].name != sound.name })
       and every resonance in sound.resonances {
-        2 * resonance.frequency < rate and 2 * resonance.bandwidth < rate
+        50 <= resonance.frequency
+          and 100 * resonance.frequency <= 45 * rate
+          and 20 <= resonance.bandwidth
+          and 2 * resonance.bandwidth < rate
       }
   }
 }
