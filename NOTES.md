@@ -19,6 +19,7 @@ None.
 13. A preview gives exactly the samples and word boundaries that collecting the token would.
 14. However often I preview a token, it's still delivered once when I collect it, unless I've canceled it.
 15. A program that imports the package can be released, whichever calls it uses.
+16. A table is refused just when it repeats a name or has a resonance outside the limits. Even in a pause, a frequency goes from 50 Hz to 45% of the sample rate, and a bandwidth from 20 Hz to below half the rate.
 
 ## Other rules
 - A sound's length is rounded up to whole frames of 32 samples, so none is ever left out.
@@ -29,6 +30,7 @@ None.
 - At most 64 tokens are started or dropped for each frame of work, so a long run of repeats doesn't hold up the caller. Dropping speech that only waiting tokens share counts as one of those.
 - A token that has a lane keeps it when the cursor moves, until a budget drops it. A short token can finish before a nearer, longer one.
 - Of two positions that are equally near, the later goes first. Tokens at one position go in the order that they were submitted.
+- A table with several faults is refused for the first: by row, then the name, and then each resonance as it's listed, frequency first.
 - A sound may list its resonances in any order. Its lowest glides to the next sound's lowest, and so on up.
 - Loudness is set once for each row, at the voice's lowest pitch. It's within about 2 dB for the English table at 100 Hz, and further off at higher pitches or with narrower resonances. It can dip by about 3 dB during a glide. A table that's too loud clips.
 - `spell` splits a word at its spaces, so a sound whose name is empty or has a space can only be found by `row_of`.

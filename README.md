@@ -57,6 +57,32 @@ fn main() {
 
 Finished speech takes 2.6 MB for each minute. Equal tokens share one copy, which with no budget stays in memory until the last of them is collected or canceled. So submit a whole file at once, and not a line at a time. To change speed, cancel the tokens and submit them again. To change voice, make a new batch and drop the old tickets, since another batch may mistake them for its own. src/sounds.stet explains each column of the table.
 
+## Writing a table
+Each sound needs its own name and five resonances. Every resonance, even a pause's, has to be within these limits, since beyond them a sound can crack at full scale beside another.
+
+| | At least | At most | Otherwise `Voice.new` fails with |
+|-|-|-|-|
+| Frequency | 50 Hz | 45% of the sample rate | `resonance_too_low` or `resonance_too_high` |
+| Bandwidth | 20 Hz | Just under half the sample rate | `resonance_too_narrow` or `resonance_too_wide` |
+
+The failure names the sound. The English table needs a rate of 16,000. For 8,000, cap its frequencies at 3,600.
+
+A pause is a row with no buzz or hiss. The sounds beside it still glide to and from its resonances, so give it a vowel's, and not placeholders. This one is safe with the English table:
+
+```stet
+pause = Sound {
+  name: "_",
+  length: Length { usual: 80ms, minimum: 10ms },
+  resonances: [
+    Resonance { frequency: 500, bandwidth: 200 },
+    Resonance { frequency: 1500, bandwidth: 300 },
+    Resonance { frequency: 2500, bandwidth: 300 },
+    Resonance { frequency: 3300, bandwidth: 300 },
+    Resonance { frequency: 3600, bandwidth: 300 },
+  ],
+}
+```
+
 ## Hearing a line twice
 Keep the line's tickets, and preview them as often as you like. `play` stands for your own audio output.
 
@@ -106,7 +132,7 @@ The *window* is the longest run of the owed tokens, nearest first, whose speech 
 - **A sound has one gain at every pitch,** so it's louder when a harmonic lands on a resonance. With the English table, sounds are -2 to +1 dB from their rows at depth 0, -1 to +3 dB at depth 8, and -14 to +8 dB at depth 25. With a lowest pitch of 220 Hz they're -3 to +7 dB even at depth 0, and at 1,000 Hz some clip.
 - **A token with no buzz sounds the same at every depth,** since hiss has no pitch. To mark the depth of a bracket or an operator, give it a voiced sound.
 - **A ticket is only for its own batch.** Another batch takes it for one of its own if the two were submitted at the same position and in the same turn, and then previews, collects or cancels the wrong token.
-- **The rule against cracks covers the English table alone.** In random speech-like tables, 4 of 37,500 pairs peaked above both 15,000 and twice the loudest sound alone. With bandwidths of a few hertz, or resonances below the pitch, even a quiet table can clip.
+- **The rule against cracks covers the English table alone.** In random speech-like tables, 4 of 37,500 pairs peaked above both 15,000 and twice the loudest sound alone. With very narrow or very wide bandwidths, or resonances below the pitch, even a quiet table that's within the limits can clip.
 - **A token that's asked for waits for a free lane.** That's about 1.5 ms behind sixteen tokens of 25 words, and 80 ms behind sixteen of 1,000.
 - **The closing fade is inside the last sound's length,** so up to 4 ms of that sound's minimum is fading.
 
@@ -161,7 +187,7 @@ The proofs show that a token always gets the same samples, and not that those so
 **Hangs and failures**
 - `collect`, `preview`, `work` and `set_budget` always come to an end.
 - Those four, `submit`, `cancel` and `cancel_all` don't panic, short of 2^56 tokens in a batch or samples in a token. They can still run out of memory.
-- `Voice.new` refuses a table just when a name is repeated, or a resonance's frequency or bandwidth isn't below half the sample rate. A table that it accepts may still crack, as Limits says.
+- `Voice.new` refuses a table just when a name is repeated, or a resonance is outside the limits in Writing a table. That the refusal names the right sound and limit is only tested. A table that it accepts may still crack, as Limits says.
 - The filters make a frame without allocating memory. That storing the frame doesn't allocate either is only tested. Starting a token does allocate.
 
 ## What's only tested
@@ -173,6 +199,7 @@ The proofs show that a token always gets the same samples, and not that those so
 - `spell` finds the right rows.
 - What's heard has the listed resonances and pitch, and at 100 Hz about the listed loudness. At higher pitches, voiced sounds can be several dB louder or softer than their rows, as Limits says.
 - With the English table and the default pitches, no pair of sounds clips, or peaks above twice the loudest sound spoken alone, and a burst is heard after any sound. test/pairs.sh tries every pair at 575 mixes of rate, depth and speed, with rates from 16,000 to 192,000. A table of your own has no such bound, so try its pairs as tests/pairs.stet does.
+- Fitted to a rate of 8,000, no English pair clips at speed 100 or 300. The pause above doesn't crack beside any English sound, and falls silent (tests/limits.tests).
 
 ## What's checked at run time
-A number outside its type's range is the caller's mistake, and panics. Sample rates go from 8,000 to 192,000, pitches up to 1,000 Hz, and a sound's usual length up to an hour, with a minimum that's no longer.
+A number outside its type's range is the caller's mistake, and panics. Frequencies and bandwidths start at 1 Hz, sample rates go from 8,000 to 192,000, pitches up to 1,000 Hz, and a sound's usual length up to an hour, with a minimum that's no longer.

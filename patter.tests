@@ -103,7 +103,7 @@ test "a sound that overloads its filters spoils neither its neighbors nor its la
     buzz: 99,
     hiss: 100,
     glide: 0,
-    resonances: samples.resonances([1; 5], 1),
+    resonances: samples.resonances([50; 5], 20),
   }
 
   voice = Voice.new([samples.vowel(), wild], 16_000)

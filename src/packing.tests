@@ -12,7 +12,7 @@ test "a token is unpacked as it was" (sample: SampleToken) {
 }
 
 test "numbers that need several bytes are kept whole" {
-  voice = Voice.new(List.filled_by(257, row => Sound { ..vowel(), name: "{row}" }), 9000)
+  voice = Voice.new(List.filled_by(257, row => Sound { ..vowel(), name: "{row}" }), 10_000)
   token = Token { words: [[126, 127, 255, 256], []], depth: 1 << 56, speed: Int.max_value() }
   expect round_trip(token, voice) == token
 }

@@ -8,6 +8,7 @@ pub const resonance_count = 5
 pub type Hertz = Int where it >= 1
 pub type Percent = Int where 0 <= it <= 100
 
+// `Voice.new` has limits for both, which apply to a pause too.
 pub data Resonance { frequency: Hertz, bandwidth: Hertz }
 
 pub data Sound {
@@ -21,11 +22,6 @@ pub data Sound {
   // How much of its length it takes to glide from the sound before. A burst has 0, and the second
   // half of a diphthong has close to 100.
   glide: Percent = 30,
-}
-
-// A resonance has to fit below half the sample rate, or it would be heard at another frequency.
-pub fn Resonance.fits(self, rate: SampleRate) -> Bool {
-  max(@frequency, @bandwidth) < rate.ceil_div(2)
 }
 
 // A resonator whose state is a complex number. Each sample multiplies the state by the pole and
@@ -91,7 +87,7 @@ fn Sound.poles(self, rate: SampleRate) -> List<Complex> {
 // Each filter's gain is the most that amplifies neither source, even one that this sound doesn't
 // use. Otherwise what's left of the sound before would be amplified into a click.
 pub fn tune(sound: Sound, rate: SampleRate, pitch: Hertz) -> Tuning {
-  require sound.resonances.all(resonance => resonance.fits(rate))
+  require sound.resonances.all(each => max(each.frequency, each.bandwidth) < rate.ceil_div(2))
 
   poles = sound.poles(rate)
   var bands = source_spectrum(rate, pitch), filters = [Filter {}; resonance_count]

@@ -1,11 +1,5 @@
 import ../tests/samples
 
-test "a resonance has to fit below half the sample rate" {
-  expect Resonance { frequency: 3999, bandwidth: 3999 }.fits(8000)
-  expect not Resonance { frequency: 4000, bandwidth: 100 }.fits(8000)
-  expect not Resonance { frequency: 100, bandwidth: 4000 }.fits(8000)
-}
-
 test "a pause has no source" {
   tuning = tune(samples.pause(), 16_000, 100)
   expect tuning.buzz == 0.0 and tuning.hiss == 0.0

@@ -11,12 +11,32 @@ test "a table can't use a name twice" {
 }
 
 test "a table has to suit its sample rate" {
-  expect Voice.new([samples.vowel(), samples.hiss()], 13_600) fails :resonance_too_high("s")
-  expect Voice.new([samples.vowel(), samples.hiss()], 13_602) succeeds
+  expect Voice.new([samples.vowel(), samples.hiss()], 15_111) fails :resonance_too_high("s")
+  expect Voice.new([samples.vowel(), samples.hiss()], 15_112) succeeds
 }
 
-test "at an odd rate, the last whole frequency below half of it is allowed" {
-  highest = Sound { ..samples.vowel(), resonances: samples.resonances([5512; 5], 5512) }
-  expect Voice.new([highest], 11_025) succeeds
-  expect Voice.new([highest], 11_024) fails :resonance_too_high("a")
+fn with_resonance(at: Size, frequency: Int, bandwidth: Int) -> List<Sound> {
+  var sound = samples.vowel()
+  sound.resonances[at] = Resonance { frequency, bandwidth }
+  [Sound { ..samples.vowel(), name: "fine" }, sound]
+}
+
+test "at an odd rate, the last whole numbers within the limits are allowed" {
+  expect Voice.new(with_resonance(0, each(50, 4961), each(20, 5512)), 11_025) succeeds
+  expect Voice.new(with_resonance(0, 4961, 100), 11_024) fails :resonance_too_high("a")
+  expect Voice.new(with_resonance(0, 500, 5512), 11_024) fails :resonance_too_wide("a")
+}
+
+test "a refusal names the sound and the limit that it broke" {
+  (frequency, bandwidth, message) = each(
+    (49, 100, "a has a frequency below 50 Hz"),
+    (7201, 100, "a has a frequency above 45% of the sample rate"),
+    (Int.max_value(), 100, "a has a frequency above 45% of the sample rate"),
+    (500, 19, "a has a bandwidth below 20 Hz"),
+    (500, 8000, "a has a bandwidth that isn't below half the sample rate"),
+    (500, Int.max_value(), "a has a bandwidth that isn't below half the sample rate"),
+  )
+
+  expect Voice.new(with_resonance(each(0..5), frequency, bandwidth), 16_000) fails error
+    and "{error}" == message
 }

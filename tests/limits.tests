@@ -1,6 +1,7 @@
 // Tables at and just beyond the limits on a resonance.
-import patter { Length, Resonance, Sound, Voice }
+import patter { Batch, Length, Resonance, Sound, Speech, Speed, Token, Voice }
 import ../demo/english
+import ./listening { peak }
 
 fn english_capped_at(highest: Int) -> List<Sound> {
   var sounds = english.sounds()
@@ -25,16 +26,66 @@ fn english_with_pause(frequency: Int, bandwidth: Int) -> List<Sound> {
 
 test "the English table needs a rate at which its highest frequency is at most 45%" {
   expect Voice.new(english.sounds(), 16_000) succeeds
-  expect Voice.new(english.sounds(), each(15_999, 14_401)) fails _
+  expect Voice.new(english.sounds(), each(15_999, 14_401)) fails :resonance_too_high(_)
 }
 
 test "at a rate of 8,000, its frequencies have to be capped at 3,600" {
   expect Voice.new(english_capped_at(3600), 8000) succeeds
-  expect Voice.new(english_capped_at(each(3999, 3601)), 8000) fails _
+  expect Voice.new(english_capped_at(each(3999, 3601)), 8000) fails :resonance_too_high(_)
 }
 
 test "a pause's resonances have the same limits as any other's" {
   expect Voice.new(english_with_pause(50, 20)) succeeds
-  (frequency, bandwidth) = each((1, 1), (49, 100), (500, 19))
-  expect Voice.new(english_with_pause(frequency, bandwidth)) fails _
+  expect Voice.new(english_with_pause(1, 1)) fails :resonance_too_low("_")
+  expect Voice.new(english_with_pause(49, 100)) fails :resonance_too_low("_")
+  expect Voice.new(english_with_pause(500, 19)) fails :resonance_too_narrow("_")
+}
+
+// Speaks a token for each row of the table, with these rows before it and those after.
+fn speak_each(voice: Voice, before: List<Int>, after: List<Int>, speed: Speed) -> List<Speech> {
+  var batch = Batch.new(voice)
+  tickets = List.filled_by(voice.sounds.size, row => {
+    batch.submit(Token { words: [before, [row], after], speed }, 0)
+  })
+
+  tickets.map(ticket => batch.collect(ticket) else panic("it was submitted"))
+}
+
+test "capped at 3,600, no pair clips at a rate of 8,000" {
+  set_time_limit(120s)
+  voice = Voice.new(english_capped_at(3600), 8000)
+  speed = each(100, 300)
+  for first in 0..voice.sounds.size {
+    for speech in speak_each(voice, [first], [], speed) { expect peak(speech.samples) < 32_767 }
+  }
+}
+
+fn readme_pause() -> Sound {
+  Sound {
+    name: "_",
+    length: Length { usual: 80ms, minimum: 10ms },
+    resonances: [
+      Resonance { frequency: 500, bandwidth: 200 },
+      Resonance { frequency: 1500, bandwidth: 300 },
+      Resonance { frequency: 2500, bandwidth: 300 },
+      Resonance { frequency: 3300, bandwidth: 300 },
+      Resonance { frequency: 3600, bandwidth: 300 },
+    ],
+  }
+}
+
+test "README.md's pause falls silent after any sound" {
+  voice = Voice.new(english.sounds() + [readme_pause()])
+  for speech in speak_each(voice, [], [voice.row_of("_")], 100) {
+    expect peak(speech.samples) <= 15_000
+    expect peak(speech.samples.last_items(441)) == 0
+  }
+}
+
+test "neither that pause nor one at the lower limits cracks beside any sound" {
+  voice = Voice.new(each(english.sounds() + [readme_pause()], english_with_pause(50, 20)))
+  (uw, pause) = (voice.row_of("uw"), voice.row_of("_"))
+  for speech in speak_each(voice, [uw, pause], [pause], 100) {
+    expect peak(speech.samples) <= 15_000
+  }
 }
