@@ -1,5 +1,5 @@
 import patter { Batch, Speech, Token }
-import ../tests/listening { level, peak }
+import ../tests/listening { level, peak, quietest_level }
 
 test "stops and diphthongs take two rows each" {
   voice = Voice.new(sounds(), 16_000)
@@ -31,6 +31,21 @@ test "a burst doesn't amplify what's ringing from the sound before" {
   (word, rate, depth, speed) = each(("ao t", 192_000, 13, 200), ("z t", 131_569, 5, 98))
   table_rows = sounds().filter(sound => word.words().has(sound.name))
   expect peak(say(Voice.new(table_rows, rate), [word], depth, speed).samples) < 12_500
+}
+
+test "there's no hole in sort" {
+  heard = say(Voice.new(sounds()), ["s ao r -t t"], 0, 100).samples
+  expect heard.size == 8768
+  expect level(heard[2450..2890]) >= 1.6
+}
+
+test "there's no hole at the start of switch or true" {
+  (first, second, rate, sample_count, join, least) =
+    each(("s", "w", 16_000, 2720, 1600, 1.6), ("t", "r", 22_050, 2464, 896, 1.55))
+
+  speech = say(Voice.new(sounds(), rate), [first, second], 0, 100)
+  expect speech.samples.size == sample_count and speech.words[1].start == join
+  expect (try quietest_level(speech.samples[join..sample_count - 32], rate / 50)) >= least
 }
 
 test "each sound settles at its listed loudness, after a vowel or a z" {
