@@ -1,10 +1,11 @@
 // Speaks every pair of English sounds at many rates, depths and speeds, and exits with 1 if any
 // cracks or loses its burst. It's a program so that it runs optimized.
 import cli
-import patter { Batch, SampleRate, Speech, Speed, Token, Voice }
+import patter { Voice }
 import random
 import ../demo/english
 import ./listening { level, peak }
+import ./sweeping { Setting, draw_by_octave, fastest, speak_each_after }
 
 // Listens to every pair of English sounds.
 data Options {
@@ -14,11 +15,8 @@ data Options {
 
 Options is cli.Cli
 
-data Setting { rate: SampleRate, depth: Size, speed: Speed }
-
 const full_scale = 32_767
-const deepest = 25   // Deeper code has the same pitch.
-const fastest = 750  // From here on, every sound is at its minimum.
+const deepest = 25  // Deeper code has the same pitch.
 
 fn main() -> u8 {
   options = cli.read<Options>("pairs") catch e { return cli.report(e) }
@@ -54,11 +52,6 @@ fn draw_setting(edit rng: random.Rng) -> Setting {
   }
 }
 
-// Each doubling is as likely as any other.
-fn draw_by_octave(edit rng: random.Rng, low: Int, high: Int) -> Int {
-  (F64(low) * (F64(high) / F64(low)).pow(rng.float())).to_int() else panic("it's at most high")
-}
-
 fn first_fault(setting: Setting) -> Text? {
   voice = Voice.new(english.sounds(), setting.rate)
   alone = speak_each_after([], voice, setting)
@@ -80,16 +73,4 @@ fn first_fault(setting: Setting) -> Text? {
   }
 
   none
-}
-
-// Speaks a token for each row of the table, with `opening` as its first word and the row as its
-// second.
-fn speak_each_after(opening: [Int], voice: Voice, setting: Setting) -> List<Speech> {
-  var batch = Batch.new(voice)
-  tickets = List.filled_by(voice.sounds.size, row => {
-    words: List<List<Int>> = [copy opening, [row]]
-    batch.submit(Token { words, depth: setting.depth, speed: setting.speed }, 0)
-  })
-
-  tickets.map(ticket => batch.collect(ticket) else panic("it was submitted"))
 }
