@@ -1,5 +1,5 @@
 import patter { Batch, Speech, Token }
-import ../tests/listening { level, peak, quietest_level }
+import ../tests/listening { level, peak, quietest_level, strength }
 
 test "stops and diphthongs take two rows each" {
   voice = Voice.new(sounds(), 16_000)
@@ -46,6 +46,18 @@ test "there's no hole at the start of switch or true" {
   speech = say(Voice.new(sounds(), rate), [first, second], 0, 100)
   expect speech.samples.size == sample_count and speech.words[1].start == join
   expect (try quietest_level(speech.samples[join..sample_count - 32], rate / 50)) >= least
+}
+
+test "one vowel glides evenly into another, for as long as its row says" {
+  // This ~y lasts 800 ms, and glides for 90% of that. Its second resonance rises from 1,180 Hz to
+  // 2,050, so it passes a harmonic of the pitch at each of these times.
+  (ms, hertz) = each((100, 1300), (350, 1600), (600, 1900))
+  speech = say(Voice.new(sounds(), 16_000), ["aa", "~y"], 0, 10)
+  middle = speech.words[1].start + ms * 16
+  heard = speech.samples[middle - 160..middle + 160]
+  for beside in [hertz - 100, hertz + 100] {
+    expect strength(heard, hertz, 16_000) > strength(heard, beside, 16_000)
+  }
 }
 
 test "each sound settles at its listed loudness, after a vowel or a z" {

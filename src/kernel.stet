@@ -4,7 +4,7 @@
 part proofs/kernel
 
 import ./pitch { Pitch }
-import ./sounds { Filter, Tuning, resonance_count }
+import ./sounds { Drive, Filter, Tuning, resonance_count }
 import ./throat { Throat, blended, ringing_kept }
 import ./timing { SampleRate, frame_size }
 
@@ -32,12 +32,20 @@ const zeros: Row = [0.0; lane_count]
 // decay into subnormal floats, which would slow every lane down many times over.
 const bias: F32 = 1e-6
 
+// A Drive for each lane.
+data Drives { power: Row = zeros, boost: Row = zeros }
+
+spec fn Drives.get(self, lane: Lane) -> Drive { Drive { power: @power[lane], boost: @boost[lane] } }
+
+inline fn Drives.amplitude(self, lane: Lane) -> F32 { @power[lane].sqrt() * @boost[lane] }
+
 // A Tuning for each lane.
 data Tunings {
-  buzz: Row = zeros,
-  hiss: Row = zeros,
+  buzz: Drives = Drives {},
+  hiss: Drives = Drives {},
   pole_real: Stages = [zeros; resonance_count],
   pole_imaginary: Stages = [zeros; resonance_count],
+  radius_squared: Stages = [zeros; resonance_count],
   gain_root: Stages = [zeros; resonance_count],
   reach: Stages = [zeros; resonance_count],
 }
@@ -50,13 +58,14 @@ spec fn Tunings.get(self, lane: Lane) -> Tuning {
     @filter(3, lane),
     @filter(4, lane),
   ]
-  Tuning { buzz: @buzz[lane], hiss: @hiss[lane], filters }
+  Tuning { buzz: @buzz.get(lane), hiss: @hiss.get(lane), filters }
 }
 
 spec fn Tunings.filter(self, stage: Stage, lane: Lane) -> Filter {
   Filter {
     pole_real: @pole_real[stage][lane],
     pole_imaginary: @pole_imaginary[stage][lane],
+    radius_squared: @radius_squared[stage][lane],
     gain_root: @gain_root[stage][lane],
     reach: @reach[stage][lane],
   }
@@ -71,11 +80,14 @@ inline fn Tunings.set(edit self, lane: Lane, tuning: Tuning) {
     identical(@get(at), if at == lane { tuning } else { (old self).get(at) })
   }
 
-  put(edit @buzz, lane, tuning.buzz)
-  put(edit @hiss, lane, tuning.hiss)
+  put(edit @buzz.power, lane, tuning.buzz.power)
+  put(edit @buzz.boost, lane, tuning.buzz.boost)
+  put(edit @hiss.power, lane, tuning.hiss.power)
+  put(edit @hiss.boost, lane, tuning.hiss.boost)
   for stage in 0..resonance_count {
     put(edit @pole_real[stage], lane, tuning.filters[stage].pole_real)
     put(edit @pole_imaginary[stage], lane, tuning.filters[stage].pole_imaginary)
+    put(edit @radius_squared[stage], lane, tuning.filters[stage].radius_squared)
     put(edit @gain_root[stage], lane, tuning.filters[stage].gain_root)
     put(edit @reach[stage], lane, tuning.filters[stage].reach)
   }
@@ -380,8 +392,9 @@ inline fn Kernel.excite(self, edit sources: Sources) -> Row {
 
   var row = zeros
   for lane in 0..lane_count {
-    hiss = F32(i32.wrap(sources.noise[lane])).mul_add(@now.hiss[lane] / 2_147_483_648.0, bias)
-    row[lane] = sources.wave[lane].mul_add(@now.buzz[lane], hiss)
+    noise = F32(i32.wrap(sources.noise[lane]))
+    hiss = noise.mul_add(@now.hiss.amplitude(lane) / 2_147_483_648.0, bias)
+    row[lane] = sources.wave[lane].mul_add(@now.buzz.amplitude(lane), hiss)
     sources.wave[lane] = buzz(sources.phase[lane], @half_period[lane])
     sources.phase[lane] = climb(sources.phase[lane], @phase_step[lane])
     sources.noise[lane] = scramble(sources.noise[lane])
@@ -503,8 +516,10 @@ inline fn Kernel.glide(edit self) -> Stages {
     @glide_frames[lane] = max(frames, 1) - 1
   }
 
-  approach(edit @now.buzz, @target.buzz, remaining)
-  approach(edit @now.hiss, @target.hiss, remaining)
+  approach(edit @now.buzz.power, @target.buzz.power, remaining)
+  approach(edit @now.buzz.boost, @target.buzz.boost, remaining)
+  approach(edit @now.hiss.power, @target.hiss.power, remaining)
+  approach(edit @now.hiss.boost, @target.hiss.boost, remaining)
   spec before = self
   for stage in 0..resonance_count {
     invariant identical(self, Kernel { ..before, now: @now })
@@ -524,6 +539,12 @@ inline fn Kernel.glide(edit self) -> Stages {
 
     approach(edit @now.pole_real[stage], @target.pole_real[stage], remaining)
     approach(edit @now.pole_imaginary[stage], @target.pole_imaginary[stage], remaining)
+    approach(edit @now.radius_squared[stage], @target.radius_squared[stage], remaining)
+    hold_out(
+      edit @now.pole_real[stage],
+      edit @now.pole_imaginary[stage],
+      @now.radius_squared[stage],
+    )
     approach(edit @now.gain_root[stage], @target.gain_root[stage], remaining)
     reach_before = @now.reach[stage]
     approach(edit @now.reach[stage], @target.reach[stage], remaining)
@@ -540,6 +561,23 @@ inline fn Kernel.glide(edit self) -> Stages {
   }
 
   kept
+}
+
+// Moves each pole out toward its radius. This falls a little short and never goes beyond, so the
+// filter stays stable, and it needs no division or square root.
+inline fn hold_out(edit real: Row, edit imaginary: Row, radius_squared: Row) {
+  claim every lane: Lane {
+    (a, b) = ((old real)[lane], (old imaginary)[lane])
+    stretch = (radius_squared[lane] - a.mul_add(a, b * b)).mul_add(0.5, 1.0)
+    identical(real[lane], a * stretch) and identical(imaginary[lane], b * stretch)
+  }
+
+  for lane in 0..lane_count {
+    (a, b) = (real[lane], imaginary[lane])
+    stretch = (radius_squared[lane] - a.mul_add(a, b * b)).mul_add(0.5, 1.0)
+    real[lane] = a * stretch
+    imaginary[lane] = b * stretch
+  }
 }
 
 // A filter still rings with what it was given before. Where the new tuning would make that ringing

@@ -56,6 +56,47 @@ test "a lane that's silenced in the middle of a glide is as good as new" {
   expect level(kernel.listen(lane, 4)) == 0.0
 }
 
+type Frequency = Int where 50 <= it <= 7200
+type Bandwidth = Int where 20 <= it < 8000
+
+fn chain_at(frequency: Frequency, bandwidth: Bandwidth) -> Tuning {
+  resonances = samples.resonances([frequency; 5], bandwidth)
+  tune(Sound { ..samples.vowel(), resonances }, rate, 100)
+}
+
+fn Kernel.radius(self) -> F32 { @now.pole_real[0][0].hypot(@now.pole_imaginary[0][0]) }
+
+test "a gliding pole is never farther out than both of its ends, and arrives exactly" (
+  from: (Frequency, Bandwidth),
+  to: (Frequency, Bandwidth),
+  frames: u8,
+) {
+  var kernel = Kernel.new()
+  (first, second) = (chain_at(from.0, from.1), chain_at(to.0, to.1))
+  farthest = max(first.filters[0].radius_squared, second.filters[0].radius_squared).sqrt()
+  kernel.glide_to(0, first, 0)
+  _ = kernel.glide()
+  kernel.glide_to(0, second, frames)
+  for _ in 0..=frames {
+    _ = kernel.glide()
+    expect kernel.radius() <= farthest + 1e-6
+  }
+
+  expect kernel.now == kernel.target
+}
+
+test "a resonance stays narrow while it glides a long way" {
+  var kernel = Kernel.new()
+  kernel.glide_to(0, chain_at(4000, 100), 0)
+  _ = kernel.glide()
+  steady = kernel.radius()
+  kernel.glide_to(0, chain_at(600, 100), 12)
+  for _ in 0..12 {
+    _ = kernel.glide()
+    expect 1.0 - kernel.radius() < 2.0 * (1.0 - steady)
+  }
+}
+
 test "a glide moves on with every frame, however long it is" {
   // The last is the longest sound's.
   frames: Countdown = each(8, 1 << 24, 1 << 25, 2_160_000_000 - 1)

@@ -30,6 +30,9 @@ pub data Sound {
 pub data Filter {
   pole_real: F32 = 0.0,
   pole_imaginary: F32 = 0.0,
+  // The pole's distance from 0 sets the bandwidth. A glide holds the pole out at that radius, since
+  // a straight line between two poles cuts inside them, where the filter would hardly ring.
+  radius_squared: F32 = 0.0,
   // The fourth root of the input's gain, so that a glide's even steps change the gain by nearly
   // even ratios. The five gains multiply, so even steps in the gains themselves would swell midway.
   gain_root: F32 = 0.0,
@@ -38,10 +41,22 @@ pub data Filter {
   reach: F32 = 0.0,
 }
 
-// What a lane is set to. `buzz` and `hiss` scale sources that swing between -1 and 1.
+// How hard the buzz or the hiss drives the filters. It swings between -1 and 1, and is scaled by
+// the square root of `power`, times `boost`. Each takes its own even steps in a glide.
+pub data Drive {
+  // What's to be heard of it. The powers of buzz and hiss add up, so their total doesn't sag while
+  // one gives way to the other.
+  power: F32 = 0.0,
+  // Makes up for what the filters take from it, even if this sound doesn't use it. The filters of
+  // an `s` pass little buzz, which would hold back the next vowel until they had nearly become its
+  // own.
+  boost: F32 = 0.0,
+}
+
+// What a lane is set to.
 pub data Tuning {
-  buzz: F32 = 0.0,
-  hiss: F32 = 0.0,
+  buzz: Drive = Drive {},
+  hiss: Drive = Drive {},
   filters: [Filter; resonance_count] = [Filter {}; resonance_count],
 }
 
@@ -95,17 +110,20 @@ pub fn tune(sound: Sound, rate: SampleRate, pitch: Hertz) -> Tuning {
     amplify(edit bands, at => power_response(pole, at))
     power = max(bands.sum(band => band.buzz), bands.sum(band => band.hiss))
     amplify(edit bands, _ => 1.0 / power)
+    (real, imaginary) = (F32(pole.real), F32(pole.imaginary))
     filters[stage] = Filter {
-      pole_real: F32(pole.real),
-      pole_imaginary: F32(pole.imaginary),
+      pole_real: real,
+      pole_imaginary: imaginary,
+      // It's rounded as a lane would round it, so that the pole of a steady sound is left alone.
+      radius_squared: real.mul_add(real, imaginary * imaginary),
       gain_root: F32((1.0 / power.sqrt()).pow(0.25)),
     }
   }
 
   measure_reaches(edit filters, poles, bands)
   Tuning {
-    buzz: amplitude(sound.buzz, bands.sum(band => band.buzz)),
-    hiss: amplitude(sound.hiss, bands.sum(band => band.hiss)),
+    buzz: drive(sound.buzz, bands.sum(band => band.buzz)),
+    hiss: drive(sound.hiss, bands.sum(band => band.hiss)),
     filters,
   }
 }
@@ -154,7 +172,13 @@ fn squared_distances(pole: Complex, at: Complex) -> (F64, F64) {
   (to_pole, to_conjugate)
 }
 
+// Speech needs up to about this much. Filters that all but block a source would ask for thousands,
+// and that would crack as soon as a glide began to open them.
+const greatest_boost = 6.0
+
 // Both sources are spread evenly from -1 to 1, so each has a power of a third.
-fn amplitude(level: Percent, power_gain: F64) -> F32 {
-  F32(32_767.0 * F64(level) / 100.0 * (3.0 / power_gain).sqrt())
+fn drive(level: Percent, power_gain: F64) -> Drive {
+  amplitude = 32_767.0 * F64(level) / 100.0 * (3.0 / power_gain).sqrt()
+  boost = min(1.0 / power_gain.sqrt(), greatest_boost)
+  Drive { power: F32((amplitude / boost).powi(2)), boost: F32(boost) }
 }

@@ -2,7 +2,7 @@ import ../tests/samples
 
 test "a pause has no source" {
   tuning = tune(samples.pause(), 16_000, 100)
-  expect tuning.buzz == 0.0 and tuning.hiss == 0.0
+  expect tuning.buzz.power == 0.0 and tuning.hiss.power == 0.0
 }
 
 test "it doesn't matter in what order a sound lists its resonances" {
@@ -13,10 +13,11 @@ test "it doesn't matter in what order a sound lists its resonances" {
 
 test "the most extreme resonances give stable filters and finite levels" {
   rate = each(8000, 191_999, 192_000)
-  highest = (rate - 1) / 2
-  resonances = samples.resonances([each(1, highest); 5], each(1, highest))
-  tuning = tune(Sound { ..samples.vowel(), hiss: each(1, 100), resonances }, rate, each(1, 1000))
-  expect tuning.buzz.is_finite() and tuning.hiss.is_finite()
+  resonances = samples.resonances([each(50, rate * 45 / 100); 5], each(20, (rate - 1) / 2))
+  level = each(1, 100)
+  sound = Sound { ..samples.vowel(), buzz: level, hiss: level, resonances }
+  tuning = tune(sound, rate, each(1, 1000))
+  expect [tuning.buzz, tuning.hiss].all(each => each.power.is_finite() and each.boost.is_finite())
   for filter in tuning.filters {
     expect filter.pole_real.hypot(filter.pole_imaginary) < 1.0 and filter.gain_root.is_finite()
     expect filter.reach > 0.0 and filter.reach.is_finite()

@@ -3,7 +3,7 @@
 
 part proofs/throat
 
-import ./sounds { Filter, Tuning, resonance_count }
+import ./sounds { Drive, Filter, Tuning, resonance_count }
 import ./timing { frame_size }
 
 // All that a lane remembers. With the defaults, it's silent.
@@ -69,8 +69,8 @@ pub spec fn Throat.glided(self) -> Throat {
   share = @share_left()
   var next = self
   next.glide_frames = max(@glide_frames - 1, 0)
-  next.now.buzz = blend(@now.buzz, @target.buzz, share)
-  next.now.hiss = blend(@now.hiss, @target.hiss, share)
+  next.now.buzz = blended_drive(@now.buzz, @target.buzz, share)
+  next.now.hiss = blended_drive(@now.hiss, @target.hiss, share)
   for stage in 0..resonance_count {
     filter = blended(@now.filters[stage], @target.filters[stage], share)
     kept = ringing_kept(@now.filters[stage], filter)
@@ -82,10 +82,19 @@ pub spec fn Throat.glided(self) -> Throat {
   next
 }
 
+spec fn blended_drive(from: Drive, to: Drive, share: F32) -> Drive {
+  Drive { power: blend(from.power, to.power, share), boost: blend(from.boost, to.boost, share) }
+}
+
 pub spec fn blended(from: Filter, to: Filter, share: F32) -> Filter {
+  a = blend(from.pole_real, to.pole_real, share)
+  b = blend(from.pole_imaginary, to.pole_imaginary, share)
+  radius_squared = blend(from.radius_squared, to.radius_squared, share)
+  stretch = (radius_squared - a.mul_add(a, b * b)).mul_add(0.5, 1.0)
   Filter {
-    pole_real: blend(from.pole_real, to.pole_real, share),
-    pole_imaginary: blend(from.pole_imaginary, to.pole_imaginary, share),
+    pole_real: a * stretch,
+    pole_imaginary: b * stretch,
+    radius_squared,
     gain_root: blend(from.gain_root, to.gain_root, share),
     reach: blend(from.reach, to.reach, share),
   }
@@ -134,7 +143,9 @@ pub spec fn Throat.signal_into(self, stage: Int) -> F32 {
   decreases 2 * stage
 
   if stage > 0 { return @ringing(stage - 1).1 }
-  @wave.mul_add(@now.buzz, F32(i32.wrap(@noise)).mul_add(@now.hiss / 2_147_483_648.0, 1e-6))
+  buzz = @now.buzz.power.sqrt() * @now.buzz.boost
+  hiss = @now.hiss.power.sqrt() * @now.hiss.boost
+  @wave.mul_add(buzz, F32(i32.wrap(@noise)).mul_add(hiss / 2_147_483_648.0, 1e-6))
 }
 
 // A filter's state after the coming sample.

@@ -78,13 +78,21 @@ type Throat {
 
 fn Throat.move_toward(edit self, target: Tuning, frames_between: Int) {
   share = F32(frames_between) / F32(frames_between + 1)
-  @tuning.buzz = blend(@tuning.buzz, target.buzz, share)
-  @tuning.hiss = blend(@tuning.hiss, target.hiss, share)
+  @tuning.buzz.power = blend(@tuning.buzz.power, target.buzz.power, share)
+  @tuning.buzz.boost = blend(@tuning.buzz.boost, target.buzz.boost, share)
+  @tuning.hiss.power = blend(@tuning.hiss.power, target.hiss.power, share)
+  @tuning.hiss.boost = blend(@tuning.hiss.boost, target.hiss.boost, share)
   for stage, goal in target.filters {
     edit filter = @tuning.filters[stage]
-    filter.pole_real = blend(filter.pole_real, goal.pole_real, share)
-    filter.pole_imaginary = blend(filter.pole_imaginary, goal.pole_imaginary, share)
     filter.gain_root = blend(filter.gain_root, goal.gain_root, share)
+
+    // The pole steps straight toward its goal, and then back out to its radius.
+    real = blend(filter.pole_real, goal.pole_real, share)
+    imaginary = blend(filter.pole_imaginary, goal.pole_imaginary, share)
+    filter.radius_squared = blend(filter.radius_squared, goal.radius_squared, share)
+    shortfall = filter.radius_squared - real.mul_add(real, imaginary * imaginary)
+    filter.pole_real = real * (1.0 + shortfall / 2.0)
+    filter.pole_imaginary = imaginary * (1.0 + shortfall / 2.0)
 
     // What's still ringing mustn't come out louder than it did.
     reach = blend(filter.reach, goal.reach, share)
@@ -104,6 +112,8 @@ fn Throat.add_frame(edit self, edit samples: List<i16>) {
 
   step = F32(2 * @pitch) / F32(@rate)
   half_period = F32(@rate) / F32(2 * @pitch)
+  buzz_scale = @tuning.buzz.power.sqrt() * @tuning.buzz.boost
+  hiss_scale = @tuning.hiss.power.sqrt() * @tuning.hiss.boost
   for _ in 0..32 {
     @phase += step
     if @phase >= 1.0 { @phase -= 2.0 }
@@ -113,7 +123,7 @@ fn Throat.add_frame(edit self, edit samples: List<i16>) {
     @noise = @noise *% 1_664_525 +% 1_013_904_223
     hiss = F32(i32.wrap(@noise)) / 2_147_483_648.0
 
-    var signal = buzz.mul_add(@tuning.buzz, hiss.mul_add(@tuning.hiss, 1e-6))
+    var signal = buzz.mul_add(buzz_scale, hiss.mul_add(hiss_scale, 1e-6))
     for stage, filter in @tuning.filters {
       (x, y) = @states[stage]
       gain = (filter.gain_root * filter.gain_root) * (filter.gain_root * filter.gain_root)
