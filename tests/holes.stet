@@ -32,8 +32,15 @@ fn main() -> u8 {
   if failed == 0 { 0 } else { 1 }
 }
 
+// At each of these, an unlucky stretch of noise once canceled the buzz of a z or a zh.
+const found: List<Setting> = [
+  Setting { rate: 113_659, depth: 7, speed: 200 },
+  Setting { rate: 98_691, depth: 5, speed: 116 },
+  Setting { rate: 106_251, depth: 6, speed: 159 },
+]
+
 fn settings(options: Options) -> List<Setting> {
-  var all = List<Setting>(), rng = random.new(options.seed)
+  var all = copy found, rng = random.new(options.seed)
   for rate in [16_000, 22_050, 44_100, 48_000, 192_000] {
     for depth in [0, options.deepest / 2, options.deepest] {
       for speed in [options.slowest, 200, 400, fastest] { all.push(Setting { rate, depth, speed }) }
