@@ -33,11 +33,15 @@ const zeros: Row = [0.0; lane_count]
 const bias: F32 = 1e-6
 
 // A Drive for each lane.
-data Drives { power: Row = zeros, boost: Row = zeros }
+data Drives { power: Row = zeros, boost_root: Row = zeros }
 
-spec fn Drives.get(self, lane: Lane) -> Drive { Drive { power: @power[lane], boost: @boost[lane] } }
+spec fn Drives.get(self, lane: Lane) -> Drive {
+  Drive { power: @power[lane], boost_root: @boost_root[lane] }
+}
 
-inline fn Drives.amplitude(self, lane: Lane) -> F32 { @power[lane].sqrt() * @boost[lane] }
+inline fn Drives.amplitude(self, lane: Lane) -> F32 {
+  @power[lane].sqrt() * (@boost_root[lane] * @boost_root[lane])
+}
 
 // A Tuning for each lane.
 data Tunings {
@@ -81,9 +85,9 @@ inline fn Tunings.set(edit self, lane: Lane, tuning: Tuning) {
   }
 
   put(edit @buzz.power, lane, tuning.buzz.power)
-  put(edit @buzz.boost, lane, tuning.buzz.boost)
+  put(edit @buzz.boost_root, lane, tuning.buzz.boost_root)
   put(edit @hiss.power, lane, tuning.hiss.power)
-  put(edit @hiss.boost, lane, tuning.hiss.boost)
+  put(edit @hiss.boost_root, lane, tuning.hiss.boost_root)
   for stage in 0..resonance_count {
     put(edit @pole_real[stage], lane, tuning.filters[stage].pole_real)
     put(edit @pole_imaginary[stage], lane, tuning.filters[stage].pole_imaginary)
@@ -517,9 +521,9 @@ inline fn Kernel.glide(edit self) -> Stages {
   }
 
   approach(edit @now.buzz.power, @target.buzz.power, remaining)
-  approach(edit @now.buzz.boost, @target.buzz.boost, remaining)
+  approach(edit @now.buzz.boost_root, @target.buzz.boost_root, remaining)
   approach(edit @now.hiss.power, @target.hiss.power, remaining)
-  approach(edit @now.hiss.boost, @target.hiss.boost, remaining)
+  approach(edit @now.hiss.boost_root, @target.hiss.boost_root, remaining)
   spec before = self
   for stage in 0..resonance_count {
     invariant identical(self, Kernel { ..before, now: @now })

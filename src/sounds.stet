@@ -42,15 +42,15 @@ pub data Filter {
 }
 
 // How hard the buzz or the hiss drives the filters. It swings between -1 and 1, and is scaled by
-// the square root of `power`, times `boost`. Each takes its own even steps in a glide.
+// the square root of `power`, times a boost. Each field takes even steps in a glide.
 pub data Drive {
   // What's to be heard of it. The powers of buzz and hiss add up, so their total doesn't sag while
   // one gives way to the other.
   power: F32 = 0.0,
-  // Makes up for what the filters take from it, even if this sound doesn't use it. The filters of
-  // an `s` pass little buzz, which would hold back the next vowel until they had nearly become its
-  // own.
-  boost: F32 = 0.0,
+  // The boost makes up for what the filters take from it, even if this sound doesn't use it. Those
+  // of an `s` pass little buzz, which would hold back the next vowel for most of its glide. This is
+  // the boost's square root, since even steps in the boost itself would swell midway.
+  boost_root: F32 = 0.0,
 }
 
 // What a lane is set to.
@@ -180,5 +180,5 @@ const greatest_boost = 6.0
 fn drive(level: Percent, power_gain: F64) -> Drive {
   amplitude = 32_767.0 * F64(level) / 100.0 * (3.0 / power_gain).sqrt()
   boost = min(1.0 / power_gain.sqrt(), greatest_boost)
-  Drive { power: F32((amplitude / boost).powi(2)), boost: F32(boost) }
+  Drive { power: F32((amplitude / boost).powi(2)), boost_root: F32(boost.sqrt()) }
 }

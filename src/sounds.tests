@@ -17,7 +17,9 @@ test "the most extreme resonances give stable filters and finite levels" {
   level = each(1, 100)
   sound = Sound { ..samples.vowel(), buzz: level, hiss: level, resonances }
   tuning = tune(sound, rate, each(1, 1000))
-  expect [tuning.buzz, tuning.hiss].all(each => each.power.is_finite() and each.boost.is_finite())
+  expect [tuning.buzz, tuning.hiss].all(
+    each => each.power.is_finite() and each.boost_root.is_finite()
+  )
   for filter in tuning.filters {
     expect filter.pole_real.hypot(filter.pole_imaginary) < 1.0 and filter.gain_root.is_finite()
     expect filter.reach > 0.0 and filter.reach.is_finite()

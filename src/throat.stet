@@ -83,7 +83,10 @@ pub spec fn Throat.glided(self) -> Throat {
 }
 
 spec fn blended_drive(from: Drive, to: Drive, share: F32) -> Drive {
-  Drive { power: blend(from.power, to.power, share), boost: blend(from.boost, to.boost, share) }
+  Drive {
+    power: blend(from.power, to.power, share),
+    boost_root: blend(from.boost_root, to.boost_root, share),
+  }
 }
 
 pub spec fn blended(from: Filter, to: Filter, share: F32) -> Filter {
@@ -143,8 +146,8 @@ pub spec fn Throat.signal_into(self, stage: Int) -> F32 {
   decreases 2 * stage
 
   if stage > 0 { return @ringing(stage - 1).1 }
-  buzz = @now.buzz.power.sqrt() * @now.buzz.boost
-  hiss = @now.hiss.power.sqrt() * @now.hiss.boost
+  buzz = @now.buzz.power.sqrt() * (@now.buzz.boost_root * @now.buzz.boost_root)
+  hiss = @now.hiss.power.sqrt() * (@now.hiss.boost_root * @now.hiss.boost_root)
   @wave.mul_add(buzz, F32(i32.wrap(@noise)).mul_add(hiss / 2_147_483_648.0, 1e-6))
 }
 

@@ -79,9 +79,9 @@ type Throat {
 fn Throat.move_toward(edit self, target: Tuning, frames_between: Int) {
   share = F32(frames_between) / F32(frames_between + 1)
   @tuning.buzz.power = blend(@tuning.buzz.power, target.buzz.power, share)
-  @tuning.buzz.boost = blend(@tuning.buzz.boost, target.buzz.boost, share)
+  @tuning.buzz.boost_root = blend(@tuning.buzz.boost_root, target.buzz.boost_root, share)
   @tuning.hiss.power = blend(@tuning.hiss.power, target.hiss.power, share)
-  @tuning.hiss.boost = blend(@tuning.hiss.boost, target.hiss.boost, share)
+  @tuning.hiss.boost_root = blend(@tuning.hiss.boost_root, target.hiss.boost_root, share)
   for stage, goal in target.filters {
     edit filter = @tuning.filters[stage]
     filter.gain_root = blend(filter.gain_root, goal.gain_root, share)
@@ -112,8 +112,8 @@ fn Throat.add_frame(edit self, edit samples: List<i16>) {
 
   step = F32(2 * @pitch) / F32(@rate)
   half_period = F32(@rate) / F32(2 * @pitch)
-  buzz_scale = @tuning.buzz.power.sqrt() * @tuning.buzz.boost
-  hiss_scale = @tuning.hiss.power.sqrt() * @tuning.hiss.boost
+  buzz_scale = @tuning.buzz.power.sqrt() * (@tuning.buzz.boost_root * @tuning.buzz.boost_root)
+  hiss_scale = @tuning.hiss.power.sqrt() * (@tuning.hiss.boost_root * @tuning.hiss.boost_root)
   for _ in 0..32 {
     @phase += step
     if @phase >= 1.0 { @phase -= 2.0 }

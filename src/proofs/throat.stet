@@ -13,9 +13,9 @@ proof fn glide_is_quiet(throat: Throat) {
 
   share = throat.share_left()
   zeros_stay_zero(throat.now.buzz.power, throat.target.buzz.power, share, 1.0)
-  zeros_stay_zero(throat.now.buzz.boost, throat.target.buzz.boost, share, 1.0)
+  zeros_stay_zero(throat.now.buzz.boost_root, throat.target.buzz.boost_root, share, 1.0)
   zeros_stay_zero(throat.now.hiss.power, throat.target.hiss.power, share, 1.0)
-  zeros_stay_zero(throat.now.hiss.boost, throat.target.hiss.boost, share, 1.0)
+  zeros_stay_zero(throat.now.hiss.boost_root, throat.target.hiss.boost_root, share, 1.0)
   prove every stage in 0..resonance_count {
     next = throat.glided()
     next.now.filters[stage] == Filter {}
