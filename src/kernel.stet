@@ -4,7 +4,7 @@
 part proofs/kernel
 
 import ./pitch { Pitch }
-import ./sounds { Drive, Filter, Tuning, resonance_count }
+import ./sounds { Drive, Filter, Tuning, noise_seed, resonance_count }
 import ./throat { Throat, blended, ringing_kept }
 import ./timing { SampleRate, frame_size }
 
@@ -225,7 +225,7 @@ pub fn Kernel.restart(edit self, lane: Lane, pitch: Pitch, rate: SampleRate) {
   @phase_step[lane] = step
   @half_period[lane] = half_period
   @sources.wave[lane] = buzz(step, half_period)
-  @sources.noise[lane] = scramble(0)
+  @sources.noise[lane] = scramble(noise_seed)
   @sources.phase[lane] = climb(step, step)
 }
 

@@ -5,6 +5,11 @@ import ./timing { Length, SampleRate }
 // The number of filters in a lane's chain.
 pub const resonance_count = 5
 
+// Where every token's noise starts. Most of a z's hiss goes through its lowest resonance, where an
+// unlucky stretch can cancel the buzz and leave a hole. This seed was picked from many for having
+// none early in a token. To try another, run test/holes.sh with tens of thousands of draws.
+pub const noise_seed: u32 = 1_090_162
+
 pub type Hertz = Int where it >= 1
 pub type Percent = Int where 0 <= it <= 100
 

@@ -3,7 +3,7 @@
 
 part proofs/throat
 
-import ./sounds { Drive, Filter, Tuning, resonance_count }
+import ./sounds { Drive, Filter, Tuning, noise_seed, resonance_count }
 import ./timing { frame_size }
 
 // All that a lane remembers. With the defaults, it's silent.
@@ -23,7 +23,7 @@ pub spec data Throat {
 // Where every token at this pitch starts from.
 pub spec fn Throat.new(pitch: Int, rate: Int) -> Throat {
   (phase_step, half_period) = (F32(2 * pitch) / F32(rate), F32(rate) / F32(2 * pitch))
-  Throat { phase_step, half_period, phase: phase_step }.with_next_sources()
+  Throat { phase_step, half_period, noise: noise_seed, phase: phase_step }.with_next_sources()
 }
 
 pub spec fn Throat.aimed_at(self, target: Tuning, frames: Size) -> Throat {

@@ -1,9 +1,9 @@
 // The plain version, which speaks one token, one sample at a time. It shares only the tuning of
-// each sound with the package. Its floats are rounded at the same points, so that the two can be
-// compared exactly.
+// each sound and the noise's seed with the package. Its floats are rounded at the same points, so
+// that the two can be compared exactly.
 import ../src/job { Speech }
 import ../src/score { Span, Token }
-import ../src/sounds { Sound, Tuning, tune }
+import ../src/sounds { Sound, Tuning, noise_seed, tune }
 import ../src/timing { SampleRate, Speed }
 import ../src/voice { Voice }
 
@@ -72,7 +72,7 @@ type Throat {
   pitch: Int,
   tuning: Tuning = Tuning {},
   phase: F32 = 0.0,
-  noise: u32 = 0,
+  noise: u32 = noise_seed,
   states: [(F32, F32); 5] = [(0.0, 0.0); 5],
 }
 
