@@ -20,6 +20,7 @@ None.
 14. However often I preview a token, it's still delivered once when I collect it, unless I've canceled it.
 15. A program that imports the package can be released, whichever calls it uses.
 16. A table is refused just when it repeats a name or has a resonance outside the limits. Even in a pause, a frequency goes from 50 Hz to 45% of the sample rate, and a bandwidth from 20 Hz to below half the rate.
+17. Gliding from one English sound to another never leaves a hole. If each has buzz or hiss, no 20 ms from 10 ms before their join up to the closing fade is more than 8 dB below the quieter one's steady level. That's for the default pitches, depths 0 to 8, speeds from 100 up and rates from 16,000 up.
 
 ## Other rules
 - A sound's length is rounded up to whole frames of 32 samples, so none is ever left out.
@@ -32,7 +33,8 @@ None.
 - Of two positions that are equally near, the later goes first. Tokens at one position go in the order that they were submitted.
 - A table with several faults is refused for the first: by row, then the name, and then each resonance as it's listed, frequency first.
 - A sound may list its resonances in any order. Its lowest glides to the next sound's lowest, and so on up.
-- Loudness is set once for each row, at the voice's lowest pitch. It's within about 2 dB for the English table at 100 Hz, and further off at higher pitches or with narrower resonances. It can dip by about 3 dB during a glide. A table that's too loud clips.
+- Loudness is set once for each row, at the voice's lowest pitch. It's within about 2 dB for the English table at 100 Hz, and further off at higher pitches or with narrower resonances. A table that's too loud clips.
+- In a glide, the power of the buzz and of the hiss change evenly, so a sound stays loud for most of its fade into a pause.
 - `spell` splits a word at its spaces, so a sound whose name is empty or has a space can only be found by `row_of`.
 
 ## Other rules, with a budget

@@ -132,9 +132,28 @@ The *window* is the longest run of the owed tokens, nearest first, whose speech 
 - **A sound has one gain at every pitch,** so it's louder when a harmonic lands on a resonance. With the English table, sounds are -2 to +1 dB from their rows at depth 0, -1 to +3 dB at depth 8, and -14 to +8 dB at depth 25. With a lowest pitch of 220 Hz they're -3 to +7 dB even at depth 0, and at 1,000 Hz some clip.
 - **A token with no buzz sounds the same at every depth,** since hiss has no pitch. To mark the depth of a bracket or an operator, give it a voiced sound.
 - **A ticket is only for its own batch.** Another batch takes it for one of its own if the two were submitted at the same position and in the same turn, and then previews, collects or cancels the wrong token.
-- **The rule against cracks covers the English table alone.** In random speech-like tables, 4 of 37,500 pairs peaked above both 15,000 and twice the loudest sound alone. With very narrow or very wide bandwidths, or resonances below the pitch, even a quiet table that's within the limits can clip.
+- **The rule against cracks covers the English table alone.** Of 37,500 pairs from random speech-like tables, none peaked above both 15,000 and twice the loudest sound alone. But with very narrow or very wide bandwidths, or resonances below the pitch, even a quiet table that's within the limits can clip.
+- **The rule against holes covers the English table alone,** within the range in How far a glide dips.
 - **A token that's asked for waits for a free lane.** That's about 1.5 ms behind sixteen tokens of 25 words, and 80 ms behind sixteen of 1,000.
 - **The closing fade is inside the last sound's length,** so up to 4 ms of that sound's minimum is fading.
+
+## How far a glide dips
+Take two English sounds that each have buzz or hiss, where the second glides. From 10 ms before their join up to the closing fade, no 20 ms is more than 8 dB below the quieter one's steady RMS level. That's for the default pitches, depths 0 to 8, speeds from 100 up and rates from 16,000 up. These are the deepest dips measured, over every such pair:
+
+| Settings | Dip | Pair |
+|-|-|-|
+| **Inside that range** | | |
+| The defaults, at depth 0 and speed 100 | 4.9 dB | `d w` |
+| Rates of 16,000, 22,050, 44,100 and 48,000, at each depth and six speeds | 6.1 dB | `s w` |
+| 36,000 random mixes of rate, depth and speed | 7.0 dB | `g zh` |
+| **Beyond it,** changing one thing from those four rates' settings | | |
+| Depths 9 to 25 | 8.7 dB | `aa ~y` |
+| Speeds of 50 and 70 | 8.0 dB | `v s` |
+| Speeds of 10 and 25 | 9.5 dB | `d v` |
+| A lowest pitch of 220 Hz | 8.2 dB | `iy ao` |
+| Rates of 8,000 and 11,025, with the frequencies capped at 45% | 10.3 dB | `d ~w` |
+
+A `z` or a `zh` also wavers by up to about 7 dB on its own, as its hiss beats against its buzz. Later in a token than a pair reaches, that can now and then pass 8 dB.
 
 ## The demo
 demo/ reads five lines of Python into a WAV file. Its english.stet is a full table to start from. That was checked on spectrograms and not by ear, so expect to adjust it.
@@ -199,6 +218,7 @@ The proofs show that a token always gets the same samples, and not that those so
 - `spell` finds the right rows.
 - What's heard has the listed resonances and pitch, and at 100 Hz about the listed loudness. At higher pitches, voiced sounds can be several dB louder or softer than their rows, as Limits says.
 - With the English table and the default pitches, no pair of sounds clips, or peaks above twice the loudest sound spoken alone, and a burst is heard after any sound. test/pairs.sh tries every pair at 575 mixes of rate, depth and speed, with rates from 16,000 to 192,000. A table of your own has no such bound, so try its pairs as tests/pairs.stet does.
+- No English glide dips by over 8 dB, within the range above. test/holes.sh tries every pair at 563 mixes of rate, depth and speed, and takes `--draws`, `--deepest` and `--slowest` for more.
 - Fitted to a rate of 8,000, no English pair clips at speed 100 or 300. The pause above doesn't crack beside any English sound, and falls silent (tests/limits.tests).
 
 ## What's checked at run time
