@@ -272,6 +272,7 @@ pub inline fn Kernel.render(edit self, edit frames: [Frame; lane_count], record:
     (first, second) = @next_pair(gain, edit sources, edit real, edit imaginary)
     spec before = pairs
     for lane in 0..lane_count {
+      // The earlier pairs are left alone.
       invariant every done in 0..at { pairs[done] == before[done] }
       invariant every done in 0..lane { pairs[at][done] == pack(first[done], second[done]) }
 

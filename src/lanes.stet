@@ -256,6 +256,7 @@ simd fn Lanes.render(edit self, has_frames: Bool) {
   claim @frames_left == old @frames_left
 
   @kernel.render(edit @frames, (lane, frame) => {
+    // The lanes before this one have recorded their frames.
     invariant every at: Lane {
       has_grown(@tenants[at], (old @tenants)[at], has_frames and at < lane, (old @frames)[at])
     }

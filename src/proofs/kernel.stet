@@ -58,6 +58,7 @@ proof fn pairs_make_frame(pairs: Pairs, lane: Lane, frame: Frame, throat: Throat
   require every at in 0..pair_count { is_split(pairs[at][lane], frame, at) }
   claim frame == throat.frame()
 
+  // Each sample is one half of a pair.
   prove every at in 0..frame_size {
     is_split(pairs[at / 2][lane], frame, at / 2)
       and holds_pair(pairs[at / 2][lane], throat.glided(), at / 2)
