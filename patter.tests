@@ -1,7 +1,7 @@
 import sim
-import ./tests/listening { strength }
+import ./tests/helpers/listening { strength }
+import ./tests/helpers/short_sounds { small_voice }
 import ./tests/plain { Speaker }
-import ./tests/samples { small_voice }
 
 const vowel = Token { words: [[0]] }  // 10 frames.
 
@@ -98,15 +98,15 @@ test "a token sounds the same in a crowd as it does alone" {
 
 test "a sound that overloads its filters spoils neither its neighbors nor its lane" {
   wild = Sound {
-    ..samples.vowel(),
+    ..short_sounds.vowel(),
     name: "!",
     buzz: 99,
     hiss: 100,
     glide: 0,
-    resonances: samples.resonances([50; 5], 20),
+    resonances: short_sounds.resonances([50; 5], 20),
   }
 
-  voice = Voice.new([samples.vowel(), wild], 16_000)
+  voice = Voice.new([short_sounds.vowel(), wild], 16_000)
   var batch = Batch.new(voice)
   for depth in 0..lane_count - 1 { _ = batch.submit(Token { words: [[0, 1, 0, 1]], depth }, 0) }
   speaker = Speaker.new(voice)
@@ -299,7 +299,12 @@ test "speech that only waiting tokens share goes before a ready token does" {
 }
 
 test "the extremes of rate and pitch sound as the plain version does" {
-  sound = Sound { ..samples.vowel(), hiss: 3, resonances: samples.resonances([900; 5], 200) }
+  sound = Sound {
+    ..short_sounds.vowel(),
+    hiss: 3,
+    resonances: short_sounds.resonances([900; 5], 200),
+  }
+
   pitch = each(1, 333, 1000)
   voice = Voice.new([sound], each(8000, 192_000), PitchScale { lowest: pitch, highest: pitch })
   expect alone(voice, vowel) == Speaker.new(voice).speak(vowel)

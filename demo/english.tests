@@ -1,5 +1,5 @@
 import patter { Batch, Speech, Token }
-import ../tests/listening { level, peak, quietest_level, strength }
+import ../tests/helpers/listening { level, peak, quietest_level, strength }
 
 test "stops and diphthongs take two rows each" {
   voice = Voice.new(sounds(), 16_000)

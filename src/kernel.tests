@@ -1,5 +1,5 @@
-import ../tests/listening { level, strength }
-import ../tests/samples
+import ../tests/helpers/listening { level, strength }
+import ../tests/helpers/short_sounds
 import ./sounds { Sound, tune }
 
 const rate = 16_000
@@ -27,13 +27,13 @@ fn steady(sound: Sound) -> List<i16> {
 }
 
 test "a sound is as loud as its row says" {
-  expect 8.0 < level(steady(samples.vowel())) < 12.0
-  expect 4.5 < level(steady(samples.hiss())) < 5.5
+  expect 8.0 < level(steady(short_sounds.vowel())) < 12.0
+  expect 4.5 < level(steady(short_sounds.hiss())) < 5.5
 }
 
 test "a vowel has a peak at each of its resonances" {
-  heard = steady(samples.vowel())
-  for resonance in samples.vowel().resonances {
+  heard = steady(short_sounds.vowel())
+  for resonance in short_sounds.vowel().resonances {
     for offset in [-100, 100] {
       beside = strength(heard, resonance.frequency + offset, rate)
       expect strength(heard, resonance.frequency, rate) > beside
@@ -44,9 +44,9 @@ test "a vowel has a peak at each of its resonances" {
 test "a lane that's silenced in the middle of a glide is as good as new" {
   lane = each(0..lane_count)
   var kernel = Kernel.new()
-  kernel.play(lane, Sound { ..samples.vowel(), hiss: 5 })
+  kernel.play(lane, Sound { ..short_sounds.vowel(), hiss: 5 })
   _ = kernel.listen(lane, 2)
-  kernel.glide_to(lane, tune(samples.hiss(), rate, 100), 9)
+  kernel.glide_to(lane, tune(short_sounds.hiss(), rate, 100), 9)
   expect level(kernel.listen(lane, 4)) > 0.0
   kernel.silence(lane)
 
@@ -60,8 +60,8 @@ type Frequency = Int where 50 <= it <= 7200
 type Bandwidth = Int where 20 <= it < 8000
 
 fn chain_at(frequency: Frequency, bandwidth: Bandwidth) -> Tuning {
-  resonances = samples.resonances([frequency; 5], bandwidth)
-  tune(Sound { ..samples.vowel(), resonances }, rate, 100)
+  resonances = short_sounds.resonances([frequency; 5], bandwidth)
+  tune(Sound { ..short_sounds.vowel(), resonances }, rate, 100)
 }
 
 fn Kernel.radius(self) -> F32 { @now.pole_real[0][0].hypot(@now.pole_imaginary[0][0]) }
@@ -109,9 +109,9 @@ test "a glide moves on with every frame, however long it is" {
 
 test "a long pause is silent, and doesn't decay into subnormal floats" {
   var kernel = Kernel.new()
-  kernel.play(0, samples.vowel())
+  kernel.play(0, short_sounds.vowel())
   _ = kernel.listen(0, 10)
-  kernel.glide_to(0, tune(samples.pause(), rate, 100), 3)
+  kernel.glide_to(0, tune(short_sounds.pause(), rate, 100), 3)
   _ = kernel.listen(0, 300)
   expect level(kernel.listen(0, 1)) == 0.0
   for stage in 0..resonance_count {

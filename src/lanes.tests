@@ -1,13 +1,13 @@
+import ../tests/helpers/short_sounds { ShortToken, small_voice }
 import ../tests/plain { Speaker }
-import ../tests/samples { SampleToken, small_voice }
 
 fn id(number: Size) -> RecordingId { RecordingId.from_number(u64(number)) }
 
-test "any lane speaks as the plain version does" (sample: SampleToken, lane: Lane) {
+test "any lane speaks as the plain version does" (short: ShortToken, lane: Lane) {
   voice = small_voice()
-  expected = Speaker.new(voice).speak(sample.token())
+  expected = Speaker.new(voice).speak(short.token())
   var lanes = Lanes.new()
-  lanes.start(lane, id(0), Score.new(voice, sample.token()), voice)
+  lanes.start(lane, id(0), Score.new(voice, short.token()), voice)
   expect lanes.run(1000, voice) * frame_size == expected.samples.size
   expect lanes.take_finished(lane) == (id(0), expected)
   expect lanes.token_in(lane) is none

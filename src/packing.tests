@@ -1,4 +1,4 @@
-import ../tests/samples { SampleToken, small_voice, vowel }
+import ../tests/helpers/short_sounds { ShortToken, small_voice, vowel }
 import ./sounds { Sound }
 
 fn round_trip(token: Token, voice: Voice) -> Token {
@@ -7,8 +7,8 @@ fn round_trip(token: Token, voice: Voice) -> Token {
   packed.unpack(proof_only(token))
 }
 
-test "a token is unpacked as it was" (sample: SampleToken) {
-  expect round_trip(sample.token(), small_voice()) == sample.token()
+test "a token is unpacked as it was" (short: ShortToken) {
+  expect round_trip(short.token(), small_voice()) == short.token()
 }
 
 test "numbers that need several bytes are kept whole" {

@@ -1,4 +1,4 @@
-import ../tests/samples { small_voice }
+import ../tests/helpers/short_sounds { small_voice }
 
 fn are_shared(first: Token, second: Token) -> Bool {
   voice = small_voice()

@@ -1,24 +1,30 @@
-import ../tests/samples
+import ../tests/helpers/short_sounds
 
 test "words are spelled as rows of the table" {
-  voice = samples.small_voice()
+  voice = short_sounds.small_voice()
   expect voice.spell(["s a", " a  _ s "]) == [[1, 0], [0, 2, 1]]
   expect voice.spell(["s a", "zz"]) fails :named("zz")
 }
 
 test "a table can't use a name twice" {
-  expect Voice.new([samples.vowel(), samples.hiss(), samples.vowel()]) fails :duplicate_name("a")
+  expect Voice.new([
+    short_sounds.vowel(),
+    short_sounds.hiss(),
+    short_sounds.vowel(),
+  ]) fails :duplicate_name("a")
 }
 
 test "a table has to suit its sample rate" {
-  expect Voice.new([samples.vowel(), samples.hiss()], 15_111) fails :resonance_too_high("s")
-  expect Voice.new([samples.vowel(), samples.hiss()], 15_112) succeeds
+  expect Voice.new([short_sounds.vowel(), short_sounds.hiss()], 15_111) fails :resonance_too_high(
+    "s"
+  )
+  expect Voice.new([short_sounds.vowel(), short_sounds.hiss()], 15_112) succeeds
 }
 
 fn with_resonance(at: Size, frequency: Int, bandwidth: Int) -> List<Sound> {
-  var sound = samples.vowel()
+  var sound = short_sounds.vowel()
   sound.resonances[at] = Resonance { frequency, bandwidth }
-  [Sound { ..samples.vowel(), name: "fine" }, sound]
+  [Sound { ..short_sounds.vowel(), name: "fine" }, sound]
 }
 
 test "at an odd rate, the last whole numbers within the limits are allowed" {

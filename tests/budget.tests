@@ -1,7 +1,7 @@
 // The owner's cases for a budget. The two largest are in large_budget.stet.
 import patter { Token }
-import ./reader { Reader, up_to }
-import ./two_vowels { iy }
+import ./helpers/reader { Reader, up_to }
+import ./helpers/two_vowels { iy }
 
 fn ten_around_five() -> Reader {
   var reader = Reader {}

@@ -4,8 +4,8 @@ import cli
 import patter { Batch, Sound, Speed, Token, Voice, frame_size }
 import random
 import ../demo/english
-import ./listening { level, quietest_level }
-import ./sweeping { Setting, draw_by_octave, fastest, speak_each_after }
+import ./helpers/listening { level, quietest_level }
+import ./helpers/sweeping { Setting, draw_by_octave, fastest, speak_each_after }
 
 // Finds the deepest dip in any glide between two English sounds.
 data Options {

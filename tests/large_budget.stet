@@ -2,7 +2,7 @@
 // panics if a case fails.
 import patter { Batch, Ticket, Token }
 import unix { Process }
-import ./two_vowels { aa, iy, two_vowels }
+import ./helpers/two_vowels { aa, iy, two_vowels }
 
 const minute = 960_000
 

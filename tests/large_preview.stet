@@ -2,7 +2,7 @@
 // if a case fails.
 import patter { Batch, Token }
 import unix { Process }
-import ./two_vowels { aa, iy, two_vowels }
+import ./helpers/two_vowels { aa, iy, two_vowels }
 
 const minute = 960_000
 

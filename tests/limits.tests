@@ -1,7 +1,7 @@
 // Tables at and just beyond the limits on a resonance.
 import patter { Batch, Length, Resonance, Sound, Speech, Speed, Token, Voice }
 import ../demo/english
-import ./listening { peak }
+import ./helpers/listening { peak }
 
 fn english_capped_at(highest: Int) -> List<Sound> {
   var sounds = english.sounds()

@@ -1,7 +1,7 @@
 // Drives a batch as a caller would, beside a list of what's owed and the plain version.
 import patter { Batch, Ticket, Token }
+import ./helpers/short_sounds { ShortToken, small_voice }
 import ./plain { Speaker }
-import ./samples { SampleToken, small_voice }
 
 type Line = Int where 0 <= it < 6
 type Few = Int where 1 <= it <= 20
@@ -10,7 +10,7 @@ type Budget = Int where 0 <= it <= 8000
 // A u8 picks one of the tickets so far, even one that's gone. Tokens are submitted several at a
 // time, so that they outnumber the lanes.
 type Step =
-  | submit(SampleToken, Line, Few)
+  | submit(ShortToken, Line, Few)
   | repeat(u8, Line)
   | move_cursor(Line)
   | set_budget(Budget?)
@@ -31,8 +31,8 @@ test "all that isn't canceled is delivered once, as the plain version says it" (
   var batch = Batch.new(voice), orders = List<Order>()
   for step in steps {
     match step {
-      :submit(sample, line, count) => for n in 0..count {
-        token = Token { ..sample.token(), depth: n, speed: sample.speed + 40 * n }
+      :submit(short, line, count) => for n in 0..count {
+        token = Token { ..short.token(), depth: n, speed: short.speed + 40 * n }
         orders.push(Order { ticket: batch.submit(token, line), token, owed: token })
       }
       :repeat(pick, line) => if not orders.is_empty() {

@@ -4,8 +4,8 @@ import cli
 import patter { Voice }
 import random
 import ../demo/english
-import ./listening { level, peak }
-import ./sweeping { Setting, draw_by_octave, fastest, speak_each_after }
+import ./helpers/listening { level, peak }
+import ./helpers/sweeping { Setting, draw_by_octave, fastest, speak_each_after }
 
 // Listens to every pair of English sounds.
 data Options {

@@ -1,7 +1,7 @@
 // The owner's cases for a preview, and then where a preview meets a budget.
 import patter { Span, Token }
-import ./reader { Reader, up_to }
-import ./two_vowels { aa, iy }
+import ./helpers/reader { Reader, up_to }
+import ./helpers/two_vowels { aa, iy }
 
 fn forty_after(frames: Size) -> Reader {
   var reader = Reader {}

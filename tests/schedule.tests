@@ -1,7 +1,7 @@
 // Checks when each token becomes ready, against NOTES.md's rules applied a frame at a time. What
 // the tokens sound like is left to model.tests, and a budget that's too small to window.tests.
 import patter { Batch, Ticket, Token }
-import ./samples { small_voice }
+import ./helpers/short_sounds { small_voice }
 
 data Owed { ticket: Ticket, token: Token, position: Size, is_waiting: Bool = true }
 

@@ -1,6 +1,6 @@
 // Checks a budget's rules after each of a caller's calls, with the window worked out the slow way.
 import patter { Batch, Ticket, Token }
-import ./samples { small_voice }
+import ./helpers/short_sounds { small_voice }
 
 // `was_offered` says that it has been previewed, or in the window during work, since the batch was
 // last idle, so that it may have been started.

@@ -1,8 +1,8 @@
 // A few short sounds that the tests share.
-import ../src/score { Token }
-import ../src/sounds { Resonance, Sound }
-import ../src/timing { Length }
-import ../src/voice { Voice }
+import ../../src/score { Token }
+import ../../src/sounds { Resonance, Sound }
+import ../../src/timing { Length }
+import ../../src/voice { Voice }
 
 pub fn resonances(frequencies: [Int; 5], bandwidth: Int) -> [Resonance; 5] {
   var chain = [Resonance { frequency: 1, bandwidth }; 5]
@@ -36,14 +36,14 @@ pub fn pause() -> Sound {
 // A frame is 2 ms at this rate.
 pub fn small_voice() -> Voice { Voice.new([vowel(), hiss(), pause()], 16_000) }
 
-type SampleRow = Int where 0 <= it < 3
-type SampleWord = List<SampleRow> where it.size <= 3
-type SampleWords = List<SampleWord> where it.size <= 2
-type SampleSpeed = Int where 80 <= it <= 1000
+type ShortRow = Int where 0 <= it < 3
+type ShortWord = List<ShortRow> where it.size <= 3
+type ShortWords = List<ShortWord> where it.size <= 2
+type ShortSpeed = Int where 80 <= it <= 1000
 
 // A token of the small voice, for tests to generate.
-pub data SampleToken { words: SampleWords, depth: u8, speed: SampleSpeed }
+pub data ShortToken { words: ShortWords, depth: u8, speed: ShortSpeed }
 
-pub fn SampleToken.token(self) -> Token {
+pub fn ShortToken.token(self) -> Token {
   Token { words: @words.map(word => word.map(row => Int(row))), depth: @depth, speed: @speed }
 }

@@ -1,4 +1,4 @@
-// Drives a batch by positions, as the owner's cases do.
+// Drives a batch of the two vowels, naming each token by its position.
 import patter { Batch, Speech, Ticket, Token }
 import ./two_vowels { aa, two_vowels }
 
