@@ -1,15 +1,10 @@
 import sim
 import ./tests/helpers/listening { strength }
 import ./tests/helpers/short_sounds { small_voice }
+import ./tests/helpers/speaking { speak_alone }
 import ./tests/plain { Speaker }
 
 const vowel = Token { words: [[0]] }  // 10 frames.
-
-fn alone(voice: Voice, token: Token) -> Speech {
-  var batch = Batch.new(voice)
-  ticket = batch.submit(token, 0)
-  batch.collect(ticket) else panic("it was just submitted")
-}
 
 // The first 200 of these take 10 frames each, and no two share a recording.
 fn nth_vowel(n: Size) -> Token { Token { ..vowel, depth: n % 20, speed: 100 + n / 20 } }
@@ -35,7 +30,7 @@ test "a token is delivered once" {
 }
 
 test "a token with no sounds is delivered empty" {
-  expect alone(small_voice(), Token { words: [] }) == Speech { samples: [], words: [] }
+  expect speak_alone(small_voice(), Token { words: [] }) == Speech { samples: [], words: [] }
 }
 
 test "a token that's refused leaves nothing to do" {
@@ -93,7 +88,9 @@ test "a token sounds the same in a crowd as it does alone" {
   var batch = Batch.new(voice)
   tickets = tokens.map(token => batch.submit(token, token.depth))
   batch.work()
-  for n, token in tokens { expect batch.collect(tickets[n]) == alone(voice, token) }
+  for n, token in tokens {
+    expect batch.collect(tickets[n]) == speak_alone(voice, token)
+  }
 }
 
 test "a sound that overloads its filters spoils neither its neighbors nor its lane" {
@@ -117,14 +114,14 @@ test "a sound that overloads its filters spoils neither its neighbors nor its la
 
 test "the pitch that's heard marks the depth" {
   (depth, hertz) = each((0, 100), (1, 112), (5, 160), (25, 400), (1000, 400))
-  heard = alone(small_voice(), Token { ..vowel, depth, speed: 5 }).samples
+  heard = speak_alone(small_voice(), Token { ..vowel, depth, speed: 5 }).samples
   for other in [hertz / 2, hertz - 6, hertz + 6] {
     expect strength(heard, hertz, 16_000) > 5.0 * strength(heard, other, 16_000)
   }
 }
 
 test "a token starts and ends at rest" {
-  heard = alone(small_voice(), Token { words: [[each(0, 1)]] }).samples
+  heard = speak_alone(small_voice(), Token { words: [[each(0, 1)]] }).samples
   expect heard.first() == 0 and heard.last() == 0
 }
 
@@ -279,7 +276,7 @@ test "a repeat outside the window is delivered from the speech that's held" {
   batch.work(9)
   if each(true, false) { batch.cancel(twin) }
   expect batch.held_samples() == 640 and not batch.is_ready(repeat)
-  expect batch.collect(repeat) == alone(small_voice(), vowel)
+  expect batch.collect(repeat) == speak_alone(small_voice(), vowel)
 
   // One more frame would have finished this token.
   expect not batch.is_ready(others[0])
@@ -307,5 +304,5 @@ test "the extremes of rate and pitch sound as the plain version does" {
 
   pitch = each(1, 333, 1000)
   voice = Voice.new([sound], each(8000, 192_000), PitchScale { lowest: pitch, highest: pitch })
-  expect alone(voice, vowel) == Speaker.new(voice).speak(vowel)
+  expect speak_alone(voice, vowel) == Speaker.new(voice).speak(vowel)
 }

@@ -1,5 +1,6 @@
-import patter { Batch, Speech, Token }
+import patter { Speech, Token }
 import ../tests/helpers/listening { level, peak, quietest_level, strength }
+import ../tests/helpers/speaking { peak_of_pairs, speak_alone }
 
 test "stops and diphthongs take two rows each" {
   voice = Voice.new(sounds(), 16_000)
@@ -7,9 +8,7 @@ test "stops and diphthongs take two rows each" {
 }
 
 fn say(voice: Voice, words: [Str], depth: Size, speed: Int) -> Speech {
-  var batch = Batch.new(voice)
-  ticket = batch.submit(Token { words: voice.spell(words), depth, speed }, 0)
-  batch.collect(ticket) else panic("it was just submitted")
+  speak_alone(voice, Token { words: voice.spell(words), depth, speed })
 }
 
 test "a word with a z is about as loud as its sounds are alone" {
@@ -74,29 +73,13 @@ test "each sound settles at its listed loudness, after a vowel or a z" {
   }
 }
 
-// The greatest sample in any pair of sounds.
-fn loudest_transition(depth: Size, speed: Int) -> Int {
-  var batch = Batch.new(Voice.new(sounds())), loudest = 0
-  count = batch.voice.sounds.size
-  tickets = List.filled_by(count * count, pair => {
-    batch.submit(Token { words: [[pair / count, pair % count]], depth, speed }, 0)
-  })
-
-  for ticket in tickets {
-    speech = batch.collect(ticket) else panic("it was submitted")
-    loudest = max(loudest, peak(speech.samples))
-  }
-
-  loudest
-}
-
 // A steady vowel peaks at about 10,000.
 test "no change from one sound to another clicks" {
   set_time_limit(120s)
-  expect loudest_transition(0, 300) < 12_000
+  expect peak_of_pairs(Voice.new(sounds()), 0, 300) < 12_000
 }
 
 test "nothing clips, even in deep code at top speed" {
   set_time_limit(120s)
-  expect loudest_transition(each(3, 14, 25), 1000) < 32_767
+  expect peak_of_pairs(Voice.new(sounds()), each(3, 14, 25), 1000) < 32_767
 }

@@ -1,11 +1,11 @@
 // Speaks every pair of English sounds at many rates, depths and speeds, and exits with 1 if a glide
 // leaves a hole. It's a program so that it runs optimized.
 import cli
-import patter { Batch, Sound, Speed, Token, Voice, frame_size }
-import random
+import patter { Sound, Speed, Token, Voice, frame_size }
 import ../demo/english
 import ./helpers/listening { level, quietest_level }
-import ./helpers/sweeping { Setting, draw_by_octave, fastest, speak_each_after }
+import ./helpers/speaking { speak_alone, speak_each_pair }
+import ./helpers/sweeping { Setting, fastest, fixed_settings, random_settings }
 
 // Finds the deepest dip in any glide between two English sounds.
 data Options {
@@ -40,22 +40,10 @@ const found: List<Setting> = [
 ]
 
 fn settings(options: Options) -> List<Setting> {
-  var all = copy found, rng = random.new(options.seed)
-  for rate in [16_000, 22_050, 44_100, 48_000, 192_000] {
-    for depth in [0, options.deepest / 2, options.deepest] {
-      for speed in [options.slowest, 200, 400, fastest] { all.push(Setting { rate, depth, speed }) }
-    }
-  }
-
-  for _ in 0..options.draws {
-    all.push(Setting {
-      rate: draw_by_octave(edit rng, 16_000, 192_000),
-      depth: rng.between(0, options.deepest),
-      speed: draw_by_octave(edit rng, options.slowest, fastest),
-    })
-  }
-
-  all
+  Options { draws, seed, deepest, slowest } = options
+  found
+    + fixed_settings([0, deepest / 2, deepest], [slowest, 200, 400, fastest])
+    + random_settings(draws, seed, deepest, slowest)
 }
 
 // Listens from 10 ms before each join up to the closing fade.
@@ -63,18 +51,15 @@ fn deepest_dip(setting: Setting) -> Dip {
   voice = Voice.new(english.sounds(), setting.rate)
   steady = List.filled_by(voice.sounds.size, row => steady_level(voice, row, setting.depth))
   var dips = List<Dip>()
-  for before, first in voice.sounds {
-    if is_pause(first) { continue }
-    for row, speech in speak_each_after([before], voice, setting) {
-      second = voice.sounds[row]
-      if is_pause(second) or second.glide == 0 { continue }
-      start = max(speech.words[1].start - setting.rate / 100, 0)
-      heard = speech.samples[start..speech.samples.size - frame_size]
-      quietest = quietest_level(heard, setting.rate / 50) else continue
-      decibels = 20.0 * (min(steady[before], steady[row]) / quietest).log10()
-      dips.push(Dip { decibels, pair: "{first.name} {second.name}", setting })
-    }
-  }
+  speak_each_pair(voice, setting.depth, setting.speed, (before, row, speech) => {
+    (first, second) = (voice.sounds[before], voice.sounds[row])
+    if is_pause(first) or is_pause(second) or second.glide == 0 { return }
+    start = max(speech.words[1].start - setting.rate / 100, 0)
+    heard = speech.samples[start..speech.samples.size - frame_size]
+    quietest = quietest_level(heard, setting.rate / 50) else return
+    decibels = 20.0 * (min(steady[before], steady[row]) / quietest).log10()
+    dips.push(Dip { decibels, pair: "{first.name} {second.name}", setting })
+  })
 
   dips.max_by(dip => dip.decibels) else panic("most pairs glide")
 }
@@ -83,9 +68,7 @@ fn is_pause(sound: Sound) -> Bool { sound.buzz == 0 and sound.hiss == 0 }
 
 // The sound is drawn out to about half a second, and has 100 ms to settle.
 fn steady_level(voice: Voice, row: Size, depth: Size) -> F64 {
-  var batch = Batch.new(voice)
   speed = voice.sounds[row].length.usual.ms() / 5
-  ticket = batch.submit(Token { words: [[row]], depth, speed }, 0)
-  speech = batch.collect(ticket) else panic("it was just submitted")
+  speech = speak_alone(voice, Token { words: [[row]], depth, speed })
   level(speech.samples[voice.sample_rate / 10..])
 }

@@ -1,7 +1,8 @@
 // Tables at and just beyond the limits on a resonance.
-import patter { Batch, Length, Resonance, Sound, Speech, Speed, Token, Voice }
+import patter { Length, Resonance, Sound, Token, Voice }
 import ../demo/english
 import ./helpers/listening { peak }
+import ./helpers/speaking { peak_of_pairs, speak_each_row }
 
 fn english_capped_at(highest: Int) -> List<Sound> {
   var sounds = english.sounds()
@@ -41,23 +42,9 @@ test "a pause's resonances have the same limits as any other's" {
   expect Voice.new(english_with_pause(500, 19)) fails :resonance_too_narrow("_")
 }
 
-// Speaks a token for each row of the table, with these rows before it and those after.
-fn speak_each(voice: Voice, before: List<Int>, after: List<Int>, speed: Speed) -> List<Speech> {
-  var batch = Batch.new(voice)
-  tickets = List.filled_by(voice.sounds.size, row => {
-    batch.submit(Token { words: [before, [row], after], speed }, 0)
-  })
-
-  tickets.map(ticket => batch.collect(ticket) else panic("it was submitted"))
-}
-
 test "capped at 3,600, no pair clips at a rate of 8,000" {
   set_time_limit(120s)
-  voice = Voice.new(english_capped_at(3600), 8000)
-  speed = each(100, 300)
-  for first in 0..voice.sounds.size {
-    for speech in speak_each(voice, [first], [], speed) { expect peak(speech.samples) < 32_767 }
-  }
+  expect peak_of_pairs(Voice.new(english_capped_at(3600), 8000), 0, each(100, 300)) < 32_767
 }
 
 fn readme_pause() -> Sound {
@@ -76,7 +63,8 @@ fn readme_pause() -> Sound {
 
 test "README.md's pause falls silent after any sound" {
   voice = Voice.new(english.sounds() + [readme_pause()])
-  for speech in speak_each(voice, [], [voice.row_of("_")], 100) {
+  pause = voice.row_of("_")
+  for speech in speak_each_row(voice, row => Token { words: [[row], [pause]] }) {
     expect peak(speech.samples) <= 15_000
     expect peak(speech.samples.last_items(441)) == 0
   }
@@ -85,7 +73,7 @@ test "README.md's pause falls silent after any sound" {
 test "neither that pause nor one at the lower limits cracks beside any sound" {
   voice = Voice.new(each(english.sounds() + [readme_pause()], english_with_pause(50, 20)))
   (uw, pause) = (voice.row_of("uw"), voice.row_of("_"))
-  for speech in speak_each(voice, [uw, pause], [pause], 100) {
+  for speech in speak_each_row(voice, row => Token { words: [[uw, pause], [row], [pause]] }) {
     expect peak(speech.samples) <= 15_000
   }
 }

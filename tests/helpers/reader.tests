@@ -1,5 +1,6 @@
 // Drives a batch of the two vowels, naming each token by its position.
 import patter { Batch, Speech, Ticket, Token }
+import ./speaking { speak_alone }
 import ./two_vowels { aa, two_vowels }
 
 // A batch, and its tokens by their positions.
@@ -42,14 +43,9 @@ pub fn Reader.preview(edit self, position: Size) -> Size? {
 
 // Returns how many samples were heard, which have to be those of the token in a new batch.
 fn Reader.checked_length(self, position: Size, speech: Speech) -> Size {
-  if speech != alone(@tokens[position].1) { panic("the token at {position} has changed") }
+  alone = speak_alone(@batch.voice, @tokens[position].1)
+  if speech != alone { panic("the token at {position} has changed") }
   speech.samples.size
-}
-
-fn alone(token: Token) -> Speech? {
-  var batch = Batch.new(two_vowels())
-  ticket = batch.submit(token, 0)
-  batch.collect(ticket)
 }
 
 pub fn up_to(count: Size) -> List<Size> { List.filled_by(count, position => position) }
