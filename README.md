@@ -213,7 +213,7 @@ The proofs show that a token always gets the same samples, and not that those so
 - The values of a token's samples equal the plain version's, under generated sequences of calls. The plain version writes a few formulas differently from src/solo.stet and src/throat.stet. test/vectors.sh compares the optimized builds too, since the proofs are of the source and not of the vector instructions, and test/long_glide.sh compares a glide of 47 minutes.
 - With no budget or an ample one, each token becomes ready at just the frame that NOTES.md's rules give, and `work` keeps to its limit (tests/schedule.tests).
 - Lowering a budget drops no more than it has to (tests/budget.tests), and nor does a preview (tests/preview.tests and tests/window.tests).
-- The memory of dropped speech is freed, and a frame stays under a millisecond while a million tokens are dropped (test/large_budget.sh). Previewing all of a long file stays small too (test/large_preview.sh).
+- The memory of dropped speech is freed, and a frame stays under a millisecond while a million tokens are dropped. Previewing all of a long file stays small too (test/large_files.sh).
 - A program that adds the package can be released. slow/release.sh tries that in new projects, for each call. It takes a few minutes and isn't part of `stet test`, so run it after changing any code or claim.
 - `spell` finds the right rows.
 - What's heard has the listed resonances and pitch, and at 100 Hz about the listed loudness. At higher pitches, voiced sounds can be several dB louder or softer than their rows, as Limits says.

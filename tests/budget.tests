@@ -1,4 +1,4 @@
-// The owner's cases for a budget. The two largest are in large_budget.stet.
+// Setting a budget, and working within it. The largest cases are in large_files.stet.
 import patter { Token }
 import ./helpers/reader { Reader, up_to }
 import ./helpers/two_vowels { iy }
