@@ -219,7 +219,7 @@ The proofs show that a token always gets the same samples, and not that those so
 - What's heard has the listed resonances and pitch, and at 100 Hz about the listed loudness. At higher pitches, voiced sounds can be several dB louder or softer than their rows, as Limits says.
 - With the English table and the default pitches, no pair of sounds clips, or peaks above twice the loudest sound spoken alone, and a burst is heard after any sound. test/pairs.sh tries every pair at 575 mixes of rate, depth and speed, with rates from 16,000 to 192,000. A table of your own has no such bound, so try its pairs as tests/pairs.stet does.
 - No English glide dips by over 8 dB, within the range above. test/holes.sh tries every pair at 563 mixes of rate, depth and speed, and takes `--draws`, `--deepest` and `--slowest` for more.
-- Fitted to a rate of 8,000, no English pair clips at speed 100 or 300. The pause above doesn't crack beside any English sound, and falls silent (tests/limits.tests).
+- Fitted to a rate of 8,000, no English pair clips at speed 100 or 300. The pause above doesn't crack beside any English sound, and falls silent (tests/table.tests).
 
 ## What's checked at run time
 A number outside its type's range is the caller's mistake, and panics. Frequencies and bandwidths start at 1 Hz, sample rates go from 8,000 to 192,000, pitches up to 1,000 Hz, and a sound's usual length up to an hour, with a minimum that's no longer.

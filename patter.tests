@@ -1,3 +1,9 @@
+// Submitting, working, collecting and canceling, in a batch with no budget.
+//
+// The other subjects each have a file in tests/: table.tests, budget.tests and preview.tests.
+// Beside them, model.tests, schedule.tests and window.tests check generated calls against slow
+// models, and the programs that test/ runs try what's too large for these. A private module's tests
+// are in src/.
 import sim
 import ./tests/helpers/listening { strength }
 import ./tests/helpers/short_sounds { small_voice }
@@ -219,17 +225,6 @@ test "canceling everything keeps no speech" {
   expect not batch.recordings.has(recording)
 }
 
-test "speech is held at its full length from when it's started, and once for equal tokens" {
-  var batch = Batch.new(small_voice())
-  tickets = [batch.submit(vowel, 0), batch.submit(vowel, 1), batch.submit(nth_vowel(1), 2)]
-  expect batch.held_samples() == 0
-  batch.work(each(1, 10))
-  for (ticket, left) in [(tickets[0], 640), (tickets[1], 320), (tickets[2], 0)] {
-    if each(true, false) { batch.cancel(ticket) } else { _ = batch.collect(ticket) }
-    expect batch.held_samples() == left
-  }
-}
-
 test "a waiting repeat of a token that's made is collected at once, though every lane is busy" {
   var batch = Batch.new(small_voice())
   twin = batch.submit(nth_vowel(99), 0)
@@ -243,56 +238,6 @@ test "a waiting repeat of a token that's made is collected at once, though every
   // The lanes still have 9 of their 10 frames to go.
   batch.work(8)
   expect ready_positions(batch, tickets).is_empty()
-}
-
-test "a frame of work drops only its share of tokens, farthest first" {
-  var batch = Batch.new(small_voice())
-  tickets = List.filled_by(3 * turns_per_frame, position => batch.submit(vowel, position))
-  _ = batch.submit(nth_vowel(1), 1000)
-  batch.set_budget(320)
-  batch.work()
-  batch.move_cursor(1000)
-  batch.work(1)
-  expect ready_positions(batch, tickets) == List.filled_by(128, at => turns_per_frame + at)
-}
-
-test "after a jump, half-made tokens give their lanes and their room to the new window" {
-  var batch = Batch.new(small_voice())
-  tickets = submit_vowels(edit batch, 100)
-  batch.set_budget(lane_count * 320)
-  batch.work(9)
-  batch.move_cursor(99)
-  batch.work(10)
-  expect ready_positions(batch, tickets) == List.filled_by(16, at => 84 + at) and batch.is_idle()
-}
-
-test "a repeat outside the window is delivered from the speech that's held" {
-  var batch = Batch.new(small_voice())
-  twin = batch.submit(vowel, 0)
-  batch.set_budget(640)
-  batch.work()
-  others = [batch.submit(nth_vowel(1), 1), batch.submit(nth_vowel(2), 2)]
-  repeat = batch.submit(vowel, 3)
-  batch.work(9)
-  if each(true, false) { batch.cancel(twin) }
-  expect batch.held_samples() == 640 and not batch.is_ready(repeat)
-  expect batch.collect(repeat) == speak_alone(small_voice(), vowel)
-
-  // One more frame would have finished this token.
-  expect not batch.is_ready(others[0])
-}
-
-test "speech that only waiting tokens share goes before a ready token does" {
-  var batch = Batch.new(small_voice())
-  twin = batch.submit(vowel, 0)
-  kept = batch.submit(nth_vowel(1), 1)
-  batch.work()
-  _ = batch.submit(vowel, 2)
-  if each(true, false) { batch.set_budget(640) }
-  batch.cancel(twin)
-  expect batch.held_samples() == 640
-  batch.set_budget(639)
-  expect batch.held_samples() == 320 and batch.is_ready(kept) and batch.is_idle()
 }
 
 test "the extremes of rate and pitch sound as the plain version does" {

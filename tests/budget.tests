@@ -1,7 +1,20 @@
-// Setting a budget, and working within it. The largest cases are in large_files.stet.
+// The samples that a batch holds, and a budget for them. The largest cases are in large_files.stet.
 import patter { Token }
 import ./helpers/reader { Reader, up_to }
-import ./helpers/two_vowels { iy }
+import ./helpers/two_vowels { aa, iy }
+
+test "speech is held at its full length from when it's started, and once for equal tokens" {
+  var reader = Reader {}
+  for position in [0, 1] { reader.submit(position, iy()) }
+  reader.submit_different([2])
+  expect reader.batch.held_samples() == 0
+  reader.batch.work(each(1, 20))
+  for position, left in [1280, 640, 0] {
+    ticket = reader.ticket(position)
+    if each(true, false) { reader.batch.cancel(ticket) } else { _ = reader.batch.collect(ticket) }
+    expect reader.batch.held_samples() == left
+  }
+}
 
 fn ten_around_five() -> Reader {
   var reader = Reader {}
@@ -83,4 +96,53 @@ test "half-made tokens are held in full, and are whole after they've been droppe
   }
 
   expect reader.batch.held_samples() == 0
+}
+
+test "a frame of work drops only 64 tokens, farthest first" {
+  var reader = Reader {}
+  for position in 0..3 * 64 { reader.submit(position, iy()) }
+  reader.submit_different([1000])
+  reader.batch.set_budget(640)
+  reader.batch.work()
+  reader.batch.move_cursor(1000)
+  reader.batch.work(1)
+  expect reader.ready() == up_to(3 * 64)[64..]
+}
+
+test "after a jump, half-made tokens give their lanes and their room to the new window" {
+  var reader = Reader {}
+  reader.submit_different(up_to(100))
+  reader.batch.set_budget(16 * 640)
+  reader.batch.work(19)
+  reader.batch.move_cursor(99)
+  reader.batch.work(20)
+  expect reader.ready() == up_to(100)[84..] and reader.batch.is_idle()
+}
+
+test "a repeat outside the window is delivered from the speech that's held" {
+  var reader = Reader {}
+  reader.submit(0, aa(0))
+  reader.batch.set_budget(1280)
+  reader.batch.work()
+  reader.submit_different([1, 2])
+  reader.submit(3, aa(0))
+  reader.batch.work(19)
+  if each(true, false) { reader.batch.cancel(reader.ticket(0)) }
+  expect reader.batch.held_samples() == 1280 and not reader.ready().has(3)
+  expect reader.collect(3) == 640
+
+  // One more frame would have finished this token.
+  expect not reader.ready().has(1)
+}
+
+test "speech that only waiting tokens share goes before a ready token does" {
+  var reader = Reader {}
+  reader.submit_different([0, 1])
+  reader.batch.work()
+  reader.submit(2, aa(0))
+  if each(true, false) { reader.batch.set_budget(1280) }
+  reader.batch.cancel(reader.ticket(0))
+  expect reader.batch.held_samples() == 1280
+  reader.batch.set_budget(1279)
+  expect reader.batch.held_samples() == 640 and reader.ready() == [1] and reader.batch.is_idle()
 }

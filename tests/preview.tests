@@ -1,4 +1,4 @@
-// The owner's cases for a preview, and then where a preview meets a budget.
+// Previews, first with no budget and then with one. The largest cases are in large_files.stet.
 import patter { Span, Token }
 import ./helpers/reader { Reader, up_to }
 import ./helpers/two_vowels { aa, iy }
@@ -79,7 +79,7 @@ test "an empty token has an empty preview, and its old ticket doesn't start anot
   expect reader.ready().is_empty() and reader.batch.held_samples() == 0
 }
 
-// T0 to T9, with T0 to T2 ready and no room for more.
+// Different tokens at positions 0 to 9, with the first three ready and no room for more.
 fn full_window() -> Reader {
   var reader = Reader {}
   reader.submit_different(up_to(10))
