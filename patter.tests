@@ -8,6 +8,7 @@ import sim
 import ./tests/helpers/listening { strength }
 import ./tests/helpers/short_sounds { small_voice }
 import ./tests/helpers/speaking { speak_alone }
+import ./tests/helpers/two_vowels { aa, two_vowels }
 import ./tests/plain { Speaker }
 
 const vowel = Token { words: [[0]] }  // 10 frames.
@@ -37,6 +38,12 @@ test "a token is delivered once" {
 
 test "a token with no sounds is delivered empty" {
   expect speak_alone(small_voice(), Token { words: [] }) == Speech { samples: [], words: [] }
+}
+
+test "an empty word has an empty span, and adds no samples" {
+  heard = speak_alone(two_vowels(), Token { words: [[], [0], []], speed: 300 })
+  expect heard.words.map(word => (word.start, word.end)) == [(0, 0), (0, 640), (640, 640)]
+  expect heard.samples == speak_alone(two_vowels(), aa(0)).samples
 }
 
 test "a token that's refused leaves nothing to do" {
@@ -154,6 +161,15 @@ test "a repeated token takes no lane, but waits for its turn" {
   expect ready_positions(batch, tickets) == List.filled_by(16, at => at)
   batch.work(1)
   expect batch.is_ready(far)
+}
+
+test "tokens that sound alike but aren't equal don't share their speech" {
+  var batch = Batch.new(two_vowels())
+  (first, second) = (batch.submit(aa(25), 0), batch.submit(aa(26), 0))
+  batch.work()
+  expect batch.held_samples() == 1280
+  heard = batch.collect(first) else panic("it was submitted")
+  expect batch.collect(second) == heard
 }
 
 test "a long run of repeats is spread over many frames" {

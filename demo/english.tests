@@ -11,6 +11,11 @@ fn say(voice: Voice, words: [Str], depth: Size, speed: Int) -> Speech {
   speak_alone(voice, Token { words: voice.spell(words), depth, speed })
 }
 
+test "a hiss sounds the same at every depth" {
+  voice = Voice.new(sounds())
+  expect say(voice, ["sh"], 0, 100) == say(voice, ["sh"], 9, 100)
+}
+
 test "a word with a z is about as loud as its sounds are alone" {
   (word, rate, depth, speed, sample_count, least, most) = each(
     ("ih z", 16_000, 0, 400, 736, 6000, 12_500),

@@ -157,3 +157,18 @@ test "a preview takes the lane of a half-made token that it drops" {
   expect reader.preview(39) == 640 and reader.ready() == up_to(15) + [39]
   expect reader.settle() == up_to(16) and reader.collect(15) == 640
 }
+
+test "outside a full window, collecting a token drops nothing, but previewing its twin does" {
+  var reader = Reader {}
+  reader.submit(0, aa(0))
+  for position in [5, 6] { reader.submit(position, iy()) }
+  reader.batch.set_budget(640)
+  expect reader.settle() == [0] and reader.batch.held_samples() == 640
+  expect reader.collect(5) == 640 and reader.ready() == [0]
+  expect reader.batch.is_idle() and reader.batch.held_samples() == 640
+  expect reader.preview(6) == 640 and reader.ready() == [6]
+  expect not reader.batch.is_idle() and reader.batch.held_samples() == 640
+  reader.batch.work(0)
+  expect reader.ready() == [6] and not reader.batch.is_idle() and reader.batch.held_samples() == 640
+  expect reader.settle() == [0] and reader.batch.held_samples() == 640
+}

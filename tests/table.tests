@@ -1,14 +1,37 @@
 // Which tables a voice accepts, how its words are spelled, and how a table at the limits sounds.
-import patter { Length, Resonance, Sound, Token, Voice }
+import patter { Batch, Length, Resonance, Sound, Span, Token, Voice }
 import ../demo/english
 import ./helpers/listening { peak }
 import ./helpers/short_sounds
 import ./helpers/speaking { peak_of_pairs, speak_each_row }
+import ./helpers/two_vowels { two_vowels }
 
 test "words are spelled as rows of the table" {
   voice = short_sounds.small_voice()
   expect voice.spell(["s a", " a  _ s "]) == [[1, 0], [0, 2, 1]]
   expect voice.spell(["s a", "zz"]) fails :named("zz")
+}
+
+test "a name with a space has a row, but can't be spelled" {
+  aa = two_vowels().sounds[0]
+  voice = Voice.new([aa, Sound { ..aa, name: "long a" }], 16_000)
+  expect voice.row_of("long a") == 1
+  expect voice.spell(["long a"]) fails error and "{error}" == "the table has no sound named long"
+}
+
+test "a token can't name a row that the table lacks" {
+  var batch = Batch.new(two_vowels())
+  expect batch.submit(Token { words: [[0, 2]] }, 0) fails error
+    and "{error}" == "the table has no row 2"
+}
+
+test "an empty table speaks only empty words" {
+  var batch = Batch.new(Voice.new([], 16_000))
+  expect batch.submit(Token { words: [[0]] }, 0) fails :at_row(0)
+  ticket = batch.submit(Token { words: [[], []], speed: 300 }, 0)
+  heard = batch.collect(ticket) else panic("it was just submitted")
+  expect heard.samples.is_empty() and heard.words == List.filled(2, Span { start: 0, end: 0 })
+  expect batch.is_idle()
 }
 
 test "a table can't use a name twice" {
@@ -50,6 +73,27 @@ test "a refusal names the sound and the limit that it broke" {
 
   expect Voice.new(with_resonance(each(0..5), frequency, bandwidth), 16_000) fails error
     and "{error}" == message
+}
+
+// The sound, with these frequencies and bandwidths in place of its first resonances.
+fn starting_with(take sound: Sound, resonances: [(Int, Int)]) -> Sound {
+  for at, (frequency, bandwidth) in resonances {
+    sound.resonances[at] = Resonance { frequency, bandwidth }
+  }
+
+  sound
+}
+
+test "a table with several faults is refused for the first" {
+  [aa, iy] = two_vowels().sounds else panic("it has two sounds")
+  expect Voice.new([starting_with(aa, [(49, 19)])], 16_000) fails :resonance_too_low("aa")
+  expect Voice.new([starting_with(aa, [(720, 19), (49, 100)])], 16_000) fails :resonance_too_narrow(
+    "aa"
+  )
+  expect Voice.new([aa, starting_with(aa, [(49, 80)])], 16_000) fails :duplicate_name("aa")
+  expect Voice.new([starting_with(iy, [(290, 8000)]), aa, aa], 16_000) fails :resonance_too_wide(
+    "iy"
+  )
 }
 
 fn english_capped_at(highest: Int) -> List<Sound> {
