@@ -37,7 +37,7 @@ pub type Voice = voices.Voice
 pub type SampleRate = timing.SampleRate
 pub type PitchScale = pitch.PitchScale
 pub type Pitch = pitch.Pitch
-pub type TableError = voices.TableError
+pub type TableError = sounds.TableError
 
 // What goes into a batch, and what comes out.
 pub type Token = score.Token

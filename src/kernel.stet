@@ -4,9 +4,10 @@
 part proofs/kernel
 
 import ./pitch { Pitch }
-import ./sounds { Drive, Filter, Tuning, noise_seed, resonance_count }
+import ./sounds { resonance_count }
 import ./throat { Throat, blended, ringing_kept }
 import ./timing { SampleRate, frame_size }
+import ./tuning { Drive, Filter, Tuning, noise_seed }
 
 // One vector of AVX-512, or two of AVX2.
 pub const lane_count = 16

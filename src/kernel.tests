@@ -1,6 +1,7 @@
 import ../tests/helpers/listening { level, strength }
 import ../tests/helpers/short_sounds
-import ./sounds { Sound, tune }
+import ./sounds { Sound }
+import ./tuning { tune }
 
 const rate = 16_000
 

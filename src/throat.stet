@@ -3,8 +3,9 @@
 
 part proofs/throat
 
-import ./sounds { Drive, Filter, Tuning, noise_seed, resonance_count }
+import ./sounds { resonance_count }
 import ./timing { frame_size }
+import ./tuning { Drive, Filter, Tuning, noise_seed }
 
 // All that a lane remembers. With the defaults, it's silent.
 pub spec data Throat {

@@ -1,7 +1,8 @@
 // A table of sounds, checked and tuned once for all the tokens that use it.
 import ./pitch { PitchScale }
-import ./sounds { Resonance, Sound, Tuning, tune }
+import ./sounds { Sound, TableError, broken_limit }
 import ./timing { SampleRate }
+import ./tuning { Tuning, tune }
 
 pub type Voice {
   pub readonly sounds: List<Sound>,
@@ -10,26 +11,6 @@ pub type Voice {
   tunings: List<Tuning>,
   rows: Map<Text, Size>,
 } where tunings.size == sounds.size
-
-// Each case has the name of the sound.
-pub type TableError =
-  | duplicate_name(Text)
-  | resonance_too_low(Text)
-  | resonance_too_high(Text)
-  | resonance_too_narrow(Text)
-  | resonance_too_wide(Text)
-
-TableError is Shown {
-  fn text(self) -> Text {
-    match self {
-      :duplicate_name(name) => "the table has two sounds named {name}"
-      :resonance_too_low(name) => "{name} has a frequency below 50 Hz"
-      :resonance_too_high(name) => "{name} has a frequency above 45% of the sample rate"
-      :resonance_too_narrow(name) => "{name} has a bandwidth below 20 Hz"
-      :resonance_too_wide(name) => "{name} has a bandwidth that isn't below half the sample rate"
-    }
-  }
-}
 
 pub type UnknownSound = named(Text) | at_row(Int)
 
@@ -43,7 +24,8 @@ UnknownSound is Shown {
 }
 
 // No two sounds have one name. Every resonance, even a pause's, has a frequency from 50 Hz to 45%
-// of the rate, and a bandwidth of at least 20 Hz and below half the rate.
+// of the rate, and a bandwidth of at least 20 Hz and below half the rate. The numbers are written
+// out again, so that a slip in the code's limits fails the proof.
 spec fn is_good_table(sounds: [Sound], rate: Int) -> Bool {
   every row, sound in sounds {
     (every earlier in 0..row { sounds[earlier].name != sound.name })
@@ -75,21 +57,11 @@ pub fn Voice.new(
     }
 
     if rows.put(sound.name, row) is not none { fail :duplicate_name(sound.name) }
-    check_resonances(sound, sample_rate)
+    if broken_limit(sound, sample_rate) is some(error) { fail error }
   }
 
   tunings = sounds.map(sound => tune(sound, sample_rate, pitch.lowest))
   Voice { sounds, sample_rate, pitch, tunings, rows }
-}
-
-// Beyond these limits, a sound that's fine alone can crack at full scale beside another.
-fn check_resonances(sound: Sound, rate: SampleRate) fails TableError {
-  for Resonance { frequency, bandwidth } in sound.resonances {
-    if frequency < 50 { fail :resonance_too_low(sound.name) }
-    if frequency > rate * 45 / 100 { fail :resonance_too_high(sound.name) }
-    if bandwidth < 20 { fail :resonance_too_narrow(sound.name) }
-    if bandwidth >= rate.ceil_div(2) { fail :resonance_too_wide(sound.name) }
-  }
 }
 
 // Looks up words that are written as the names of their sounds, as in ["g eh t", "s eh t"].

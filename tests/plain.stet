@@ -3,8 +3,9 @@
 // that the two can be compared exactly.
 import ../src/job { Speech }
 import ../src/score { Span, Token }
-import ../src/sounds { Sound, Tuning, noise_seed, tune }
+import ../src/sounds { Sound }
 import ../src/timing { SampleRate, Speed }
+import ../src/tuning { Tuning, noise_seed, tune }
 import ../src/voice { Voice }
 
 pub type Speaker { pub readonly voice: Voice, tunings: List<Tuning> }
