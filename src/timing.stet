@@ -1,6 +1,7 @@
 // How long a sound lasts at a given speed.
 
 // Every sound lasts a whole number of frames, so all lanes can run for a frame without a branch.
+// The kernel needs this to be twice its `lane_count`.
 pub const frame_size = 32
 
 // Samples in a second, from a telephone's to a studio's.
