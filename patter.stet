@@ -56,10 +56,10 @@ const no_limit = 1 << 56  // The largest Size.
 
 // A token that shares a recording needs no lane, but still takes a little time to start or drop.
 // This many take only microseconds, so a long run of them doesn't hold up the caller.
-const turns_per_frame = 64
+const actions_per_frame = 64
 
 // What working ahead does next, besides running the lanes.
-type Turn = start | drop | rest
+type Action = start | drop | rest
 
 // Stands for a submitted token. Use it only with the batch that it came from.
 pub type Ticket { id: TokenId }
@@ -104,11 +104,11 @@ pub spec fn Batch.token_for(self, ticket: Ticket) -> Token? { @owes(ticket.id) }
 
 // The token is owed, and its speech fits the budget along with that of all nearer tokens.
 pub spec fn Batch.is_in_window(self, ticket: Ticket) -> Bool {
-  @holds(ticket.id) and @is_within(ticket.id, @budget)
+  @is_owed(ticket.id) and @is_within(ticket.id, @budget)
 }
 
 pub fn Batch.new(take voice: Voice) -> Batch {
-  claim every id: TokenId { not result.holds(id) }
+  claim every id: TokenId { not result.is_owed(id) }
   claim result.budget is none
 
   Batch {
@@ -193,7 +193,7 @@ pub fn Batch.set_budget(edit self, samples: Size?) {
 pub fn Batch.has(self, ticket: Ticket) -> Bool {
   claim result == (@token_for(ticket) is not none)
 
-  @holds(ticket.id)
+  @is_owed(ticket.id)
 }
 
 // Whether the token has been made, so that `collect` would deliver it with no more work.
@@ -212,9 +212,9 @@ pub fn Batch.is_idle(self) -> Bool {
     == (@holds_only_its_window()
       and every ticket: Ticket { @is_ready(ticket) == @is_in_window(ticket) })
 
-  proof if @lanes.is_empty() and @next_turn() == :rest { idle_is_settled(self) }
+  proof if @lanes.is_empty() and @next_action() == :rest { idle_is_settled(self) }
   proof if @is_settled() { settled_is_idle(self) }
-  @lanes.is_empty() and @next_turn() == :rest
+  @lanes.is_empty() and @next_action() == :rest
 }
 
 // The samples of all speech that's made or half made, at its full length. Speech that equal tokens
@@ -230,7 +230,7 @@ pub fn Batch.held_samples(self) -> Size {
 
 pub spec fn Batch.has_issued(self, ticket: Ticket) -> Bool { ticket.id.serial < @orders.submitted }
 
-fn Batch.holds(self, id: TokenId) -> Bool { @orders.has(id) }
+fn Batch.is_owed(self, id: TokenId) -> Bool { @orders.has(id) }
 
 // Makes speech ahead of time, until the batch is idle or the lanes have run for `max_frames`.
 pub fn Batch.work(edit self, max_frames: Size = no_limit) {
@@ -243,7 +243,7 @@ pub fn Batch.work(edit self, max_frames: Size = no_limit) {
 
   // Whatever is waiting, a few frames of work only start or drop a few tokens.
   claim max_frames == no_limit
-    or start.calls.size + Batch.drop_next.calls.size <= max_frames * turns_per_frame
+    or start.calls.size + Batch.drop_next.calls.size <= max_frames * actions_per_frame
 
   var frames_left = max_frames
   while frames_left > 0 and not @is_idle() {
@@ -251,7 +251,7 @@ pub fn Batch.work(edit self, max_frames: Size = no_limit) {
       frames_left == no_limit
     } else {
       start.calls.size + Batch.drop_next.calls.size
-        <= (max_frames - frames_left + Int(frames_left > 0 and @is_idle())) * turns_per_frame
+        <= (max_frames - frames_left + Int(frames_left > 0 and @is_idle())) * actions_per_frame
     }
 
     invariant @owes_as(old self)
@@ -498,7 +498,7 @@ pub fn Batch.cancel(edit self, ticket: Ticket) {
 // Cancels every token, as when the listener opens another file or changes speed. The budget stays.
 pub fn Batch.cancel_all(edit self) {
   claim never panics
-  claim every id: TokenId { not @holds(id) }
+  claim every id: TokenId { not @is_owed(id) }
 
   @orders.clear()
   @waiting = TokenSet.new()
@@ -512,7 +512,7 @@ pub fn Batch.cancel_all(edit self) {
 fn Batch.advance(edit self, limit: Size, may_drop: Bool) -> Size {
   proved require limit > 0 and (may_drop or not @lanes.is_empty())
   claim result <= limit and (result > 0 or @is_idle())
-  claim start.calls.size + Batch.drop_next.calls.size <= turns_per_frame
+  claim start.calls.size + Batch.drop_next.calls.size <= actions_per_frame
   claim ((old self).is_idle() and (old @lanes).is_empty()) or @is_ahead_of(old self)
   claim may_drop or @dropped_none(old self)
   claim may_drop or (old @lanes).first_free() is not none or identical(@waiting, old @waiting)
@@ -534,32 +534,32 @@ fn Batch.advance(edit self, limit: Size, may_drop: Bool) -> Size {
 // Starts the nearest tokens while there's a free lane and room for them. Returns false if it
 // stopped short.
 fn Batch.fill_lanes(edit self, may_drop: Bool) -> Bool {
-  claim @has_turned_since(old self) or (result and identical(self, old self))
+  claim @has_acted_since(old self) or (result and identical(self, old self))
   claim may_drop or @dropped_none(old self)
   claim may_drop or (old @lanes).first_free() is not none or identical(self, old self)
   claim @started_nearest(old self, none) and @kept_to_window(old self, @budget, none)
   claim if result {
-    match @next_turn() {
+    match @next_action() {
       :start => @lanes.first_free() is none
       :drop => not may_drop
       :rest => true
     }
   }
 
-  claim result or start.calls.size + Batch.drop_next.calls.size == turns_per_frame
-  claim start.calls.size + Batch.drop_next.calls.size <= turns_per_frame
+  claim result or start.calls.size + Batch.drop_next.calls.size == actions_per_frame
+  claim start.calls.size + Batch.drop_next.calls.size <= actions_per_frame
   claim @owes_as(old self)
 
-  for turn in 0..turns_per_frame {
-    invariant start.calls.size + Batch.drop_next.calls.size == turn
-    invariant if turn == 0 { identical(self, old self) } else { @has_turned_since(old self) }
+  for taken in 0..actions_per_frame {
+    invariant start.calls.size + Batch.drop_next.calls.size == taken
+    invariant if taken == 0 { identical(self, old self) } else { @has_acted_since(old self) }
     invariant may_drop or @dropped_none(old self)
-    invariant may_drop or (old @lanes).first_free() is not none or turn == 0
+    invariant may_drop or (old @lanes).first_free() is not none or taken == 0
     invariant @started_nearest(old self, none) and @kept_to_window(old self, @budget, none)
     invariant @owes_as(old self)
 
-    proof turn_is_right(self)
-    match @next_turn() {
+    proof action_is_right(self)
+    match @next_action() {
       :start if @lanes.first_free() is not none => @start_nearest()
       :drop if may_drop => @drop_next(proof_only(@budget else 0))
       else => return true
@@ -571,7 +571,7 @@ fn Batch.fill_lanes(edit self, may_drop: Bool) -> Bool {
 
 // The window is never worked out. If the nearest waiting token fits beside all that's held, it's in
 // the window. If it doesn't, whatever is held for farther tokens gives way until it does.
-inline fn Batch.next_turn(self) -> Turn {
+inline fn Batch.next_action(self) -> Action {
   if @waiting.is_empty() { return :rest }
   holdings = @holdings else return :start
   id = @waiting.nearest(@cursor) else panic("some token is waiting")

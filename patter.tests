@@ -174,9 +174,9 @@ test "tokens that sound alike but aren't equal don't share their speech" {
 
 test "a long run of repeats is spread over many frames" {
   var batch = Batch.new(small_voice())
-  tickets = List.filled_by(20 * turns_per_frame, position => batch.submit(vowel, position))
+  tickets = List.filled_by(20 * actions_per_frame, position => batch.submit(vowel, position))
   batch.work(12)
-  expect tickets.count(ticket => batch.is_ready(ticket)) == 12 * turns_per_frame
+  expect tickets.count(ticket => batch.is_ready(ticket)) == 12 * actions_per_frame
   batch.work(8)
   expect batch.is_idle()
 }
@@ -188,12 +188,12 @@ test "tokens with no sounds don't let a frame start more than its share" {
 
   // The rest are repeats of that vowel, so every token is ready as soon as it's started.
   spacing = each(40, 1)
-  tickets = List.filled_by(10 * turns_per_frame, at => {
+  tickets = List.filled_by(10 * actions_per_frame, at => {
     batch.submit(if at % spacing == 0 { Token { words: [], depth: at } } else { vowel }, at)
   })
 
   batch.work(1)
-  expect tickets.count(ticket => batch.is_ready(ticket)) == turns_per_frame
+  expect tickets.count(ticket => batch.is_ready(ticket)) == actions_per_frame
 }
 
 test "canceling a token at any stage leaves its twin whole" {

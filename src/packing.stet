@@ -10,7 +10,7 @@ import ./voice { UnknownSound, Voice }
 // that a 0 can end each word.
 pub type Packed { bytes: List<u8> }
 
-pub spec fn Packed.holds(self, token: Token) -> Bool {
+pub spec fn Packed.encodes(self, token: Token) -> Bool {
   opaque
 
   has_small_rows(token.words) and @bytes == encoded(all_numbers(token))
@@ -18,7 +18,7 @@ pub spec fn Packed.holds(self, token: Token) -> Bool {
 
 // Two tokens are packed alike only if they're equal, and equal ones always are.
 pub proof fn packed_alike(a: Packed, a_token: Token, b: Packed, b_token: Token) {
-  require a.holds(a_token), b.holds(b_token)
+  require a.encodes(a_token), b.encodes(b_token)
   claim (a == b) == (a_token == b_token)
 
   if a == b {
@@ -34,7 +34,7 @@ pub fn Packed.new() -> Packed { Packed { bytes: [100, 0] } }
 // Replaces the token that's held. If this fails, pack another before it's read.
 pub fn Packed.pack(edit self, token: Token, voice: Voice) fails UnknownSound {
   claim succeeds == token.fits(voice)
-  claim if succeeds { @holds(token) }
+  claim if succeeds { @encodes(token) }
 
   @bytes.clear()
   leb128.put(edit @bytes, u64(token.speed))
@@ -56,7 +56,7 @@ pub fn Packed.pack(edit self, token: Token, voice: Voice) fails UnknownSound {
 }
 
 pub fn Packed.unpack(self, packed: ProofOnly<Token>) -> Token {
-  proved require @holds(packed)
+  proved require @encodes(packed)
   claim result == packed
 
   spec numbers = all_numbers(packed)

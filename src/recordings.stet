@@ -32,7 +32,7 @@ pub type Recordings {
   // Each recording is filed under its own token.
   claim every id: RecordingId {
     if @by_token.get(id) is some(recording) {
-      @by_token.name_of(id).holds(recording.token) and @by_token.find(@by_token.name_of(id)) == id
+      @by_token.name_of(id).encodes(recording.token) and @by_token.find(@by_token.name_of(id)) == id
     }
   }
   // None is kept for nobody.

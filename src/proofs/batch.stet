@@ -85,16 +85,16 @@ spec fn Batch.dropped_none(self, before: Batch) -> Bool {
   }
 }
 
-// It has taken a turn since `before`, or else its lanes have less to do.
+// It has taken an action since `before`, or else its lanes have less to do.
 spec fn Batch.is_ahead_of(self, before: Batch) -> Bool {
-  @has_turned_since(before)
+  @has_acted_since(before)
     or (@left_to_start() == before.left_to_start()
       and @left_to_drop() == before.left_to_drop()
       and @lanes.total_load() < before.lanes.total_load())
 }
 
 // It has started the nearest waiting token, or else has dropped something to make room for it.
-spec fn Batch.has_turned_since(self, before: Batch) -> Bool {
+spec fn Batch.has_acted_since(self, before: Batch) -> Bool {
   @left_to_start() < before.left_to_start()
     or (@left_to_start() == before.left_to_start() and @left_to_drop() < before.left_to_drop())
 }

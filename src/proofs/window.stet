@@ -46,7 +46,7 @@ spec fn Batch.holds_only_its_window(self) -> Bool {
 // has dropped only tokens outside the window, and farther than any that it kept.
 spec fn Batch.kept_to_window(self, before: Batch, budget: Size?, asked_for: TokenId?) -> Bool {
   (every id: TokenId {
-    if id == asked_for or not before.holds(id) {
+    if id == asked_for or not before.is_owed(id) {
       true
     } else if before.is_within(id, budget) {
       (before.waiting.has(id) or not @waiting.has(id)) and (not before.is_made(id) or @is_made(id))
@@ -228,40 +228,42 @@ proof fn next_gives_way(batch: Batch, wanted: TokenId, budget: Size) {
   }
 }
 
-// A turn starts a token in the window, or drops something that's outside it. There's none to take
-// just when the started tokens are the window's, and no speech is spare.
-proof fn turn_is_right(batch: Batch) {
+// An action starts a token in the window, or drops something that's outside it. There's none to
+// take just when the started tokens are the window's, and no speech is spare.
+proof fn action_is_right(batch: Batch) {
   spec nearest = batch.waiting.nearest(batch.cursor)
-  claim if batch.next_turn() == :start {
+  claim if batch.next_action() == :start {
     nearest is some(id)
       and batch.is_within(id, batch.budget)
       and (batch.lanes.first_free() is none or batch.can_start(id))
   }
 
-  claim if batch.next_turn() == :drop { batch.budget is some(samples) and batch.can_drop(samples) }
+  claim if batch.next_action() == :drop {
+    batch.budget is some(samples) and batch.can_drop(samples)
+  }
 
-  claim if batch.next_turn() == :drop and batch.next_to_drop() is some(:token(far)) {
+  claim if batch.next_action() == :drop and batch.next_to_drop() is some(:token(far)) {
     nearest is some(id) and goes_first(id, far, batch.cursor)
   }
 
-  claim if batch.next_turn() == :drop and batch.next_to_drop() is some(:spare(recording)) {
+  claim if batch.next_action() == :drop and batch.next_to_drop() is some(:spare(recording)) {
     batch.recordings.is_spare(recording)
   }
 
   serials_differ(batch.orders)
   if nearest is some(id) and batch.orders.get(id) is some(next) {
     held_covers_nearest(batch, next)
-    if batch.next_turn() == :drop and batch.next_to_drop() is some(:token(far)) {
+    if batch.next_action() == :drop and batch.next_to_drop() is some(:token(far)) {
       farthest_needs_all(batch, far, next)
     }
   }
 }
 
-// When there's no turn to take, the started tokens are just the window's, and no speech is spare.
+// When there's no action to take, the started tokens are just the window's, and no speech is spare.
 proof fn rests_at_window(batch: Batch) {
-  require batch.next_turn() == :rest
+  require batch.next_action() == :rest
   claim every id: TokenId {
-    if batch.holds(id) { batch.waiting.has(id) != batch.is_within(id, batch.budget) }
+    if batch.is_owed(id) { batch.waiting.has(id) != batch.is_within(id, batch.budget) }
   } by {
     serials_differ(batch.orders)
     if batch.orders.get(id) is some(order) {
@@ -283,11 +285,11 @@ proof fn rests_at_window(batch: Batch) {
 // Just the window's tokens are ready, and it holds nothing else.
 spec fn Batch.is_settled(self) -> Bool {
   @holds_only_its_window()
-    and every id: TokenId { @is_made(id) == (@holds(id) and @is_within(id, @budget)) }
+    and every id: TokenId { @is_made(id) == (@is_owed(id) and @is_within(id, @budget)) }
 }
 
 proof fn idle_is_settled(batch: Batch) {
-  require batch.lanes.is_empty(), batch.next_turn() == :rest
+  require batch.lanes.is_empty(), batch.next_action() == :rest
   claim batch.is_settled()
 
   rests_at_window(batch)
@@ -304,7 +306,7 @@ proof fn idle_is_settled(batch: Batch) {
 
 proof fn settled_is_idle(batch: Batch) {
   require batch.is_settled()
-  claim batch.lanes.is_empty() and batch.next_turn() == :rest
+  claim batch.lanes.is_empty() and batch.next_action() == :rest
 
   // Whatever is held is for a token that's ready, so none of it is spare or in a lane.
   prove every recording: RecordingId {
@@ -319,8 +321,8 @@ proof fn settled_is_idle(batch: Batch) {
     }
   }
 
-  turn_is_right(batch)
-  if batch.next_turn() == :drop and batch.next_to_drop() is some(:token(far)) {
+  action_is_right(batch)
+  if batch.next_action() == :drop and batch.next_to_drop() is some(:token(far)) {
     if batch.orders.get(far) is some(order) { counts_are_of_tokens(batch.orders, order.recording) }
     prove batch.is_made(far)
   }
