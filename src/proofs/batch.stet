@@ -36,6 +36,8 @@ spec fn are_true_to_their_tokens(recordings: Recordings, voice: Voice) -> Bool {
   }
 }
 
+spec fn Batch.is_owed(self, id: TokenId) -> Bool { @orders.has(id) }
+
 spec fn Batch.owes(self, id: TokenId) -> Token? {
   @recordings.token_of(try @orders.get(id)?.recording)
 }
