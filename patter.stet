@@ -74,7 +74,7 @@ pub unique type Batch {
   waiting: TokenSet,
   recordings: Recordings,
   lanes: Lanes,
-  holdings: Holdings? = none,  // Kept while there's a budget.
+  holdings: Holdings,  // Left empty while there's no budget.
 }
   // The queue has just the tokens that are owed and haven't been started.
   claim every id: TokenId { @waiting.has(id) == @orders.is_waiting(id) }
@@ -91,8 +91,8 @@ pub unique type Batch {
   // Speech leaves its lane as soon as it's done, so the lanes can always run.
   claim @lanes.can_run()
   // It never holds more than its budget.
-  claim if @budget is some(samples) { @recordings.held <= samples and @holdings is not none }
-  claim if @holdings is some(holdings) { holdings.are_of(@orders, @recordings, @voice) }
+  claim if @budget is some(samples) { @recordings.held <= samples }
+  claim if @budget is not none { @holdings.are_of(@orders, @recordings, @voice) }
   claim every pub method except [move_cursor] { @cursor == old @cursor }
   claim every pub method except [set_budget] { @budget == old @budget }
 
@@ -118,6 +118,7 @@ pub fn Batch.new(take voice: Voice) -> Batch {
     waiting: TokenSet.new(),
     recordings: Recordings.new(),
     lanes: Lanes.new(),
+    holdings: Holdings.new(),
   }
 }
 
@@ -142,7 +143,7 @@ pub fn Batch.submit(edit self, token: Token, position: Size) -> Ticket fails Unk
   recording = @recordings.share(token, @voice)
   id = @orders.add(position, recording)
   @waiting.add(id)
-  if edit @holdings is some(holdings) { holdings.measure(recording, @recordings, @voice) }
+  if @budget is not none { @holdings.measure(recording, @recordings, @voice) }
   Ticket { id }
 }
 
@@ -172,9 +173,10 @@ pub fn Batch.set_budget(edit self, samples: Size?) {
   }
 
   if samples is some(limit) {
-    if @holdings is none { @holdings = Holdings.of(@orders, @recordings, @voice) }
+    if @budget is none { @holdings = Holdings.of(@orders, @recordings, @voice) }
     spec listed = self
     while @recordings.held > limit {
+      invariant @knows_its_holdings()
       invariant @owes_as(listed) and @kept_to_window(listed, limit, none)
       invariant if listed.recordings.held <= limit { identical(self, listed) }
       decreases @left_to_drop()
@@ -183,7 +185,7 @@ pub fn Batch.set_budget(edit self, samples: Size?) {
       @drop_next(proof_only(limit))
     }
   } else {
-    @holdings = none
+    @holdings = Holdings.new()
   }
 
   @budget = samples
@@ -319,7 +321,7 @@ pub fn Batch.cancel(edit self, ticket: Ticket) {
   }
 
   @recordings.release(recording)
-  if edit @holdings is some(holdings) { holdings.remove(ticket.id, recording, @recordings) }
+  if @budget is not none { @holdings.remove(ticket.id, recording, @recordings) }
 }
 
 // Cancels every token, as when the listener opens another file or changes speed. The budget stays.
@@ -331,7 +333,7 @@ pub fn Batch.cancel_all(edit self) {
   @waiting = TokenSet.new()
   @recordings = Recordings.new()
   @lanes = Lanes.new()
-  if @holdings is not none { @holdings = Holdings.new() }
+  @holdings = Holdings.new()
 }
 
 // Whether the token is still to be delivered.

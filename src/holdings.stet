@@ -1,5 +1,5 @@
 // What a budget needs to know: the room that each token takes, and what could be dropped to make
-// it. Only a batch with a budget keeps this, so that one without doesn't pay for it.
+// it. A batch with no budget leaves this empty, so that it doesn't pay for it.
 import ./orders { Orders, TokenId, counts_are_of_tokens, serials_differ }
 import ./recordings { RecordingId, Recordings }
 import ./score { too_long }

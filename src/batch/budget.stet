@@ -7,8 +7,7 @@ fn Batch.has_room_for(self, recording: RecordingId) -> Bool {
   claim result == (@held_with(recording) <= (@budget else @held_with(recording)))
 
   budget = @budget else return true
-  holdings = @holdings else panic("a budget has holdings")
-  not @recordings.needs_lane(recording) or @recordings.held + holdings.lengths[recording] <= budget
+  not @recordings.needs_lane(recording) or @recordings.held + @holdings.lengths[recording] <= budget
 }
 
 // Drops speech in work's order until the recording fits, or drops none if it never could.
@@ -23,8 +22,7 @@ fn Batch.make_room_for(edit self, recording: RecordingId, wanted: ProofOnly<Toke
   }
 
   budget = @budget else return
-  holdings = @holdings else panic("a budget has holdings")
-  if holdings.lengths[recording] > budget { return }
+  if @holdings.lengths[recording] > budget { return }
   spec kept = @budget_beside(wanted) else 0
   while not @has_room_for(recording) {
     invariant @owes_as(old self) and @kept_to_window(old self, kept, none)
@@ -39,15 +37,15 @@ fn Batch.make_room_for(edit self, recording: RecordingId, wanted: ProofOnly<Toke
 
 // Frees some spare speech, or else sends the farthest started token back to wait.
 fn Batch.drop_next(edit self, budget: ProofOnly<Size>) {
-  proved require @can_drop(budget)
+  proved require @knows_its_holdings() and @can_drop(budget)
+  claim @knows_its_holdings()
   claim @owes_as(old self) and @kept_to_window(old self, budget, none)
   claim @left_to_drop() < (old self).left_to_drop()
   claim every id: TokenId {
     @waiting.has(id) == ((old @waiting).has(id) or (old self).next_to_drop() == :token(id))
   }
 
-  holdings = @holdings else panic("only a budget drops speech")
-  next = holdings.next_to_drop(@cursor) else panic("all that's held is listed")
+  next = @holdings.next_to_drop(@cursor) else panic("all that's held is listed")
   match next {
     :spare(recording) => @drop_spare(recording)
     :token(id) => @drop_token(id)
@@ -55,19 +53,21 @@ fn Batch.drop_next(edit self, budget: ProofOnly<Size>) {
 }
 
 fn Batch.drop_spare(edit self, spare: RecordingId) {
-  proved require @recordings.is_spare(spare)
+  proved require @knows_its_holdings() and @recordings.is_spare(spare)
+  claim @knows_its_holdings()
   claim @owes_as(old self) and @recordings.held < old @recordings.held
   claim identical(@waiting, old @waiting) and identical(@orders, old @orders)
   claim every id: TokenId { @is_made(id) == (old self).is_made(id) }
 
   proof counts_are_of_tokens(@orders, spare)
   _ = @recordings.drop(spare)
-  if edit @holdings is some(holdings) { holdings.recheck(spare, @recordings) }
+  @holdings.recheck(spare, @recordings)
   proof window_stays(old self, @orders, @recordings)
 }
 
 fn Batch.drop_token(edit self, dropped: TokenId) {
-  proved require @orders.is_started(dropped)
+  proved require @knows_its_holdings() and @orders.is_started(dropped)
+  claim @knows_its_holdings()
   claim @owes_as(old self) and @left_to_drop() < (old self).left_to_drop()
   claim every id: TokenId {
     @waiting.has(id) == (id == dropped or (old @waiting).has(id))
@@ -81,7 +81,7 @@ fn Batch.drop_token(edit self, dropped: TokenId) {
   proof counts_are_of_tokens(@orders, recording)
   @waiting.add(dropped)
   stop(recording, edit @recordings, edit @lanes, proof_only(@voice))
-  if edit @holdings is some(holdings) { holdings.remove(dropped, recording, @recordings) }
+  @holdings.remove(dropped, recording, @recordings)
   proof window_stays(old self, @orders, @recordings)
 }
 

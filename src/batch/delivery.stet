@@ -85,6 +85,6 @@ fn Batch.deliver(edit self, done: TokenId, recording: RecordingId) -> Speech {
   _ = @orders.remove(done)
   proof counts_are_of_tokens(@orders, recording)
   speech = @recordings.deliver(recording)
-  if edit @holdings is some(holdings) { holdings.remove(done, recording, @recordings) }
+  if @budget is not none { @holdings.remove(done, recording, @recordings) }
   speech
 }

@@ -75,11 +75,11 @@ fn Batch.fill_lanes(edit self, may_drop: Bool) -> Bool {
 // the window. If it doesn't, whatever is held for farther tokens gives way until it does.
 inline fn Batch.next_action(self) -> Action {
   if @waiting.is_empty() { return :rest }
-  holdings = @holdings else return :start
+  if @budget is none { return :start }
   id = @waiting.nearest(@cursor) else panic("some token is waiting")
   order = @orders.get(id) else panic("a waiting token is owed")
   if @has_room_for(order.recording) { return :start }
-  if holdings.can_yield_to(id, @cursor) { :drop } else { :rest }
+  if @holdings.can_yield_to(id, @cursor) { :drop } else { :rest }
 }
 
 inline fn Batch.start_nearest(edit self) {
@@ -93,7 +93,7 @@ inline fn Batch.start_nearest(edit self) {
   recording = @orders.start(id)
   proof counts_are_of_tokens(old @orders, recording)
   start(recording, edit @recordings, edit @lanes, @voice)
-  if edit @holdings is some(holdings) { holdings.add(id, recording) }
+  if @budget is not none { @holdings.add(id, recording) }
   proof window_stays(old self, @orders, @recordings)
 }
 
@@ -110,7 +110,7 @@ fn Batch.start_now(edit self, wanted: TokenId) {
   recording = @orders.start(wanted)
   proof counts_are_of_tokens(old @orders, recording)
   start(recording, edit @recordings, edit @lanes, @voice)
-  if edit @holdings is some(holdings) { holdings.add(wanted, recording) }
+  if @budget is not none { @holdings.add(wanted, recording) }
   proof window_stays(old self, @orders, @recordings)
 }
 

@@ -62,7 +62,6 @@ spec fn Batch.owes_as(self, before: Batch) -> Bool {
     and (every id: RecordingId { @recordings.token_of(id) == before.recordings.token_of(id) })
     and @cursor == before.cursor
     and @budget == before.budget
-    and (@holdings is none) == (before.holdings is none)
     and every id: TokenId { @samples_through(id) == before.samples_through(id) }
 }
 

@@ -168,7 +168,10 @@ proof fn farthest_needs_all(batch: Batch, last: TokenId, added: Order) {
   held_with_is_a_sum(batch, added.recording)
 }
 
-spec fn Batch.next_to_drop(self) -> Holding? { try @holdings?.next_to_drop(@cursor) }
+// That's so whenever there's a budget, and while `set_budget` drops speech to fit the first one.
+spec fn Batch.knows_its_holdings(self) -> Bool { @holdings.are_of(@orders, @recordings, @voice) }
+
+spec fn Batch.next_to_drop(self) -> Holding? { @holdings.next_to_drop(@cursor) }
 
 // There's something to drop, and it isn't a token in this budget's window.
 spec fn Batch.can_drop(self, budget: Size) -> Bool {
@@ -181,7 +184,7 @@ spec fn Batch.can_drop(self, budget: Size) -> Bool {
 
 // So there is whenever too much is held.
 proof fn next_is_excess(batch: Batch, budget: Size) {
-  require batch.holdings is not none, batch.recordings.held > budget
+  require batch.knows_its_holdings(), batch.recordings.held > budget
   claim batch.can_drop(budget)
 
   if batch.next_to_drop() is some(:token(id)) and batch.orders.get(id) is some(order) {
