@@ -247,20 +247,14 @@ pub fn Batch.collect(edit self, ticket: Ticket) -> Speech? {
     identical(@lanes, old @lanes)
   }
 
-  Order { recording, is_waiting, .. } = try @orders.get(ticket.id)
-  if is_waiting {
-    @wait_for_lane(recording)
-    if not @has_room_for(recording) {
-      speech = @make_over_budget(recording)
+  order = try @orders.get(ticket.id)
+  match @make_now(order) {
+    :kept => @deliver(order.id, order.recording)
+    :over_budget(speech) => {
       @cancel(ticket)
-      return speech
+      speech
     }
-
-    @start_now(ticket.id)
   }
-
-  @wait_for_speech(recording)
-  @deliver(ticket.id, recording)
 }
 
 // Gives the speech that `collect` would, or none if the token is gone, and leaves it owed. One that
@@ -286,18 +280,16 @@ pub fn Batch.preview(edit self, ticket: Ticket) -> Speech? {
     @dropped_none(old self)
   }
 
-  Order { recording, is_waiting, .. } = try @orders.get(ticket.id)
-  if is_waiting {
-    @make_room_for(recording, proof_only(ticket.id))
-    @wait_for_lane(recording)
-    if not @has_room_for(recording) { return @make_over_budget(recording) }
-    @start_now(ticket.id)
+  order = try @orders.get(ticket.id)
+  if order.is_waiting { @make_room_for(order.recording, proof_only(order.id)) }
+  match @make_now(order) {
+    :kept => {
+      proof each_is_in_the_total(@recordings, order.recording)
+      prove @can_keep(ticket.id)
+      @recordings.copy_speech(order.recording)
+    }
+    :over_budget(speech) => speech
   }
-
-  @wait_for_speech(recording)
-  proof each_is_in_the_total(@recordings, recording)
-  prove @can_keep(ticket.id)
-  @recordings.copy_speech(recording)
 }
 
 // Makes sure that a token is never delivered, whether it's waiting, half made or ready.

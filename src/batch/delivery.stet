@@ -2,6 +2,38 @@
 
 part of patter
 
+// A token is kept, and so is ready, unless there's no room for it. Its speech is then handed over.
+type Made = kept | over_budget(Speech)
+
+// Gets a token made ahead of all that are waiting, unless it's ready already. It drops nothing.
+fn Batch.make_now(edit self, order: Order) -> Made {
+  proved require @orders.get(order.id) == order
+  claim terminates
+  claim @owes_as(old self) and @dropped_none(old self)
+  claim @started_nearest(old self, order.id) and @kept_to_window(old self, @budget, order.id)
+  claim (result is :kept) == (not order.is_waiting or (old self).has_room_for(order.recording))
+  claim match result {
+    :kept => @is_made(order.id)
+    :over_budget(speech) =>
+      @waiting.has(order.id) and @owes(order.id) is some(token) and speech.says(token, @voice)
+  }
+
+  claim if (old @recordings).is_made(order.recording) { identical(@lanes, old @lanes) }
+  claim if (old self).is_made(order.id) { identical(self, old self) }
+
+  if order.is_waiting {
+    @wait_for_lane(order.recording)
+    if not @has_room_for(order.recording) {
+      return :over_budget(@make_over_budget(order.recording))
+    }
+
+    @start_token(asked_for: order.id)
+  }
+
+  @wait_for_speech(order.recording)
+  :kept
+}
+
 // Runs the lanes until one is free, if the recording needs one.
 fn Batch.wait_for_lane(edit self, recording: RecordingId) {
   proved require @recordings.has(recording)

@@ -62,7 +62,7 @@ fn Batch.fill_lanes(edit self, may_drop: Bool) -> Bool {
 
     proof action_is_right(self)
     match @next_action() {
-      :start if @lanes.first_free() is not none => @start_nearest()
+      :start if @lanes.first_free() is not none => @start_token(asked_for: none)
       :drop if may_drop => @drop_next(proof_only(@budget else 0))
       else => return true
     }
@@ -82,35 +82,25 @@ inline fn Batch.next_action(self) -> Action {
   if @holdings.can_yield_to(id, @cursor) { :drop } else { :rest }
 }
 
-inline fn Batch.start_nearest(edit self) {
-  proved require @waiting.nearest(@cursor) is some(id) and @can_start(id)
-  claim (old @waiting).nearest(@cursor) is some(id) and @has_started(id, old self)
-  claim @left_to_start() < (old self).left_to_start()
+// Starts the token that's asked for, ahead of its turn, or else the nearest.
+inline fn Batch.start_token(edit self, asked_for: TokenId?) {
+  proved require (asked_for else @waiting.nearest(@cursor)) is some(id) and @can_start(id)
+  claim (asked_for else (old @waiting).nearest(@cursor)) is some(id) and @has_started(id, old self)
+  claim asked_for is not none or @left_to_start() < (old self).left_to_start()
   claim start.calls.size == 1
-
-  proof serials_differ(@orders)
-  id = @waiting.take_nearest(@cursor) else panic("some token is waiting")
-  recording = @orders.start(id)
-  proof counts_are_of_tokens(old @orders, recording)
-  start(recording, edit @recordings, edit @lanes, @voice)
-  if @budget is not none { @holdings.add(id, recording) }
-  proof window_stays(old self, @orders, @recordings)
-}
-
-// Starts a token ahead of its turn.
-fn Batch.start_now(edit self, wanted: TokenId) {
-  proved require @can_start(wanted)
-  claim @has_started(wanted, old self)
-  claim if (old @orders).get(wanted) is some(order) and (old @recordings).is_made(order.recording) {
+  claim if asked_for is some(id)
+      and (old @orders).get(id) is some(order)
+      and (old @recordings).is_made(order.recording) {
     identical(@lanes, old @lanes)
   }
 
   proof serials_differ(@orders)
-  @waiting.remove(wanted)
-  recording = @orders.start(wanted)
+  if asked_for is some(wanted) { @waiting.remove(wanted) }
+  id = asked_for else @waiting.take_nearest(@cursor) else panic("some token is waiting")
+  recording = @orders.start(id)
   proof counts_are_of_tokens(old @orders, recording)
   start(recording, edit @recordings, edit @lanes, @voice)
-  if @budget is not none { @holdings.add(wanted, recording) }
+  if @budget is not none { @holdings.add(id, recording) }
   proof window_stays(old self, @orders, @recordings)
 }
 
