@@ -73,7 +73,8 @@ pub fn TokenSet.add(edit self, id: TokenId) {
   proved require @lacks_serial(id)
   claim every other: TokenId { @has(other) == (other == id or (old self).has(other)) }
 
-  if @pages.last()?.last() is some(last) and not is_before(last, id.position, id.serial) {
+  // With `@pages.last()?.last()` here, every build would report that this is less optimized.
+  if @pages.last() is some(ids) and not is_before(ids[ids.size - 1], id.position, id.serial) {
     @insert(id)
   } else if edit @pages.last() is some(page) and page.size < page_size {
     page.push(id)
