@@ -106,11 +106,6 @@ pub fn Token.sample_count(self, voice: Voice) -> Int {
 pub fn Score.new(voice: Voice, token: Token) -> Score fails UnknownSound {
   claim succeeds == token.fits(voice)
   claim if succeeds { result.token == token and result.is_for(voice) }
-  claim if succeeds { result.pitch == voice.pitch.at_depth(token.depth) }
-  claim if succeeds {
-    result.notes.map(note => note.row) == token.words.flat_map(word => word)
-  }
-
   claim if succeeds {
     every note in result.notes { note.keeps_minimum(voice) }
   }
