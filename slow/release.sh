@@ -4,6 +4,10 @@
 #
 # Such a release proves the package's claims again, and `stet add` leaves proofs/ behind. So each
 # project here has an empty cache too, as it would on a user's machine.
+#
+# That makes some proofs harder for an importer than for the gate. The steps, claims and helpers that
+# are only there for that have a comment that begins "Needed by slow/release.sh". If one is removed,
+# the gate can still pass while this script fails.
 set -e
 package=$PWD
 scratch=$(mktemp -d)

@@ -101,6 +101,8 @@ pub fn Holdings.add(edit self, id: TokenId, recording: RecordingId) {
     if @started.has(other) { other.serial != id.serial }
   }
 
+  // Needed by slow/release.sh: without these two claims, an importer may not find the proofs of
+  // this function's callers.
   claim every other: TokenId {
     @started.has(other) == (other == id or (old @started).has(other))
   }
@@ -115,6 +117,24 @@ pub fn Holdings.add(edit self, id: TokenId, recording: RecordingId) {
 
 // Notes that a token is gone or has been dropped, once `recordings` knows.
 pub fn Holdings.remove(edit self, id: TokenId, recording: RecordingId, recordings: Recordings) {
+  claim every other: TokenId {
+    @started.has(other) == (other != id and (old @started).has(other))
+  }
+
+  claim every other: RecordingId {
+    @spares.has(other)
+      == if other == recording { recordings.is_spare(other) } else { (old @spares).has(other) }
+  }
+
+  claim every other: RecordingId {
+    @lengths.get(other)
+      == if other == recording and not recordings.has(other) {
+        none
+      } else {
+        (old @lengths).get(other)
+      }
+  }
+
   @started.remove(id)
   @recheck(recording, recordings)
   if not recordings.has(recording) { _ = @lengths.swap_remove(recording) }

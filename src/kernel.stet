@@ -176,7 +176,8 @@ pub inline fn Kernel.render(edit self, edit frames: [Frame; lane_count], record:
   @sources = sources
   unpack(pairs, edit frames)
 
-  // Each caller proves this again for its own closure, so the long part is kept in a lemma.
+  // Needed by slow/release.sh: without this lemma, an importer may not find the proof. Each caller
+  // proves this again for its own closure, so the long part has to stay out of line.
   prove every lane: Lane { frames[lane] == (old self).throat(lane).frame() } by {
     pairs_make_frame(pairs, lane, frames[lane], (old self).throat(lane))
   }

@@ -293,8 +293,9 @@ pub fn Recordings.drop(edit self, id: RecordingId) -> Speech? {
   speech
 }
 
-// A NamedIdMap claims nothing about its size. In an importing program's release, the prover only
-// works that out in functions as small as these two.
+// Needed by slow/release.sh: without this function and its claim, an importer may not find the
+// proof of `share`. A NamedIdMap claims nothing about its size, which is only worked out in code
+// this small.
 fn find_or_add(
   edit by_token: NamedIdMap<Packed, Recording>,
   packed: Packed,
@@ -306,6 +307,8 @@ fn find_or_add(
   by_token.find_or_add_by(packed, _ => Recording.new(token))
 }
 
+// Needed by slow/release.sh: without this function and its claim, an importer may not find the
+// proof of `release`, for the same reason.
 fn remove(edit by_token: NamedIdMap<Packed, Recording>, id: RecordingId) {
   claim by_token.by_id.values.size == old by_token.by_id.values.size - Int((old by_token).has(id))
 

@@ -20,7 +20,7 @@ inline fn Tunings.gain(self) -> Stages {
 
   var gain = [zeros; resonance_count]
   for stage in 0..resonance_count {
-    // The prover can find this for itself, but only by a long search.
+    // Needed by slow/release.sh: without this invariant, an importer may not find the proof.
     invariant every done in 0..stage {
       every lane: Lane {
         root = @gain_root[done][lane]

@@ -10,7 +10,7 @@ inline fn pack(first: F32, second: F32) -> u32 {
   claim i16.wrap(result) == first.to_int_clamped(-32_767, 32_767)
   claim i16.wrap(result >> 16) == second.to_int_clamped(-32_767, 32_767)
 
-  // Without this, an importing program's release may not find the proof.
+  // Needed by slow/release.sh: without this lemma, an importer may not find the proof.
   proof halves_read_back(
     first.to_int_clamped(-32_767, 32_767),
     second.to_int_clamped(-32_767, 32_767),
