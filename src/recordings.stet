@@ -275,6 +275,8 @@ pub fn Recordings.deliver(edit self, id: RecordingId) -> Speech {
   edit recording = @by_token.at(id)
   recording.started -= 1
   var speech = if recording.owed == 1 { recording.speech.take() } else { copy recording.speech }
+
+  // Taking the speech leaves the total as it was, which `release` relies on.
   proof total_follows(@ids, id, @by_token, old @by_token)
   @release(id)
   speech.take() else panic("only what's made is delivered")
